@@ -1,0 +1,72 @@
+// A slow, plain field for the tests to compare with. It lives through every hour, and shares no
+// arithmetic with the page.
+import ./line { Line }
+import ./model { Model }
+
+pub data Visit { strip: Size, round: Size, hour: Int, crop_use: Int, drainage: Int, remaining: Int }
+
+// Every visit of the first rounds, in the order in which they happen.
+pub fn visits(model: Model, start: Int, rounds: Int) -> List<Visit> {
+  strips = model.line.strips
+  var water = List.filled(strips, Int(model.starting_water))
+  var used = List.filled(strips, 0), drained = List.filled(strips, 0)
+  var found = List<Visit>(), hour = model.checked_on * 24 + 6, until_move = 0
+  while found.size < strips * rounds {
+    is_resting = model.line.sundays_off and hour / 24 % 7 == 6
+    is_waiting = found.is_empty() and (hour / 24 < start or hour % 24 != 6)
+    if not is_resting and not is_waiting {
+      if until_move == 0 {
+        (strip, round) = (found.size % strips, found.size / strips)
+        (crop_use, drainage, remaining) = (used[strip], drained[strip], water[strip])
+        found.push(Visit { strip, round, hour, crop_use, drainage, remaining })
+        spilled = max(0, remaining + model.set_water - model.capacity)
+        drained[strip] += spilled
+        water[strip] += model.set_water - spilled
+        until_move = model.line.set_hours
+      }
+
+      until_move -= 1
+    }
+
+    for strip in 0..strips {
+      taken = min(water[strip], model.hourly_use)
+      water[strip] -= taken
+      used[strip] += taken
+    }
+
+    hour += 1
+  }
+
+  found
+}
+
+type Weekday = Int where 0 <= it <= 6
+type Strips = Int where 2 <= it <= 6
+type SetHours = Int where 4 <= it <= 48
+type Margin = Int where -8 <= it <= 60
+
+// A small field whose soil and sets are within a few days' water of what a round uses, since
+// that's where the answers are close.
+pub data Sample {
+  weekday: Weekday,
+  strips: Strips,
+  set_hours: SetHours,
+  sundays_off: Bool,
+  set_margin: Margin,
+  soil_margin: Margin,
+  dryness: Margin,
+}
+
+pub fn Sample.model(self) -> Model {
+  round = @strips * @set_hours
+  capacity = 200 + 3 * (round + @soil_margin)
+  Model {
+    line: Line { strips: @strips, set_hours: @set_hours, sundays_off: @sundays_off },
+    checked_on: 700 + @weekday,
+    capacity,
+    stress_line: 200,
+    starting_water: capacity - max(0, @dryness),
+    hourly_use: 3,
+    set_water: 3 * round + 2 * @set_margin,
+  }
+}

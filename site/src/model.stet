@@ -1,0 +1,111 @@
+// A field and its line, and what happens to each strip once the line is started.
+import ./ledger { Ledger, Water }
+import ./line { Line, Positive, morning_of }
+
+// Every strip holds `starting_water` on the morning of the day `checked_on`.
+pub data Model {
+  line: Line,
+  checked_on: Int,
+  capacity: Water,
+  stress_line: Positive,
+  starting_water: Water,
+  hourly_use: Positive,
+  set_water: Water,
+} where starting_water <= capacity
+
+// This is the soil model, as the claims use it: the water in a strip as the line reaches it.
+pub spec fn water_on_arrival(model: Model, start: Int, strip: Int, round: Int) -> Int {
+  claim 0 <= result <= model.capacity
+
+  (water, since) = if round <= 0 {
+    (model.starting_water, model.checked_on * 24 + 6)
+  } else {
+    watered = water_on_arrival(model, start, strip, round - 1) + model.set_water
+    (min(watered, model.capacity), visit_hour(model.line, start, strip, round - 1))
+  }
+
+  waited = max(0, visit_hour(model.line, start, strip, round) - since)
+  max(0, water - model.hourly_use * waited)
+}
+
+// This is the timetable, as the claims use it. Every six days of work are followed by a day off.
+pub spec fn visit_hour(line: Line, start: Int, strip: Int, round: Int) -> Int {
+  worked = 6 + strip * line.set_hours + round * (line.strips * line.set_hours)
+  if not line.sundays_off { return start * 24 + worked }
+  line_hour = (start - start.floor_div(7)) * 24 + worked
+  line_hour + 24 * line_hour.floor_div(144)
+}
+
+// A strip's account at the moment when the line reaches it, before the water is turned on.
+pub fn Model.ledger_on_arrival(self, start: Int, strip: Size, round: Size) -> Ledger {
+  require start >= @checked_on
+  claim result.remaining == water_on_arrival(self, start, strip, round)
+  claim result.starting == @starting_water and result.irrigation == round * @set_water
+  claim result.capacity == @capacity
+
+  var ledger = Ledger(@capacity, @starting_water)
+  ledger.grow(@use_before(start, strip, 0))
+  for done in 0..round {
+    invariant ledger.remaining == water_on_arrival(self, start, strip, done)
+
+    ledger.irrigate(@set_water)
+    ledger.grow(@use_before(start, strip, done + 1))
+  }
+
+  ledger
+}
+
+// What the crop wants while a strip waits for this round's visit.
+fn Model.use_before(self, start: Int, strip: Int, round: Int) -> Water {
+  since = if round == 0 { morning_of(@checked_on) } else { @line.arrival(start, strip, round - 1) }
+  @hourly_use * (@line.arrival(start, strip, round) - since)
+}
+
+pub data Shortfall { strip: Size, round: Size }
+
+// The first visit, within so many rounds, that finds a strip below the stress line.
+pub fn Model.first_shortfall(self, start: Int, rounds: Size) -> Shortfall? {
+  require start >= @checked_on
+  claim if result is some(found) {
+    found.strip < @line.strips
+      and water_on_arrival(self, start, found.strip, found.round) < @stress_line
+  }
+
+  claim every strip in 0..@line.strips {
+    every round in 0..(result?.round else rounds) {
+      water_on_arrival(self, start, strip, round) >= @stress_line
+    }
+  }
+
+  var first: Shortfall? = none
+  for strip in 0..@line.strips {
+    if @first_short_round(start, strip, first?.round else rounds) is some(round) {
+      first = Shortfall { strip, round }
+    }
+  }
+
+  first
+}
+
+fn Model.first_short_round(self, start: Int, strip: Size, rounds: Size) -> Size? {
+  require start >= @checked_on
+  claim if result is some(found) {
+    found < rounds and water_on_arrival(self, start, strip, found) < @stress_line
+  }
+
+  claim every round in 0..(result else rounds) {
+    water_on_arrival(self, start, strip, round) >= @stress_line
+  }
+
+  var ledger = @ledger_on_arrival(start, strip, 0)
+  for round in 0..rounds {
+    invariant ledger.remaining == water_on_arrival(self, start, strip, round)
+    invariant ledger.capacity == @capacity
+
+    if ledger.remaining < @stress_line { return round }
+    ledger.irrigate(@set_water)
+    ledger.grow(@use_before(start, strip, round + 1))
+  }
+
+  none
+}

@@ -1,0 +1,47 @@
+import ./hourly { Sample }
+
+// The crop uses 24 a day, and the line takes a day over each of three strips.
+const small = Model {
+  line: Line { strips: 3, set_hours: 24, sundays_off: false },
+  checked_on: 0,
+  capacity: 200,
+  stress_line: 100,
+  starting_water: 190,
+  hourly_use: 1,
+  set_water: 80,
+}
+
+fn entries(ledger: Ledger) -> (Int, Int, Int, Int) {
+  (ledger.irrigation, ledger.crop_use, ledger.drainage, ledger.remaining)
+}
+
+test "the first strip drains what it has no room for, and the last strip doesn't" {
+  expect entries(small.ledger_on_arrival(1, 0, 1)) == (80, 96, 46, 128)
+  expect entries(small.ledger_on_arrival(1, 2, 1)) == (80, 144, 0, 126)
+}
+
+test "the crop can't use water that isn't there" {
+  expect entries(small.ledger_on_arrival(30, 0, 0)) == (0, 190, 0, 0)
+}
+
+test "a late start leaves the last strip short first" {
+  expect small.first_shortfall(1, 50) is none
+  expect small.first_shortfall(2, 50) == Shortfall { strip: 2, round: 0 }
+  expect small.first_shortfall(3, 50) == Shortfall { strip: 1, round: 0 }
+}
+
+test "every account matches a field that's followed hour by hour" (sample: Sample, delay: u8) {
+  model = sample.model()
+  start = model.checked_on + delay % 12
+  visits = hourly.visits(model, start, 8)
+  for visit in visits {
+    ledger = model.ledger_on_arrival(start, visit.strip, visit.round)
+    expect model.line.arrival(start, visit.strip, visit.round) == visit.hour
+    expect entries(ledger)
+      == (visit.round * model.set_water, visit.crop_use, visit.drainage, visit.remaining)
+  }
+
+  short = visits.first_where(visit => visit.remaining < model.stress_line)
+  expect model.first_shortfall(start, 8)
+    == short.map(visit => Shortfall { strip: visit.strip, round: visit.round })
+}

@@ -2,6 +2,10 @@
 import ./ledger { Ledger, Water }
 import ./line { Line, Positive, morning_of }
 
+// This is over a kilometer of water. The proofs need some limit, so that a strip that's losing a
+// drop at a time runs short in a round whose number fits in an Int.
+const max_capacity = 1_000_000_000_000_000
+
 // Every strip holds `starting_water` on the morning of the day `checked_on`.
 pub data Model {
   line: Line,
@@ -11,7 +15,7 @@ pub data Model {
   starting_water: Water,
   hourly_use: Positive,
   set_water: Water,
-} where starting_water <= capacity
+} where starting_water <= capacity <= max_capacity
 
 // This is the soil model, as the claims use it: the water in a strip as the line reaches it.
 pub spec fn water_on_arrival(model: Model, start: Int, strip: Int, round: Int) -> Int {

@@ -1,0 +1,31 @@
+import ./calendar
+import ./planner
+
+// March 1, 2027, on which the page tests open too.
+pub const monday = 20_881
+
+const hundredth_inch = inch / 100 * drops_per_micrometer
+
+expect [first_day, monday, last_day].map(day => "{calendar.to_date(day)}")
+  == ["2000-01-01", "2027-03-01", "2099-12-31"]
+
+test "the example's water comes out exactly as it does by hand" {
+  model = example(monday).model()
+  expect model.capacity == 800 * hundredth_inch
+  expect model.stress_line == 360 * hundredth_inch
+  expect model.starting_water == 760 * hundredth_inch
+  expect model.hourly_use == hundredth_inch
+  expect model.set_water == 264 * hundredth_inch
+}
+
+test "the example can wait nine days, and a Sunday off costs it one or two" {
+  today = monday + each(0..7)
+  expect planner.latest_start(example(today).model()) == today + 9
+  resting = planner.latest_start(Field { ..example(today), sundays_off: true }.model())
+  expect resting == today + 8 or resting == today + 7
+}
+
+test "an input stops at its limits" (input: Input) {
+  expect example(monday).changed(input, input.most + 1).get(input) == input.most
+  expect example(monday).changed(input, input.least - 1).get(input) == input.least
+}

@@ -1,0 +1,99 @@
+// Finds the latest day to start, by working backward from the last strip.
+import ./line { morning_of, six_day_week_hours }
+import ./model { Model, visit_hour, water_on_arrival }
+
+part proofs/planner
+
+// This many rounds take a whole number of weeks, so the timetable then repeats.
+const cycle = six_day_week_hours
+
+// If the sets keep pace, a strip that lasts this many rounds lasts for ever.
+pub const rounds_to_check = 2 * cycle
+
+// No strip is ever below the stress line when the line reaches it, however long the line runs.
+pub spec fn is_safe(model: Model, start: Int) -> Bool {
+  every strip in 0..model.line.strips {
+    every round: Int {
+      if round >= 0 {
+        water_on_arrival(model, start, strip, round) >= model.stress_line
+      }
+    }
+  }
+}
+
+// Returns none if the line can't keep up, whenever it's started.
+pub fn latest_start(model: Model) -> Int? {
+  claim if result is some(start) {
+    start >= model.checked_on and model.line.works_on(start) and is_safe(model, start)
+  }
+
+  claim every day: Int {
+    if day >= model.checked_on and is_safe(model, day) { result is some(start) and day <= start }
+  }
+
+  if not keeps_pace(model) {
+    prove every day: Int { not is_safe(model, day) } by { falls_behind(model, day) }
+    return none
+  }
+
+  last = count_back(model).last_day
+  prove every day: Int {
+    if day > last and day >= model.checked_on { not is_safe(model, day) }
+  } by {
+    too_late(model, day)
+  }
+
+  // The first day that's tried is nearly always the answer. But Sundays off make some rounds longer
+  // than others, and a strip that only just lasts the first round may not last the second.
+  var start = last
+  while start >= model.checked_on {
+    invariant every day: Int {
+      if day > start and day >= model.checked_on { not is_safe(model, day) }
+    }
+
+    if model.line.works_on(start) and lasts_every_round(model, start) { return start }
+    proof sunday_is_monday(model, start)
+    start -= 1
+  }
+
+  none
+}
+
+fn lasts_every_round(model: Model, start: Int) -> Bool {
+  require start >= model.checked_on and keeps_pace(model)
+  claim result == is_safe(model, start)
+
+  if model.first_shortfall(start, rounds_to_check) is not none { return false }
+  proof safe_for_ever(model, start)
+  true
+}
+
+// Whether a set puts back what the crop uses in an average round.
+pub fn keeps_pace(model: Model) -> Bool { model.set_water >= average_round_use(model) }
+
+// With Sundays off, six days' work takes seven.
+pub fn average_round_use(model: Model) -> Int {
+  use = model.hourly_use * model.line.round_hours()
+  if model.line.sundays_off { (use * 7).ceil_div(6) } else { use }
+}
+
+// The steps back from the last strip's water to the last day that gets the line there in time.
+pub data Countback {
+  spare_water: Int,
+  hours_of_water: Int,
+  runs_short_at: Int,
+  arrive_by: Int,
+  leave_by: Int,
+  last_day: Int,
+}
+
+pub fn count_back(model: Model) -> Countback {
+  spare_water = model.starting_water - model.stress_line
+  hours_of_water = max(0, spare_water) / model.hourly_use
+  runs_short_at = morning_of(model.checked_on) + hours_of_water
+  last_move = model.line.line_hour_by(runs_short_at)
+  arrive_by = model.line.hour_at(last_move)
+  leave_by = model.line.hour_at(last_move - model.line.trip_hours())
+  last_day = model.line.last_morning_by(leave_by)
+  Countback { spare_water, hours_of_water, runs_short_at, arrive_by, leave_by, last_day }
+}

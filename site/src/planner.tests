@@ -1,0 +1,61 @@
+import ./hourly { Sample }
+import ./line { Line }
+
+// The soil has ten days' water to spare on Monday morning, and the last strip is three days away.
+const small = Model {
+  line: Line { strips: 4, set_hours: 24, sundays_off: false },
+  checked_on: 0,
+  capacity: 400,
+  stress_line: 100,
+  starting_water: 340,
+  hourly_use: 1,
+  set_water: 120,
+}
+
+const resting = Model { ..small, line: Line { ..small.line, sundays_off: true } }
+
+test "the last strip may reach the stress line, but not pass it" {
+  expect latest_start(small) == 7
+  expect latest_start(Model { ..small, starting_water: 339 }) == 6
+}
+
+test "a start that would fall on a Sunday off goes back to Saturday" {
+  expect latest_start(Model { ..resting, starting_water: 339 }) == 5
+}
+
+test "there's no day if the line can't reach the last strip in time" {
+  expect latest_start(Model { ..small, starting_water: 172 }) == 0
+  expect latest_start(Model { ..small, starting_water: 171 }) is none
+  expect latest_start(Model { ..small, starting_water: 99 }) is none
+}
+
+test "there's no day if each round loses even a drop" {
+  expect latest_start(Model { ..small, set_water: 96 }) == 7
+  expect latest_start(Model { ..small, set_water: 95 }) is none
+  expect latest_start(Model { ..resting, set_water: 111 }) is none
+}
+
+test "sets that cover an average round but not a long one need an earlier start" {
+  expect latest_start(resting) == 7
+  expect latest_start(Model { ..resting, set_water: 112 }) == 5
+}
+
+test "the answer matches trying every day, hour by hour" (sample: Sample) {
+  set_time_limit(120s)
+  model = sample.model()
+  var latest: Int? = none
+
+  // No sample has 20 days' water, and the slowest loss shows within 1,000 rounds.
+  for start in reverse model.checked_on..model.checked_on + 20 {
+    if lasts(model, start, 10) and lasts(model, start, 1000) {
+      latest = start
+      break
+    }
+  }
+
+  expect latest_start(model) == latest
+}
+
+fn lasts(model: Model, start: Int, rounds: Int) -> Bool {
+  hourly.visits(model, start, rounds).all(visit => visit.remaining >= model.stress_line)
+}

@@ -64,7 +64,7 @@ proof fn falls_behind(model: Model, start: Int) {
 
 proof fn loses_each_cycle(model: Model, start: Int, cycles: Int) {
   require cycle * model.set_water < model.hourly_use * cycle_hours(model)
-  require cycles >= 0 and is_safe(model, start)
+  require 0 <= cycles <= model.capacity + 1 and is_safe(model, start)
   claim water_on_arrival(model, start, 0, cycles * cycle) <= model.capacity - cycles
 
   if cycles > 0 {
@@ -76,7 +76,7 @@ proof fn loses_each_cycle(model: Model, start: Int, cycles: Int) {
 
 // A strip that never dries out gains no more than its sets less the crop's use.
 proof fn gains_at_most(model: Model, start: Int, from: Int, rounds: Int) {
-  require from >= 0 and rounds >= 0 and is_safe(model, start)
+  require from >= 0 and 0 <= rounds <= Int.max_value() - from and is_safe(model, start)
 
   spec used = use_until(model, start, 0, from + rounds) - use_until(model, start, 0, from)
   claim water_on_arrival(model, start, 0, from + rounds)

@@ -1,0 +1,100 @@
+// Shows and reads figures in inches or millimeters. Nothing that works out the date imports this.
+import ./calendar
+import ./field { Input, drops_per_micrometer, foot, inch, millimeter }
+
+pub table Units | label: Str {
+  us            | "Inches"
+  metric        | "Millimeters"
+}
+
+// How a kind of figure is written. A tick is one in its last decimal place, and `tick` is the
+// stored amount which that stands for. A drag moves by `step_ticks` at a time.
+pub data Scale { unit: Text, tick: Int = 1, places: Size = 0, step_ticks: Int = 1 }
+
+pub fn Units.scale(self, input: Input) -> Scale {
+  match (input, self) {
+    (:storage, :us) => Scale {
+      unit: "in/ft",
+      tick: field.inch_per_foot / 100,
+      places: 2,
+      step_ticks: 5,
+    }
+    (:storage, :metric) => Scale { unit: "mm/m", tick: field.millimeter_per_meter, step_ticks: 5 }
+    (:root_depth, :us) => Scale { unit: "ft", tick: foot / 100, places: 2, step_ticks: 10 }
+    (:root_depth, :metric) => Scale { unit: "m", tick: 10 * millimeter, places: 2, step_ticks: 5 }
+    (:daily_use, _) => @length_scale("/day")
+    (:rate, _) => @length_scale("/h")
+    (:fullness | :allowance | :efficiency, _) => Scale { unit: "%" }
+    (:set_hours, _) => Scale { unit: "h" }
+    (:move_minutes, _) => Scale { unit: "min", step_ticks: 5 }
+    (:strips | :checked_on, _) => Scale { unit: "" }
+  }
+}
+
+fn Units.length_scale(self, per: Str) -> Scale {
+  match self {
+    :us => Scale { unit: "in{per}", tick: inch / 100, places: 2 }
+    :metric => Scale { unit: "mm{per}", tick: millimeter / 10, places: 1 }
+  }
+}
+
+pub fn Units.water_scale(self) -> Scale {
+  length = @length_scale("")
+  Scale { ..length, tick: length.tick * drops_per_micrometer }
+}
+
+pub fn Units.water(self, drops: Int) -> Text { @water_scale().text(drops) }
+
+// For a sentence about a gap, which mustn't call a small one zero.
+pub fn Units.gap(self, drops: Int) -> Text {
+  scale = @water_scale()
+  if scale.ticks(drops) == 0 { "less than {scale.text(scale.tick)}" } else { scale.text(drops) }
+}
+
+pub fn Units.input_text(self, input: Input, amount: Int) -> Text {
+  if input == :checked_on { calendar.short_day(amount) } else { @scale(input).text(amount) }
+}
+
+fn nearest(amount: Int, size: Int) -> Int { (amount + size / 2).floor_div(size) }
+
+pub fn Scale.ticks(self, amount: Int) -> Int { nearest(amount, @tick) }
+
+pub fn Scale.rounded(self, amount: Int) -> Int { @ticks(amount) * @tick }
+
+pub fn Scale.is_exact(self, amount: Int) -> Bool { amount % @tick == 0 }
+
+pub fn Scale.step(self) -> Int { @tick * @step_ticks }
+
+pub fn Scale.steps(self, amount: Int) -> Int { nearest(amount, @step()) }
+
+pub fn Scale.number(self, amount: Int) -> Text {
+  sign = if amount < 0 { "−" } else { "" }
+  (ticks, whole) = (@ticks(amount.abs()), 10.pow(@places))
+  if @places == 0 { return "{sign}{ticks}" }
+  "{sign}{ticks / whole}.{(ticks % whole).zero_pad(@places)}"
+}
+
+pub fn Scale.text(self, amount: Int) -> Text {
+  space = if @unit == "" or @unit == "%" { "" } else { " " }
+  "{@number(amount)}{space}{@unit}"
+}
+
+// A drag lands on round figures. One that ends where it began leaves the exact amount, which may
+// have been entered in the other units.
+pub fn Scale.nudged(self, amount: Int, steps: Int) -> Int {
+  if steps == 0 { return amount }
+  from = if steps > 0 { amount.floor_div(@step()) } else { amount.ceil_div(@step()) }
+  (from + steps) * @step()
+}
+
+// Reads what was typed over the amount `current`. Returns none unless it's a number in range.
+pub fn Units.read(self, input: Input, typed: Str, current: Int) -> Int? {
+  scale = @scale(input)
+  number = try typed.trim().replace(",", ".").to_float()
+  ticks = try (number * F64(10.pow(scale.places))).round().to_int()
+  if not (scale.ticks(input.least) <= ticks <= scale.ticks(input.most)) { return none }
+
+  // Typing the rounded figure that's already showing mustn't move the date.
+  if ticks == scale.ticks(current) { return current }
+  (ticks * scale.tick).clamp(input.least, input.most)
+}

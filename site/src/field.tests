@@ -29,3 +29,18 @@ test "an input stops at its limits" (input: Input) {
   expect example(monday).changed(input, input.most + 1).get(input) == input.most
   expect example(monday).changed(input, input.least - 1).get(input) == input.least
 }
+
+pub type Dials = [u16; 11]
+
+// Any field that can be entered, with each input somewhere between its limits.
+pub fn dialed(dials: Dials, sundays_off: Bool) -> Field {
+  var entered = Field { ..example(monday), sundays_off }
+  for index, input in Input.all {
+    entered = entered.changed(
+      input,
+      input.least + Int(dials[index]) * 7919 % (input.most - input.least + 1),
+    )
+  }
+
+  entered
+}

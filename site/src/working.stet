@@ -1,0 +1,271 @@
+// Sets out the planner's working as short sentences and arithmetic.
+import ./calendar { day_and_time, days_and_hours, short_day }
+import ./field { Field, Input }
+import ./line { morning_of, six_day_week_hours }
+import ./model { Model }
+import ./planner { Countback }
+import ./step { Figure, Step, Term, fill }
+import ./units { Units }
+
+// The steps before `checks_from` count back to a day, and the rest check that the line keeps up.
+pub data Working { steps: List<Step>, checks_from: Size }
+
+pub fn Working.new(entered: Field, shown_in: Units) -> Working {
+  numbers = entered.model()
+  var writer = Writer {
+    field: entered,
+    units: shown_in,
+    model: numbers,
+    back: planner.count_back(numbers),
+  }
+
+  writer.write_soil()
+  if not writer.has_failed() {
+    writer.write_deadline()
+    writer.write_trip()
+  }
+
+  if not writer.has_failed() { writer.write_last_day() }
+  checks_from = writer.steps.size
+  writer.write_pace()
+  writer.write_margin()
+  if not writer.has_failed() { writer.write_start() }
+  Working { steps: writer.steps, checks_from }
+}
+
+// The position of the first step that fails.
+pub fn Working.failure(self) -> Size? { @steps.find_where(it => it.problem is not none) }
+
+pub fn Working.term(self, figure: Figure) -> Term? { outcome_of(@steps, figure) }
+
+fn outcome_of(steps: [Step], figure: Figure) -> Term? {
+  steps.first_where(it => it.outcome.figure == figure)?.outcome
+}
+
+type Writer { field: Field, units: Units, model: Model, back: Countback, steps: List<Step> = [] }
+
+fn Writer.write_soil(edit self) {
+  @add(
+    "When the soil is full, the roots can reach this much water.",
+    "_ × _",
+    [:input(:storage), :input(:root_depth)],
+    @water(:capacity, @model.capacity),
+  )
+  @add(
+    "With less than this left, the hay is stressed.",
+    "_ × (100% − _)",
+    [:capacity, :input(:allowance)],
+    @water(:stress_line, @model.stress_line),
+  )
+  @add(
+    "Every strip held this much when you checked.",
+    "_ × _",
+    [:capacity, :input(:fullness)],
+    @water(:starting_water, @model.starting_water),
+  )
+  @add(
+    "That leaves this much to spare.",
+    "_ − _",
+    [:starting_water, :stress_line],
+    @water(:spare_water, @back.spare_water),
+  )
+  if @back.spare_water < 0 {
+    @reject("The soil is already {@units.gap(-@back.spare_water)} below the stress line.")
+  }
+}
+
+fn Writer.write_deadline(edit self) {
+  is_exact = @back.spare_water % @model.hourly_use == 0
+  lasts = Term { ..span(:hours_of_water, @back.hours_of_water), is_exact }
+  @add("The hay takes this long to use it.", "_ ÷ _", [:spare_water, :input(:daily_use)], lasts)
+  @add(
+    "So the last strip needs its water by then.",
+    "6 am on _ + _",
+    [:input(:checked_on), :hours_of_water],
+    moment(:runs_short_at, @back.runs_short_at),
+  )
+  if @back.arrive_by != @back.runs_short_at {
+    @add(
+      "That's a Sunday, so the line has to be there on Saturday.",
+      "last working hour before _",
+      [:runs_short_at],
+      moment(:arrive_by, @back.arrive_by),
+    )
+  }
+}
+
+fn Writer.write_trip(edit self) {
+  trip = @model.line.trip_hours()
+  @add(
+    "The line takes this long to get from the first strip to the last.",
+    "(_ − 1) × _",
+    [:input(:strips), :input(:set_hours)],
+    span(:trip, trip),
+  )
+
+  deadline: Figure = if @back.arrive_by == @back.runs_short_at {
+    :runs_short_at
+  } else {
+    :arrive_by
+  }
+
+  sentence = "Count back to when it has to set out."
+  if @field.sundays_off {
+    @add(
+      "It stands still for each Sunday on the way.",
+      "_ in _ of moves up to _",
+      [:sundays_off, :trip, deadline],
+      span(:rest, @back.arrive_by - @back.leave_by - trip),
+    )
+    @add(sentence, "_ − _ − _", [deadline, :trip, :rest], moment(:leave_by, @back.leave_by))
+  } else {
+    @add(sentence, "_ − _", [deadline, :trip], moment(:leave_by, @back.leave_by))
+  }
+
+  if @back.last_day < @model.checked_on {
+    first_morning = @model.line.arrival(@model.checked_on, 0, 0)
+    @reject(
+      "To reach the last strip in time, the line would have to set out "
+        + "{days_and_hours(first_morning - @back.leave_by)} before the first morning that it can."
+    )
+  }
+}
+
+fn Writer.write_last_day(edit self) {
+  mornings = if @field.sundays_off {
+    "in the morning, and not on a Sunday"
+  } else {
+    "in the morning"
+  }
+
+  @add("You start the line {mornings}.", "last 6 am up to _", [:leave_by], Term {
+    figure: :last_day,
+    text: short_day(@back.last_day),
+  })
+}
+
+fn Writer.write_pace(edit self) {
+  @add(
+    "One set puts this much water in the soil.",
+    "_ × (_ − _) × _",
+    [:input(:rate), :input(:set_hours), :input(:move_minutes), :input(:efficiency)],
+    @water(:set_water, @model.set_water),
+  )
+  @add(
+    "A round of the whole field is this much work.",
+    "_ × _",
+    [:input(:strips), :input(:set_hours)],
+    span(:round, @model.line.round_hours()),
+  )
+
+  used = planner.average_round_use(@model)
+  if @field.sundays_off {
+    @add(
+      "Six days' work takes seven, so the hay uses this much in an average round.",
+      "_ × _ × 7 ÷ 6 for _",
+      [:round, :input(:daily_use), :sundays_off],
+      @water(:round_use, used),
+    )
+  } else {
+    @add(
+      "The hay uses this much before the line comes back.",
+      "_ × _",
+      [:round, :input(:daily_use)],
+      @water(:round_use, used),
+    )
+  }
+
+  surplus = @model.set_water - used
+  @add(
+    "A set has to put all of that back.",
+    "_ − _",
+    [:set_water, :round_use],
+    @water(:surplus, surplus),
+  )
+  if surplus < 0 {
+    @reject(
+      "A set doesn't put back what the hay uses, so every strip loses {@units.gap(-surplus)} a round."
+    )
+  }
+}
+
+fn Writer.write_margin(edit self) {
+  var longest = @model.line.round_hours(), used = Figure.round_use
+  if @field.sundays_off {
+    sundays = longest.ceil_div(six_day_week_hours)
+    longest += 24 * sundays
+    used = :longest_use
+    @add(
+      "The longest round has {sundays.with_noun("Sunday", "Sundays")} in it.",
+      "_ + {days_and_hours(24 * sundays)} for _",
+      [:round, :sundays_off],
+      span(:longest_round, longest),
+    )
+    @add(
+      "The hay uses this much in that round.",
+      "_ × _",
+      [:longest_round, :input(:daily_use)],
+      @water(used, longest * @model.hourly_use),
+    )
+  }
+
+  margin = @model.capacity - @model.stress_line - longest * @model.hourly_use
+  @add(
+    "And a full soil has to last that long without stress.",
+    "_ − _ − _",
+    [:capacity, :stress_line, used],
+    @water(:margin, margin),
+  )
+  if margin < 0 {
+    @reject("Even a full soil runs {@units.gap(-margin)} short before the line comes back.")
+  }
+}
+
+fn Writer.write_start(edit self) {
+  start = planner.latest_start(@model)
+  sentence = if start == @back.last_day {
+    "Followed round after round, every strip lasts. So the day stands."
+  } else {
+    "From that day, a long round would leave a strip short. So try each day before it."
+  }
+
+  text = start.map(day => short_day(day)) else "no day"
+  @add(sentence, "_, with _ and _ in hand", [:last_day, :surplus, :margin], Term {
+    figure: :start,
+    text,
+  })
+
+  if start is none {
+    @reject("The rounds with an extra Sunday leave a strip short before the others make it up.")
+  }
+}
+
+fn Writer.add(edit self, sentence: Str, pattern: Str, figures: [Figure], outcome: Term) {
+  sum = fill(pattern, figures.map(figure => @term(figure)))
+  @steps.push(Step { sentence, sum, outcome })
+}
+
+// Marks the step that was just added as one that fails.
+fn Writer.reject(edit self, problem: Text) { @steps[@steps.size - 1].problem = problem }
+
+fn Writer.has_failed(self) -> Bool { @steps.any(it => it.problem is not none) }
+
+fn Writer.term(self, figure: Figure) -> Term {
+  match figure {
+    :input(input) => {
+      amount = @field.get(input)
+      is_exact = @units.scale(input).is_exact(amount)
+      Term { figure, text: @units.input_text(input, amount), is_exact }
+    }
+    :sundays_off => Term { figure, text: "Sundays off" }
+    else => outcome_of(@steps, figure) else panic("a sum uses a figure before it's worked out")
+  }
+}
+
+fn Writer.water(self, figure: Figure, drops: Int) -> Term {
+  Term { figure, text: @units.water(drops), is_exact: @units.water_scale().is_exact(drops) }
+}
+
+fn span(figure: Figure, hours: Size) -> Term { Term { figure, text: days_and_hours(hours) } }
+
+fn moment(figure: Figure, hour: Int) -> Term { Term { figure, text: day_and_time(hour) } }

@@ -1,0 +1,106 @@
+import ./field { Dials, foot, inch, monday }
+
+const example = field.example(monday)
+const resting = Field { ..example, sundays_off: true }
+
+fn sums(entered: Field, shown_in: Units = :us) -> List<Text> {
+  Working(entered, shown_in).steps.map(it => {
+    pieces = it.sum.map(piece => match piece {
+      :words(words) => words
+      :term(term) => term.text
+    })
+
+    "{pieces.join("")} {it.sign()} {it.outcome.text}"
+  })
+}
+
+fn problem(entered: Field) -> Text {
+  steps = Working(entered, :us)
+  at = steps.failure() else return "none"
+  "{at + 1}: {steps.steps[at].problem else ""}"
+}
+
+test "the example's working is as it was done by hand" {
+  expect sums(example) == [
+    "2.00 in/ft × 4.00 ft = 8.00 in",
+    "8.00 in × (100% − 55%) = 3.60 in",
+    "8.00 in × 95% = 7.60 in",
+    "7.60 in − 3.60 in = 4.00 in",
+    "4.00 in ÷ 0.24 in/day = 16 days 16 h",
+    "6 am on Mon, Mar 1 + 16 days 16 h = Wed, Mar 17, 10 pm",
+    "(16 − 1) × 12 h = 7 days 12 h",
+    "Wed, Mar 17, 10 pm − 7 days 12 h = Wed, Mar 10, 10 am",
+    "last 6 am up to Wed, Mar 10, 10 am = Wed, Mar 10",
+    "0.32 in/h × (12 h − 60 min) × 75% = 2.64 in",
+    "16 × 12 h = 8 days",
+    "8 days × 0.24 in/day = 1.92 in",
+    "2.64 in − 1.92 in = 0.72 in",
+    "8.00 in − 3.60 in − 1.92 in = 2.48 in",
+    "Wed, Mar 10, with 0.72 in and 2.48 in in hand = Wed, Mar 10",
+  ]
+}
+
+test "Sundays off get their own steps" {
+  expect sums(resting)[7..17] == [
+    "Sundays off in 7 days 12 h of moves up to Wed, Mar 17, 10 pm = 1 day",
+    "Wed, Mar 17, 10 pm − 7 days 12 h − 1 day = Tue, Mar 9, 10 am",
+    "last 6 am up to Tue, Mar 9, 10 am = Tue, Mar 9",
+    "0.32 in/h × (12 h − 60 min) × 75% = 2.64 in",
+    "16 × 12 h = 8 days",
+    "8 days × 0.24 in/day × 7 ÷ 6 for Sundays off = 2.24 in",
+    "2.64 in − 2.24 in = 0.40 in",
+    "8 days + 2 days for Sundays off = 10 days",
+    "10 days × 0.24 in/day = 2.40 in",
+    "8.00 in − 3.60 in − 2.40 in = 2.00 in",
+  ]
+}
+
+test "a deadline on a Sunday off goes back to Saturday" {
+  expect sums(Field { ..resting, checked_on: monday + 4 })[6]
+    == "last working hour before Sun, Mar 21, 10 pm = Sat, Mar 20, 11 pm"
+}
+
+test "a sum with a rounded figure doesn't claim to be exact" {
+  expect sums(example, shown_in: :metric)[0] == "167 mm/m × 1.22 m ≈ 203.2 mm"
+}
+
+test "each way of failing points to its own step" {
+  expect problem(Field { ..example, fullness: 40 })
+    == "4: The soil is already 0.40 in below the stress line."
+  expect problem(Field { ..example, fullness: 60 })
+    == "8: To reach the last strip in time, the line would have "
+      + "to set out 2 days 12 h before the first morning that it can."
+  expect problem(Field { ..example, rate: inch / 5 })
+    == "13: A set doesn't put back what the hay uses, so every strip loses 0.27 in a round."
+  expect problem(Field { ..example, root_depth: foot * 17 / 10, fullness: 100 })
+    == "14: Even a full soil runs 0.05 in short before the line comes back."
+  expect problem(Field {
+    ..resting,
+    rate: inch * 28 / 100,
+    efficiency: 73,
+    fullness: 71,
+    checked_on: monday + 3,
+  }) == "18: The rounds with an extra Sunday leave a strip short before the others make it up."
+}
+
+fn expect_agreement(entered: Field) {
+  start = planner.latest_start(entered.model())
+  for shown_in in Units.all {
+    steps = Working(entered, shown_in)
+    expect (steps.failure() is none) == (start is not none)
+    if start is some(day) { expect steps.term(:start)?.text == short_day(day) }
+  }
+}
+
+test "in either units, a step fails just when there's no date" (dials: Dials, sundays_off: Bool) {
+  expect_agreement(field.dialed(dials, sundays_off))
+}
+
+test "that holds on both sides of each limit, as one input runs through its range" {
+  input =
+    each(Input.storage, Input.fullness, Input.daily_use, Input.rate, Input.set_hours, Input.strips)
+  tight = Field { ..example, sundays_off: each(false, true), fullness: each(71, 100) }
+  for amount in input.least..=input.most by Units.metric.scale(input).tick {
+    expect_agreement(tight.changed(input, amount))
+  }
+}

@@ -230,7 +230,7 @@ fn Writer.write_start(edit self) {
   }
 
   text = start.map(day => short_day(day)) else "no day"
-  @add(sentence, "_, with _ and _ in hand", [:last_day, :surplus, :margin], Term {
+  @add(sentence, "_, with _ and _ left over", [:last_day, :surplus, :margin], Term {
     figure: :start,
     text,
   })

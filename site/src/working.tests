@@ -36,7 +36,7 @@ test "the example's working is as it was done by hand" {
     "8 days × 0.24 in/day = 1.92 in",
     "2.64 in − 1.92 in = 0.72 in",
     "8.00 in − 3.60 in − 1.92 in = 2.48 in",
-    "Wed, Mar 10, with 0.72 in and 2.48 in in hand = Wed, Mar 10",
+    "Wed, Mar 10, with 0.72 in and 2.48 in left over = Wed, Mar 10",
   ]
 }
 

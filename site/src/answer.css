@@ -1,0 +1,29 @@
+.verdict {
+  position: sticky;
+  top: 0;
+  z-index: 5;
+  display: flex;
+  flex-wrap: wrap;
+  align-items: baseline;
+  gap: 0 1rem;
+  margin-inline: -0.75rem;
+  padding: 0.5rem 0.75rem;
+  background: var(--paper);
+}
+
+h2 {
+  font-size: clamp(1.2rem, 0.75rem + 2.3vw, 2.6rem);
+  font-weight: 400;
+  line-height: 1.2;
+}
+
+.failing h2 { color: var(--stress) }
+.when:not(.danger) { color: var(--muted-foreground) }
+
+/* It keeps its height, so that the page doesn't jump when a drag turns a date into a failure. */
+.reason { min-height: 3.9rem; margin-bottom: 0.5rem; line-height: 1.8 }
+
+@media (width < 60rem) {
+  .verdict, .reason { order: -2 }
+  .verdict { flex-direction: column }
+}

@@ -1,0 +1,34 @@
+// The date, or the reason why there isn't one.
+import ./calendar
+import ./notebook
+
+pub view Answer() {
+  <div class="verdict" class.failing={notebook.start is none} role="status">
+    if notebook.start is some(day) {
+      <h2>"Start by " {calendar.long_day(day)}</h2>
+      <p class="when" class.danger={day <= notebook.today}>{countdown(day - notebook.today)}</p>
+    } else {
+      <h2>"The line can't keep up"</h2>
+      <p class="when">"whenever you start"</p>
+    }
+  </div>
+  <div class="reason">
+    if notebook.sums.failure() is some(position) { <Failure position={position}/> }
+  </div>
+}
+
+fn countdown(days: Int) -> Text {
+  match days {
+    -1 => "That was yesterday."
+    0 => "at 6 am today"
+    1 => "at 6 am tomorrow"
+    else => if days < 0 { "That was {-days} days ago." } else { "at 6 am, {days} days from now" }
+  }
+}
+
+view Failure(position: Size) {
+  <p>
+    "{notebook.sums.steps[position].problem else ""} "
+    <a href="#step-{position + 1}">"See step {position + 1}."</a>
+  </p>
+}

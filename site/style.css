@@ -8,6 +8,7 @@
   --paper: light-dark(#faf6ec, #1b1a17);
   --panel: light-dark(#f2ecdc, #262420);
   --rule: light-dark(#e0d7c1, #3a372f);
+  --track: light-dark(#c4b898, #5a5548);
   --water: light-dark(#2c7fb3, #4a9fd4);
   --stress: light-dark(#b23a17, #ff9770);
   --stress-wash: light-dark(#fbe9de, #38231b);
@@ -17,6 +18,29 @@ body { background: var(--paper) }
 
 h1, h2 { font-family: var(--font-heading); letter-spacing: 0 }
 h2 { font-size: 1.35rem; font-weight: 600 }
+
+input[type="range"] {
+  appearance: none;
+  width: 100%;
+  height: 1.15rem;
+  min-height: 0;
+  margin: 0;
+  background: linear-gradient(var(--track) 0 0) center / 100% 3px no-repeat;
+  cursor: ew-resize;
+  touch-action: pan-y;
+
+  @media (pointer: coarse) { height: 1.9rem; font-size: 1.3rem }
+}
+
+input::-webkit-slider-thumb {
+  appearance: none;
+  width: 1em;
+  height: 1em;
+  border-radius: 50%;
+  background: var(--water);
+}
+
+input::-moz-range-thumb { width: 1em; height: 1em; border: 0; background: var(--water) }
 
 .page {
   display: grid;
@@ -41,7 +65,6 @@ h2 { font-size: 1.35rem; font-weight: 600 }
 .masthead h1 { font-size: 1.4rem; font-style: italic; font-weight: 600 }
 .masthead p { margin-inline-end: auto; color: var(--muted-foreground) }
 
-main { grid-column: 2 }
 main > section + section { margin-top: 2.25rem }
 
 .assumptions ul {

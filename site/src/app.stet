@@ -1,4 +1,7 @@
+import widgets/toasts
 import ./answer { Answer }
+import ./inputs { Inputs, UnitSwitch }
+import ./notebook
 import ./sums { Sums }
 
 view Page() {
@@ -6,12 +9,18 @@ view Page() {
     <header class="masthead">
       <h1>"Water for the Last Strip"</h1>
       <p>"One sprinkler line, moved a strip at a time. How late can you start it?"</p>
+      <button class="ghost small" disabled={notebook.is_example} on.click={notebook.show_example()}>
+        "Back to the example"
+      </button>
+      <UnitSwitch/>
     </header>
+    <Inputs/>
     <main>
       <Answer/>
       <Sums/>
       <Assumptions/>
     </main>
+    <toasts.ToastList/>
   </div>
 }
 

@@ -1,9 +1,12 @@
 // The grower's figures, which the browser keeps, and all that follows from them.
 import locale
 import storage
+import widgets/toasts
 import ./calendar
+import ./field { Field, Input }
 import ./planner
 import ./settings { Settings }
+import ./units { Units }
 import ./working { Working }
 
 live saved = storage.slot("settings", Settings {})
@@ -11,9 +14,32 @@ live saved = storage.slot("settings", Settings {})
 pub var today = current_day()
 
 pub live entered = @saved.value.shown_field(@today)
+pub live is_example = @saved.value.own_field is none
 pub live shown_in = @saved.value.units
 pub live start = planner.latest_start(@entered.model())
 pub live sums = Working(@entered, @shown_in)
+
+pub fn set(input: Input, amount: Int) {
+  if amount == @entered.get(input) { return }
+  day = @today
+  @saved.change(it => it.own_field = it.shown_field(day).changed(input, amount))
+}
+
+pub fn set_sundays_off(sundays_off: Bool) {
+  day = @today
+  @saved.change(it => it.own_field = Field { ..it.shown_field(day), sundays_off })
+}
+
+pub fn switch_units(chosen: Units) { @saved.change(it => it.switch_units(chosen)) }
+
+pub action show_example() {
+  restart if running
+
+  before = @saved.change(it => it.own_field.take())
+  if await toasts.show_with_button("Your figures were cleared.", "Undo") {
+    @saved.change(it => it.own_field = before)
+  }
+}
 
 fn current_day() -> Int {
   calendar.from_date(locale.local_date(Clock.now()) else panic("the device has no time zone"))

@@ -1,0 +1,138 @@
+// The panel of inputs. Each one can be typed, or dragged by its slider.
+import time
+import ./calendar
+import ./field { Input }
+import ./notebook
+import ./units { Units }
+
+// The date's slider reaches this far on each side of today. Any other date can be typed.
+const slider_days = 30
+
+pub view Inputs() {
+  <aside class="inputs" aria-label="Your field">
+    <Group title="Soil" inputs={[:storage, :fullness, :checked_on]}/>
+    <Group title="Hay" inputs={[:root_depth, :daily_use, :allowance]}/>
+    <Group title="Sprinkler line" inputs={[:rate, :efficiency, :set_hours, :move_minutes, :strips]}>
+      <label class="entry rest">
+        "Sundays off"
+        <input
+          type="checkbox"
+          role="switch"
+          checked={notebook.entered.sundays_off}
+          on.change={notebook.set_sundays_off(checked)}
+        />
+      </label>
+    </Group>
+  </aside>
+}
+
+pub view UnitSwitch() {
+  <div class="segmented" role="group" aria-label="Units">
+    for choice in Units.all {
+      <button
+        class="small"
+        aria-pressed={choice == notebook.shown_in}
+        on.click={notebook.switch_units(choice)}
+      >
+        {choice.label}
+      </button>
+    }
+  </div>
+}
+
+view Group(title: Str, inputs: List<Input>, children: view()) {
+  <fieldset>
+    <legend>{title}</legend>
+    for input in inputs { <Entry input={input}/> }
+    children()
+  </fieldset>
+}
+
+view Entry(input: Input) {
+  live amount = notebook.entered.get(input)
+  live scale = notebook.shown_in.scale(input)
+  var is_refused = false
+
+  task forget_refusal {
+    restart on @amount, @scale
+
+    @is_refused = false
+  }
+
+  fn enter(typed: Str) {
+    wanted = notebook.shown_in.read(input, typed, @amount)
+    @is_refused = wanted is none
+    if wanted is some(accepted) { notebook.set(input, accepted) }
+  }
+
+  <div class="entry">
+    <label for="entry-{input.name}">{input.label}</label>
+    if input == :checked_on {
+      <DateField/>
+    } else {
+      <span class="amount">
+        <input
+          id="entry-{input.name}"
+          inputmode="decimal"
+          autocomplete="off"
+          value={@scale.number(@amount)}
+          on.change={enter(value)}
+        />
+        <span class="unit">{@scale.unit}</span>
+      </span>
+    }
+    <Slider input={input}/>
+    if @is_refused {
+      <p role="alert">
+        "Enter a number from {@scale.number(input.least)} to {@scale.text(input.most)}."
+      </p>
+    }
+  </div>
+}
+
+// A half-typed year such as 0020 is a real date, so the field has a draft of its own, which is
+// saved once it's in range.
+view DateField() {
+  live checked = calendar.to_date(notebook.entered.checked_on)
+  var draft: time.Date? = none
+
+  task follow_notebook {
+    restart on @checked
+
+    @draft = @checked
+  }
+
+  fn save() {
+    date = @draft else return
+    day = calendar.from_date(date)
+    if Input.checked_on.allows(day) { notebook.set(:checked_on, day) }
+  }
+
+  <input
+    id="entry-checked_on"
+    type="date"
+    value={edit @draft}
+    on.change={save()}
+    on.blur={@draft = @checked}
+  />
+}
+
+view Slider(input: Input) {
+  scale = notebook.shown_in.scale(input)
+  amount = notebook.entered.get(input)
+  (least, most) = if input == :checked_on {
+    (notebook.today - slider_days, notebook.today + slider_days)
+  } else {
+    (input.least.floor_div(scale.step()), input.most.ceil_div(scale.step()))
+  }
+
+  <input
+    type="range"
+    aria-label="{input.label} slider"
+    aria-valuetext={notebook.shown_in.input_text(input, amount)}
+    min={least}
+    max={most}
+    value={scale.steps(amount)}
+    on.input={notebook.set(input, value * scale.step())}
+  />
+}

@@ -1,0 +1,126 @@
+import test_tabs { BrowserTab, css, open_blank_tab, open_tab, role, wait }
+
+with test_tabs
+
+pub fn headline(tab: BrowserTab) -> Text { tab.texts(css(".verdict h2")).join("") }
+
+pub fn enter(tab: BrowserTab, label: Str, text: Str) {
+  tab.type(role(:field, label), text)
+  tab.press("enter")
+}
+
+test "each input moves the date as it does by hand" {
+  (label, text, day) = each(
+    ("Water storage", "1.5", "Saturday, March 6"),
+    ("Soil moisture", "100", "Thursday, March 11"),
+    ("Checked on", "2027-06-28", "Wednesday, July 7"),
+    ("Root depth", "5", "Sunday, March 14"),
+    ("Daily crop use", "0.32", "Saturday, March 6"),
+    ("Usable before stress", "50", "Monday, March 8"),
+    ("Hours between moves", "24", "Tuesday, March 2"),
+    ("Strips", "10", "Saturday, March 13"),
+  )
+  tab = open_tab("/")
+  enter(tab, label, text)
+  expect headline(tab) == "Start by {day}"
+  tab.reload()
+  expect headline(tab) == "Start by {day}"
+}
+
+test "a line that can't keep up says so, and points to the step that fails" {
+  (label, text, loss) = each(("Sprinkler rate", "0.2", "0.27"), ("Reaches the soil", "50", "0.16"))
+  tab = open_tab("/")
+  enter(tab, label, text)
+  expect tab.texts(css(".verdict")) == ["The line can't keep up whenever you start"]
+  expect tab.has_text(css(".reason"), "every strip loses {loss} in a round.")
+  expect tab.attribute("See step 13.", "href") == "#step-13"
+  expect tab.count(css(".fails")) == 1 and tab.is_visible(css("#step-13.fails"))
+}
+
+test "a slider sets its input, in the units that are showing" {
+  tab = open_tab("/")
+  tab.type("Root depth slider", "30")
+  expect tab.value("Root depth") == "3.00" and headline(tab) == "Start by Saturday, March 6"
+  tab.click("Millimeters")
+  tab.type("Root depth slider", "30")
+  expect tab.value("Root depth") == "1.50"
+}
+
+test "switching units never changes the date, even with not a drop to spare" {
+  tab = open_tab("/")
+
+  // This gives exactly five days to wait, and 0.91 m would give four.
+  enter(tab, "Root depth", "3")
+  before = tab.screen()
+  tab.click("Millimeters")
+  expect tab.value("Root depth") == "0.91" and headline(tab) == "Start by Saturday, March 6"
+  enter(tab, "Root depth", "0.910")
+  expect headline(tab) == "Start by Saturday, March 6"
+  tab.click("Inches")
+  expect tab.screen() == before
+}
+
+test "a figure that's still being typed keeps the units that it was typed in" {
+  tab = open_tab("/")
+  tab.type("Root depth", "3")
+  tab.click("Millimeters")
+  expect tab.value("Root depth") == "0.91"
+}
+
+test "a bad entry is refused, with the range to use" {
+  tab = open_tab("/")
+  enter(tab, "Root depth", each("48", "deep", ""))
+  expect tab.texts(role(:alert)) == ["Enter a number from 0.50 to 10.00 ft."]
+  expect tab.value("Root depth") == "4.00" and headline(tab) == "Start by Wednesday, March 10"
+  tab.type("Root depth slider", "30")
+  expect tab.count(role(:alert)) == 0
+}
+
+test "a date that's blank or out of range goes back to the last good one" {
+  tab = open_tab("/")
+  tab.type("Checked on", each("", "0020-03-01"))
+  tab.focus("Strips")
+  expect tab.value("Checked on") == "2027-03-01"
+}
+
+test "her own field keeps its date as the days pass" {
+  tab = open_tab("/")
+  enter(tab, "Hours between moves", "24")
+  for words in [
+    "at 6 am tomorrow",
+    "at 6 am today",
+    "That was yesterday.",
+    "That was 2 days ago.",
+  ] {
+    expect tab.texts(css(".verdict")) == ["Start by Tuesday, March 2 {words}"]
+    wait(24h)
+  }
+}
+
+test "going back to the example can be undone" {
+  tab = open_tab("/")
+  expect tab.is_disabled("Back to the example")
+  enter(tab, "Strips", "10")
+  tab.click("Back to the example")
+  expect tab.value("Strips") == "16"
+  tab.click("Undo")
+  expect tab.value("Strips") == "10"
+}
+
+test "two tabs don't lose each other's changes" {
+  (first, second) = (open_tab("/"), open_tab("/"))
+  second.type("Root depth", "3")
+  enter(first, "Strips", "10")
+  second.press("enter")
+  expect headline(first) == "Start by Tuesday, March 9" and headline(second) == headline(first)
+}
+
+test "saved figures that are out of range give way to the example" {
+  tab = open_tab("/")
+  enter(tab, "Strips", "10")
+  saved = tab.stored(:local, "settings") else ""
+  expect saved.contains(`"strips":10`)
+  tab.store(:local, "settings", saved.replace(`"strips":10`, `"strips":0`))
+  tab.reload()
+  expect tab.value("Strips") == "16"
+}

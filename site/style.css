@@ -10,6 +10,9 @@
   --rule: light-dark(#e0d7c1, #3a372f);
   --track: light-dark(#c4b898, #5a5548);
   --water: light-dark(#2c7fb3, #4a9fd4);
+  --lamp: light-dark(#ffd95e, #66500c);
+  --lamp-dim: light-dark(#fcecae, #3f3516);
+  --lamp-edge: light-dark(#a87900, #e5b93a);
   --stress: light-dark(#b23a17, #ff9770);
   --stress-wash: light-dark(#fbe9de, #38231b);
 }
@@ -18,6 +21,11 @@ body { background: var(--paper) }
 
 h1, h2 { font-family: var(--font-heading); letter-spacing: 0 }
 h2 { font-size: 1.35rem; font-weight: 600 }
+
+[data-glow] { transition: background-color 120ms, box-shadow 120ms }
+[data-glow="touched"] { box-shadow: 0 0 0 2px var(--lamp-edge) }
+[data-glow="source"] { background: var(--lamp); box-shadow: 0 2px var(--lamp-edge) }
+[data-glow="earlier_source"] { background: var(--lamp-dim) }
 
 input[type="range"] {
   appearance: none;

@@ -1,11 +1,13 @@
 // The date, or the reason why there isn't one.
 import ./calendar
+import ./chips { Chip }
 import ./notebook
+import ./step { Figure, Term }
 
 pub view Answer() {
   <div class="verdict" class.failing={notebook.start is none} role="status">
     if notebook.start is some(day) {
-      <h2>"Start by " {calendar.long_day(day)}</h2>
+      <h2>"Start by " <Chip term={Term { figure: :start, text: calendar.long_day(day) }}/></h2>
       <p class="when" class.danger={day <= notebook.today}>{countdown(day - notebook.today)}</p>
     } else {
       <h2>"The line can't keep up"</h2>
@@ -13,7 +15,11 @@ pub view Answer() {
     }
   </div>
   <div class="reason">
-    if notebook.sums.failure() is some(position) { <Failure position={position}/> }
+    if notebook.sums.failure() is some(position) {
+      <Failure position={position}/>
+    } else {
+      <Summary/>
+    }
   </div>
 }
 
@@ -31,4 +37,20 @@ view Failure(position: Size) {
     "{notebook.sums.steps[position].problem else ""} "
     <a href="#step-{position + 1}">"See step {position + 1}."</a>
   </p>
+}
+
+view Summary() {
+  <p>
+    "The last strip has water for " <Quoted figure={:hours_of_water}/> ", until "
+    <Quoted figure={:runs_short_at}/> ". The line needs " <Quoted figure={:trip}/> " to get there"
+    if notebook.entered.sundays_off { ", not counting Sundays." } else { "." }
+    if notebook.sums.term(:start)?.text != notebook.sums.term(:last_day)?.text {
+      " It starts sooner than that calls for, to last through a long round later."
+    }
+    " " <a href="#step-1">"See the working."</a>
+  </p>
+}
+
+view Quoted(figure: Figure) {
+  if notebook.sums.term(figure) is some(term) { <Chip term={term}/> }
 }

@@ -2,10 +2,11 @@ import widgets/toasts
 import ./answer { Answer }
 import ./inputs { Inputs, UnitSwitch }
 import ./notebook
+import ./spotlight
 import ./sums { Sums }
 
 view Page() {
-  <div class="page">
+  <div class="page" on.keydown.escape={spotlight.clear()}>
     <header class="masthead">
       <h1>"Water for the Last Strip"</h1>
       <p>"One sprinkler line, moved a strip at a time. How late can you start it?"</p>

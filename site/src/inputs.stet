@@ -3,6 +3,7 @@ import time
 import ./calendar
 import ./field { Input }
 import ./notebook
+import ./spotlight
 import ./units { Units }
 
 // The date's slider reaches this far on each side of today. Any other date can be typed.
@@ -13,7 +14,7 @@ pub view Inputs() {
     <Group title="Soil" inputs={[:storage, :fullness, :checked_on]}/>
     <Group title="Hay" inputs={[:root_depth, :daily_use, :allowance]}/>
     <Group title="Sprinkler line" inputs={[:rate, :efficiency, :set_hours, :move_minutes, :strips]}>
-      <label class="entry rest">
+      <label class="entry rest" data-glow={spotlight.glow(:sundays_off).name}>
         "Sundays off"
         <input
           type="checkbox"
@@ -65,7 +66,7 @@ view Entry(input: Input) {
     if wanted is some(accepted) { notebook.set(input, accepted) }
   }
 
-  <div class="entry">
+  <div class="entry" data-glow={spotlight.glow(:input(input)).name}>
     <label for="entry-{input.name}">{input.label}</label>
     if input == :checked_on {
       <DateField/>

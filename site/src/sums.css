@@ -1,8 +1,10 @@
 .working {
   display: grid;
   grid-template-columns: repeat(auto-fit, minmax(min(100%, 24rem), 1fr));
-  gap: 2rem;
+  gap: 0.75rem 2rem;
 }
+
+.hint { grid-column: 1 / -1; color: var(--muted-foreground) }
 
 ol { margin: 0.5rem 0 0; padding: 0; list-style: none }
 

@@ -1,9 +1,11 @@
 // The working, in two columns of numbered steps.
+import ./chips { Chip }
 import ./notebook
 import ./step { Step }
 
 pub view Sums() {
   <section class="working" aria-label="The working">
+    <p class="hint">"Touch a result to light up the figures that it came from."</p>
     <Part title="Back from the last strip" from={0} to={notebook.sums.checks_from}/>
     <Part
       title="Can the line keep up?"
@@ -32,10 +34,10 @@ view Sum(number: Int, shown: Step) {
       for index, piece in shown.sum key index {
         match piece {
           :words(words) => "{words}"
-          :term(term) => "{term.text}"
+          :term(term) => <Chip term={term}/>
         }
       }
-      <span class="outcome">" {shown.sign()} " {shown.outcome.text}</span>
+      <span class="outcome">" {shown.sign()} " <Chip term={shown.outcome}/></span>
     </p>
     if shown.problem is some(problem) {
       <p class="problem"><strong>"This step fails. "</strong> {problem}</p>

@@ -17,3 +17,15 @@ button.chip {
   text-decoration: underline dotted var(--track) 2px;
   text-underline-offset: 0.25em;
 }
+
+/* A finger that moves up or down still scrolls the page. */
+.handle {
+  color: var(--primary-text);
+  cursor: ew-resize;
+  text-decoration: underline dashed 1.5px;
+  text-underline-offset: 0.25em;
+  touch-action: pan-y;
+  user-select: none;
+}
+
+.handle:hover, .handle:active { box-shadow: 0 0 0 1.5px var(--water) }

@@ -1,8 +1,20 @@
-// A figure in the working, which lights up its sources when it's touched.
+// A figure in the working. A result lights up its sources, and an input can be dragged.
+import ./field { Input }
+import ./notebook
 import ./spotlight
 import ./step { Term }
 
+const pixels_per_step = 8.0
+
 pub view Chip(term: Term) {
+  if term.figure is :input(input) {
+    <Handle input={input} text={term.text}/>
+  } else {
+    <Outcome term={term}/>
+  }
+}
+
+view Outcome(term: Term) {
   <button
     class="plain chip"
     data-glow={spotlight.glow(term.figure).name}
@@ -13,4 +25,61 @@ pub view Chip(term: Term) {
   >
     {term.text}
   </button>
+}
+
+// Where a drag began, and what the input was then.
+data Grip { pointer: Int, x: F64, amount: Int }
+
+view Handle(input: Input, text: Str) {
+  live amount = notebook.entered.get(input)
+  live scale = notebook.shown_in.scale(input)
+  var grip: Grip? = none
+
+  fn take_hold(press: PointerEvent) {
+    if press.button != 0 or @grip is not none { return }
+    @grip = Grip { pointer: press.id, x: press.client_x, amount: @amount }
+  }
+
+  fn follow(move: PointerEvent) {
+    held = @grip else return
+    if move.id != held.pointer { return }
+    steps = ((move.client_x - held.x) / pixels_per_step).round().to_int() else return
+    notebook.set(input, @scale.nudged(held.amount, steps))
+  }
+
+  fn cancel() {
+    held = @grip else return
+    @grip = none
+    notebook.set(input, held.amount)
+  }
+
+  fn step_by_key(press: KeyEvent) {
+    wanted = match press.key {
+      "ArrowRight" | "ArrowUp" => @scale.nudged(@amount, 1)
+      "ArrowLeft" | "ArrowDown" => @scale.nudged(@amount, -1)
+      else => return
+    }
+
+    press.prevent_default()
+    notebook.set(input, wanted)
+  }
+
+  <span
+    class="chip handle"
+    role="slider"
+    tabindex="0"
+    aria-label="Drag {input.label.lower_ascii()}"
+    aria-valuemin={@scale.ticks(input.least)}
+    aria-valuemax={@scale.ticks(input.most)}
+    aria-valuenow={@scale.ticks(@amount)}
+    aria-valuetext={text}
+    data-glow={spotlight.glow(:input(input)).name}
+    on.pointerdown={take_hold(event)}
+    on.pointermove={follow(event)}
+    on.pointerup={@grip = none}
+    on.pointercancel={cancel()}
+    on.keydown={if event.key == "Escape" { cancel() } else { step_by_key(event) }}
+  >
+    {text}
+  </span>
 }

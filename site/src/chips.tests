@@ -1,4 +1,5 @@
 import test_tabs { BrowserTab, css, open_tab }
+import ./inputs { headline }
 
 with test_tabs
 
@@ -28,4 +29,46 @@ test "the date comes from every input" {
   tab.click("Sundays off")
   tab.hover(css(".verdict .chip"))
   expect tab.count(css(".entry[data-glow$=source]")) == 12
+}
+
+const roots = "Drag root depth"
+
+test "dragging a figure in the working moves the date, until it's let go" {
+  tab = open_tab("/")
+  tab.point_at(roots, 10.0, 10.0)
+  tab.pointer_down()
+  tab.point_at(roots, 90.0, 10.0)
+  expect tab.value("Root depth") == "5.00" and headline(tab) == "Start by Sunday, March 14"
+  tab.pointer_up()
+  tab.point_at(roots, 30.0, 10.0)
+  expect tab.value("Root depth") == "5.00"
+}
+
+test "a drag that's brought back or escaped leaves the exact figure" {
+  tab = open_tab("/")
+  tab.click("Millimeters")
+  tab.point_at(roots, 10.0, 10.0)
+  tab.pointer_down()
+  tab.point_at(roots, 26.0, 10.0)
+  expect tab.value("Root depth") == "1.30"
+  if each(true, false) { tab.point_at(roots, 11.0, 10.0) } else { tab.press("escape") }
+  tab.pointer_up()
+  tab.click("Inches")
+  expect tab.texts(css("#step-1 .sum")) == ["2.00 in/ft × 4.00 ft = 8.00 in"]
+}
+
+test "a touch that's interrupted puts the figure back" {
+  tab = open_tab("/")
+  tab.finger_down(roots, 10.0, 10.0)
+  tab.finger_move(roots, 90.0, 10.0)
+  expect tab.value("Root depth") == "5.00"
+  tab.cancel_touch()
+  expect tab.value("Root depth") == "4.00"
+}
+
+test "the arrow keys move a figure, even the date" {
+  tab = open_tab("/")
+  tab.press_in(roots, "left")
+  tab.press_in("Drag checked on", "right")
+  expect tab.value("Root depth") == "3.90" and tab.value("Checked on") == "2027-03-02"
 }

@@ -5,7 +5,9 @@ import ./step { Step }
 
 pub view Sums() {
   <section class="working" aria-label="The working">
-    <p class="hint">"Touch a result to light up the figures that it came from."</p>
+    <p class="hint">
+      "Touch a result to light up the figures that it came from. Drag a blue figure sideways to change it."
+    </p>
     <Part title="Back from the last strip" from={0} to={notebook.sums.checks_from}/>
     <Part
       title="Can the line keep up?"

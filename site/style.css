@@ -19,6 +19,7 @@
 
 body { background: var(--paper) }
 
+h1, h2, p { margin: 0 }
 h1, h2 { font-family: var(--font-heading); letter-spacing: 0 }
 h2 { font-size: 1.35rem; font-weight: 600 }
 
@@ -28,27 +29,14 @@ h2 { font-size: 1.35rem; font-weight: 600 }
 [data-glow="earlier_source"] { background: var(--lamp-dim) }
 
 input[type="range"] {
-  appearance: none;
   width: 100%;
   height: 1.15rem;
   min-height: 0;
   margin: 0;
-  background: linear-gradient(var(--track) 0 0) center / 100% 3px no-repeat;
   cursor: ew-resize;
-  touch-action: pan-y;
 
-  @media (pointer: coarse) { height: 1.9rem; font-size: 1.3rem }
+  @media (pointer: coarse) { height: 1.9rem }
 }
-
-input::-webkit-slider-thumb {
-  appearance: none;
-  width: 1em;
-  height: 1em;
-  border-radius: 50%;
-  background: var(--water);
-}
-
-input::-moz-range-thumb { width: 1em; height: 1em; border: 0; background: var(--water) }
 
 .page {
   display: grid;

@@ -1,5 +1,6 @@
 import widgets/toasts
 import ./answer { Answer }
+import ./gauges { Gauges }
 import ./inputs { Inputs, UnitSwitch }
 import ./notebook
 import ./spotlight
@@ -18,6 +19,7 @@ view Page() {
     <Inputs/>
     <main>
       <Answer/>
+      <Gauges/>
       <Sums/>
       <Assumptions/>
     </main>

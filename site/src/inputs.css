@@ -31,7 +31,7 @@ legend {
 }
 
 label { font-weight: 400 }
-.rest { padding-block: 0.35rem }
+.rest { display: flex; justify-content: space-between; padding-block: 0.35rem }
 .amount { display: flex; align-items: baseline; gap: 0.3rem }
 .unit { width: 2.8rem; color: var(--muted-foreground); font-size: 0.8rem }
 

@@ -24,6 +24,11 @@ pub type Figure =
   | longest_use
   | margin
   | start
+  | arrival
+  | irrigation
+  | crop_use
+  | drainage
+  | remaining
 
 // A figure as it's written.
 pub data Term { figure: Figure, text: Text, is_exact: Bool = true }

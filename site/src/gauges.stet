@@ -1,0 +1,142 @@
+// A slice through the field, with a gauge in each strip.
+import icons { Icon }
+import widgets/list_keys
+import ./calendar
+import ./chips { Chip }
+import ./line { day_of }
+import ./notebook
+import ./planner { rounds_to_check }
+import ./readings { Printed, Reading }
+import ./scenery { Hay, WheelLine }
+import ./step { Figure, Term }
+import ./survey
+
+pub view Gauges() {
+  <section class="field">
+    <header>
+      <h2>"Each strip, on the day the line reaches it"</h2>
+      <Rounds/>
+    </header>
+    <div class="slice">
+      <Levels/>
+      <div class="strips" role="radiogroup" aria-label="Gauges" on.keydown={move_by_key(event)}>
+        for reading in survey.strips { <Gauge reading={reading}/> }
+      </div>
+    </div>
+    <ul class="legend">
+      <li><span class="water"></span>"Water on arrival"</li>
+      <li><span class="refill"></span>"What the set adds"</li>
+      <li><span class="deficit"></span>"Short of the stress line"</li>
+    </ul>
+    <Readout reading={survey.chosen}/>
+  </section>
+}
+
+fn move_by_key(press: KeyEvent) {
+  move = list_keys.move_for(press.key, :row) else return
+  strip = list_keys.item_after(move, survey.chosen.strip, survey.strips.size, :stop, _ => true)
+    else return
+  press.prevent_default()
+  survey.choose(strip)
+  Window.focus("gauge-{strip + 1}")
+}
+
+// How far up a gauge this much water comes.
+fn percent(water: Int) -> F64 { 100.0 * F64(water) / F64(survey.soil.capacity) }
+
+view Rounds() {
+  <div class="rounds">
+    <button
+      class="ghost icon small"
+      aria-label="Earlier round"
+      disabled={survey.round == 0}
+      on.click={survey.show_round(survey.round - 1)}
+    >
+      <Icon name={icons.chevron_left}/>
+    </button>
+    <span>"Round {survey.round + 1}"</span>
+    <button
+      class="ghost icon small"
+      aria-label="Later round"
+      disabled={survey.round + 1 == rounds_to_check}
+      on.click={survey.show_round(survey.round + 1)}
+    >
+      <Icon name={icons.chevron_right}/>
+    </button>
+  </div>
+}
+
+view Levels() {
+  <div class="levels">
+    <p class="full"><span>"Full " <b>{notebook.shown_in.water(survey.soil.capacity)}</b></span></p>
+    <p class="stress-line" style.bottom="{percent(survey.soil.stress_line)}%">
+      <span>"Stress " <b>{notebook.shown_in.water(survey.soil.stress_line)}</b></span>
+    </p>
+  </div>
+}
+
+view Gauge(reading: Reading) {
+  left = reading.found.remaining
+  deficit = max(0, survey.soil.stress_line - left)
+  day = day_of(reading.arrival)
+  is_chosen = reading.strip == survey.chosen.strip
+
+  <button
+    id="gauge-{reading.strip + 1}"
+    class="plain gauge"
+    class.short={deficit > 0}
+    role="radio"
+    aria-checked={is_chosen}
+    tabindex={if is_chosen { 0 } else { -1 }}
+    aria-label="Strip {reading.strip + 1}, {calendar.short_day(day)}, {standing(left)}"
+    on.click={survey.choose(reading.strip)}
+  >
+    <span class="sky">
+      if is_chosen { <WheelLine/> }
+      <Hay strip={reading.strip} is_stressed={deficit > 0}/>
+    </span>
+    <span class="soil">
+      <span class="tube">
+        <span class="refill" style.height="{percent(reading.watered.remaining)}%"></span>
+        <span class="deficit" style.height="{percent(left + deficit)}%"></span>
+        <span class="water" style.height="{percent(left)}%"></span>
+      </span>
+    </span>
+    <span class="left">{notebook.shown_in.water_scale().number(left)}</span>
+    <span class="strip-number">"{reading.strip + 1}"</span>
+    <span class="day">"{calendar.short_weekday(day)} {calendar.to_date(day).day}"</span>
+  </button>
+}
+
+fn standing(water: Int) -> Text {
+  spare = water - survey.soil.stress_line
+  if spare == 0 { return "right on the stress line" }
+  side = if spare > 0 { "above" } else { "below" }
+  "{notebook.shown_in.gap(spare.abs())} {side} the stress line"
+}
+
+view Readout(reading: Reading) {
+  account = Printed(reading.found, notebook.shown_in)
+
+  <div class="readout">
+    <p>
+      "The line reaches " <b>"strip {reading.strip + 1}"</b> " on "
+      <Chip term={Term { figure: :arrival, text: calendar.day_and_time(reading.arrival) }}/>
+      " and finds it "
+      <span class.short={reading.found.remaining < survey.soil.stress_line}>
+        "{standing(reading.found.remaining)}."
+      </span>
+    </p>
+    <p class="muted">
+      <Depth figure={:starting_water} water={account.starting}/> " at the check + "
+      <Depth figure={:irrigation} water={account.irrigation}/> " irrigation − "
+      <Depth figure={:crop_use} water={account.crop_use}/> " crop use − "
+      <Depth figure={:drainage} water={account.drainage}/> " drainage = "
+      <Depth figure={:remaining} water={account.remaining}/>
+    </p>
+  </div>
+}
+
+view Depth(figure: Figure, water: Int) {
+  <Chip term={Term { figure, text: notebook.shown_in.water(water) }}/>
+}

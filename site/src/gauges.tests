@@ -1,0 +1,57 @@
+import test_tabs { BrowserTab, css, open_tab }
+import ./inputs { enter }
+
+with test_tabs
+
+// The percentage in an element's style.
+pub fn level(tab: BrowserTab, selector: Str) -> F64? {
+  style = try tab.attribute(css(selector), "style")
+  (_, after) = style.cut(':')
+  (try after).cut('%').0.trim().to_float()
+}
+
+test "each gauge shows its strip on the day that the line reaches it" {
+  tab = open_tab("/")
+  expect tab.texts(css(".gauge .left")).join(" ")
+    == "5.44 5.32 5.20 5.08 4.96 4.84 4.72 4.60 4.48 4.36 4.24 4.12 4.00 3.88 3.76 3.64"
+  expect tab.texts(css(".gauge .day"))[..3] == ["Wed 10", "Wed 10", "Thu 11"]
+  expect level(tab, "#gauge-1 .water") == 68.0 and level(tab, "#gauge-1 .refill") == 100.0
+  expect level(tab, "#gauge-16 .water") == 45.5 and level(tab, "#gauge-16 .refill") == 78.5
+  expect level(tab, ".levels .stress-line") == 45.0
+  expect tab.texts(css(".levels span")) == ["Full 8.00 in", "Stress 3.60 in"]
+  expect tab.count(css(".gauge.short")) == 0
+  expect tab.texts(css(".readout p")) == [
+    "The line reaches strip 16 on Wed, Mar 17, 6 pm and finds it 0.04 in above the stress line.",
+    "7.60 in at the check + 0.00 in irrigation − 3.96 in crop use − 0.00 in drainage = 3.64 in",
+  ]
+}
+
+test "another strip and another round can be read" {
+  tab = open_tab("/")
+  tab.click(css("#gauge-2"))
+  tab.press("left")
+  expect tab.is_focused(css("#gauge-1"))
+  tab.click("Later round")
+  expect tab.texts(css(".readout p")) == [
+    "The line reaches strip 1 on Thu, Mar 18, 6 am and finds it 2.48 in above the stress line.",
+    "7.60 in at the check + 2.64 in irrigation − 4.08 in crop use − 0.08 in drainage = 6.08 in",
+  ]
+  tab.hover(css(".readout .chip", text: "6.08 in"))
+  expect tab.texts(css(".readout [data-glow=source]"))
+    == ["7.60 in", "2.64 in", "4.08 in", "0.08 in"]
+}
+
+test "a chosen strip that's taken away gives way to the last" {
+  tab = open_tab("/")
+  tab.click(css("#gauge-12"))
+  enter(tab, "Strips", "4")
+  expect tab.count(css(".gauge")) == 4 and tab.texts(css(".readout b")) == ["strip 4"]
+}
+
+test "when it's too late, the gauges show which strips go short even if she starts at once" {
+  tab = open_tab("/")
+  enter(tab, "Soil moisture", "60")
+  expect tab.texts(css(".gauge.short .strip-number")) == ["12", "13", "14", "15", "16"]
+  expect tab.name_of(css("#gauge-11")) == "Strip 11, Sat, Mar 6, right on the stress line"
+  expect level(tab, "#gauge-16 .water") == 37.5 and level(tab, "#gauge-16 .deficit") == 45.0
+}

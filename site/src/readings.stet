@@ -1,0 +1,44 @@
+// What the gauges and the accounts show for each strip.
+import ./ledger { Ledger }
+import ./model { Model, visit_hour, water_on_arrival }
+import ./units { Units }
+
+// A strip's account as the line reaches it, and again once that set is counted.
+pub data Reading { key strip: Size, arrival: Int, found: Ledger, watered: Ledger }
+
+pub fn Reading.new(soil: Model, start: Int, strip: Size, round: Size) -> Reading {
+  require start >= soil.checked_on
+  claim result.arrival == visit_hour(soil.line, start, strip, round)
+  claim result.found.remaining == water_on_arrival(soil, start, strip, round)
+
+  found = soil.ledger_on_arrival(start, strip, round)
+  var watered = found
+  watered.irrigate(soil.set_water)
+  Reading { strip, arrival: soil.line.arrival(start, strip, round), found, watered }
+}
+
+// A ledger that's been rounded to be printed.
+pub data Printed { starting: Int, irrigation: Int, crop_use: Int, drainage: Int, remaining: Int }
+
+// Rounding each entry by itself could leave a row that's out by one in its last digit. So the
+// running balance is rounded, and the entries are its differences.
+pub fn Printed.new(account: Ledger, shown_in: Units) -> Printed {
+  claim result.starting + result.irrigation - result.crop_use - result.drainage == result.remaining
+  spec tick = shown_in.water_scale().tick
+  claim (result.irrigation - account.irrigation).abs() < tick
+  claim (result.crop_use - account.crop_use).abs() < tick
+  claim (result.drainage - account.drainage).abs() < tick
+
+  scale = shown_in.water_scale()
+  starting = scale.rounded(account.starting)
+  watered = scale.rounded(account.starting + account.irrigation)
+  grown = scale.rounded(account.starting + account.irrigation - account.crop_use)
+  remaining = scale.rounded(account.remaining)
+  Printed {
+    starting,
+    irrigation: watered - starting,
+    crop_use: watered - grown,
+    drainage: grown - remaining,
+    remaining,
+  }
+}

@@ -80,5 +80,6 @@ main > section + section { margin-top: 2.25rem }
 @media (width < 60rem) {
   .page { display: flex; flex-direction: column; align-items: stretch; padding-inline: 0.75rem }
   .masthead { order: -3 }
+  .field { order: -1 }
   main { display: contents }
 }

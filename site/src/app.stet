@@ -5,6 +5,7 @@ import ./inputs { Inputs, UnitSwitch }
 import ./notebook
 import ./spotlight
 import ./sums { Sums }
+import ./what_if { WhatIf }
 
 view Page() {
   <div class="page" on.keydown.escape={spotlight.clear()}>
@@ -19,7 +20,7 @@ view Page() {
     <Inputs/>
     <main>
       <Answer/>
-      <Gauges/>
+      <Gauges><WhatIf/></Gauges>
       <Sums/>
       <Assumptions/>
     </main>

@@ -63,6 +63,7 @@ header { display: flex; flex-wrap: wrap; align-items: center; justify-content: s
 .water { background: var(--water) }
 .refill { background: repeating-linear-gradient(135deg, #4a9fd488 0 2px, #4a9fd422 2px 5px) }
 .deficit { background: #ec6334 }
+.planned { border-top: 2px solid var(--foreground) }
 
 .left { width: 100%; margin-top: -0.3rem; background: var(--earth); color: white; text-align: center }
 .short .left { background: #a8350f; font-weight: 700 }
@@ -107,6 +108,8 @@ header { display: flex; flex-wrap: wrap; align-items: center; justify-content: s
 
 .legend li { display: flex; align-items: center; gap: 0.35rem; margin: 0 }
 .legend span { width: 0.75rem; height: 0.75rem; border-radius: 3px }
+.legend .planned { height: 0; border-radius: 0 }
+.legend button { color: var(--stress); font-size: inherit; text-decoration: underline }
 .readout { line-height: 1.7 }
 
 @media (prefers-reduced-motion: no-preference) {

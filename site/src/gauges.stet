@@ -11,7 +11,7 @@ import ./scenery { Hay, WheelLine }
 import ./step { Figure, Term }
 import ./survey
 
-pub view Gauges() {
+pub view Gauges(children: view()) {
   <section class="field">
     <header>
       <h2>"Each strip, on the day the line reaches it"</h2>
@@ -23,12 +23,9 @@ pub view Gauges() {
         for reading in survey.strips { <Gauge reading={reading}/> }
       </div>
     </div>
-    <ul class="legend">
-      <li><span class="water"></span>"Water on arrival"</li>
-      <li><span class="refill"></span>"What the set adds"</li>
-      <li><span class="deficit"></span>"Short of the stress line"</li>
-    </ul>
+    <Legend/>
     <Readout reading={survey.chosen}/>
+    children()
   </section>
 }
 
@@ -66,6 +63,22 @@ view Rounds() {
   </div>
 }
 
+view Legend() {
+  <ul class="legend">
+    <li><span class="water"></span>"Water on arrival"</li>
+    <li><span class="refill"></span>"What the set adds"</li>
+    <li><span class="deficit"></span>"Short of the stress line"</li>
+    if survey.is_trying { <li><span class="planned"></span>"As planned"</li> }
+    if survey.shortfall is some(first) and first.round > survey.round {
+      <li>
+        <button class="link" on.click={survey.show_round(first.round)}>
+          "A strip first runs short in round {first.round + 1}"
+        </button>
+      </li>
+    }
+  </ul>
+}
+
 view Levels() {
   <div class="levels">
     <p class="full"><span>"Full " <b>{notebook.shown_in.water(survey.soil.capacity)}</b></span></p>
@@ -100,6 +113,10 @@ view Gauge(reading: Reading) {
         <span class="refill" style.height="{percent(reading.watered.remaining)}%"></span>
         <span class="deficit" style.height="{percent(left + deficit)}%"></span>
         <span class="water" style.height="{percent(left)}%"></span>
+        if survey.is_trying {
+          planned = survey.as_planned(reading.strip).found.remaining
+          <span class="planned" style.height="{percent(planned)}%"></span>
+        }
       </span>
     </span>
     <span class="left">{notebook.shown_in.water_scale().number(left)}</span>
@@ -108,7 +125,7 @@ view Gauge(reading: Reading) {
   </button>
 }
 
-fn standing(water: Int) -> Text {
+pub fn standing(water: Int) -> Text {
   spare = water - survey.soil.stress_line
   if spare == 0 { return "right on the stress line" }
   side = if spare > 0 { "above" } else { "below" }

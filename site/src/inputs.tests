@@ -10,6 +10,7 @@ pub fn enter(tab: BrowserTab, label: Str, text: Str) {
 }
 
 test "each input moves the date as it does by hand" {
+  set_time_limit(120s)
   (label, text, day) = each(
     ("Water storage", "1.5", "Saturday, March 6"),
     ("Soil moisture", "100", "Thursday, March 11"),

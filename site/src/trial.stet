@@ -1,0 +1,17 @@
+// A change that's tried on the gauges while the plan, and its start day, stay as they were.
+import ./field { Field }
+
+pub data Trial { hours_longer: Int = 0, sundays_off: Bool = false, days_later: Int = 0 }
+
+pub fn Trial.applied_to(self, plan: Field) -> Field {
+  longer = plan.changed(:set_hours, plan.set_hours + @hours_longer)
+  Field { ..longer, sundays_off: plan.sundays_off or @sundays_off }
+}
+
+// The line can't start before the soil was checked, or on a Sunday off.
+pub fn Trial.start(self, plan: Field, planned: Int) -> Int {
+  claim result >= plan.checked_on
+
+  day = max(planned + @days_later, plan.checked_on)
+  if @applied_to(plan).model().line.works_on(day) { day } else { day + 1 }
+}

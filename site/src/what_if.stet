@@ -1,0 +1,108 @@
+// Tries longer sets, Sundays off or another start day, and says what that costs the last strip.
+import ./calendar { days_and_hours, short_day }
+import ./field { Input }
+import ./gauges { standing }
+import ./notebook
+import ./planner
+import ./survey
+import ./trial { Trial }
+
+// How far the sliders reach from the plan.
+const most_hours_longer = 12
+const most_days_moved = 10
+
+pub view WhatIf() {
+  <div class="what-if" role="group" aria-label="What if">
+    <div class="controls">
+      <h2>"What if…"</h2>
+      <LongerSets/>
+      <OtherStart/>
+      <label class="rest">
+        <input
+          type="checkbox"
+          role="switch"
+          checked={survey.tried_field.sundays_off}
+          disabled={notebook.entered.sundays_off}
+          on.change={survey.try_out(Trial { ..survey.tried, sundays_off: checked })}
+        />
+        "I take Sundays off"
+      </label>
+    </div>
+    <div class="cost">
+      <p role="status">
+        if survey.is_trying {
+          "{cost_to_last_strip()} {cost_in_days()}"
+        } else {
+          <span class="muted">"Try one, and watch the last strip. Your plan stays as it is."</span>
+        }
+      </p>
+      <button
+        class="small"
+        disabled={survey.tried_field == notebook.entered}
+        on.click={survey.adopt_trial()}
+      >
+        "Make it my plan"
+      </button>
+      <button
+        class="ghost small"
+        disabled={not survey.is_trying}
+        on.click={survey.try_out(Trial {})}
+      >
+        "Put it back"
+      </button>
+    </div>
+  </div>
+}
+
+view LongerSets() {
+  planned = notebook.entered.set_hours
+
+  <label>
+    <span>"I move the line every " <b>"{survey.tried_field.set_hours} h"</b></span>
+    <input
+      type="range"
+      aria-label="Try longer sets"
+      min={planned}
+      max={min(planned + most_hours_longer, Input.set_hours.most)}
+      value={survey.tried_field.set_hours}
+      on.input={survey.try_out(Trial { ..survey.tried, hours_longer: value - planned })}
+    />
+  </label>
+}
+
+view OtherStart() {
+  earliest = max(-most_days_moved, notebook.entered.checked_on - survey.planned_start)
+
+  <label>
+    <span>"I start on " <b>{short_day(survey.start)}</b></span>
+    <input
+      type="range"
+      aria-label="Try another start"
+      aria-valuetext={short_day(survey.start)}
+      min={earliest}
+      max={most_days_moved}
+      value={max(earliest, survey.tried.days_later)}
+      on.input={survey.try_out(Trial { ..survey.tried, days_later: value })}
+    />
+  </label>
+}
+
+fn cost_to_last_strip() -> Text {
+  last = survey.strips[survey.last_strip]
+  delay = last.arrival - survey.as_planned(last.strip).arrival
+  wait = match delay {
+    0 => "no longer"
+    else => "{days_and_hours(delay.abs())} {if delay > 0 { "longer" } else { "less" }}"
+  }
+
+  turn = if survey.round == 0 { "" } else { " for round {survey.round + 1}" }
+  "The last strip waits {wait}{turn}, and is found {standing(last.found.remaining)}."
+}
+
+fn cost_in_days() -> Text {
+  latest =
+    planner.latest_start(survey.soil) else return "The line couldn't keep up, whenever you started."
+
+  if latest == notebook.start { return "The latest start is still {short_day(latest)}." }
+  "You'd have to start by {short_day(latest)}."
+}

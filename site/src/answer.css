@@ -23,6 +23,8 @@ h2 {
 /* It keeps its height, so that the page doesn't jump when a drag turns a date into a failure. */
 .reason { min-height: 3.9rem; margin-bottom: 0.5rem; line-height: 1.8 }
 
+.remedies { display: flex; flex-wrap: wrap; align-items: center; gap: 0.25rem 0.5rem }
+
 @media (width < 60rem) {
   .verdict, .reason { order: -2 }
   .verdict { flex-direction: column }

@@ -2,6 +2,7 @@
 import ./calendar
 import ./chips { Chip }
 import ./notebook
+import ./remedies
 import ./step { Figure, Term }
 
 pub view Answer() {
@@ -36,6 +37,28 @@ view Failure(position: Size) {
   <p>
     "{notebook.sums.steps[position].problem else ""} "
     <a href="#step-{position + 1}">"See step {position + 1}."</a>
+  </p>
+  <Remedies/>
+}
+
+view Remedies() {
+  live found = remedies.find(notebook.entered, notebook.shown_in)
+  live sundays_help = remedies.would_sundays_help(notebook.entered)
+
+  <p class="remedies">
+    if @found.is_empty() and not @sundays_help {
+      "No one change to the line would be enough. Start as soon as you can."
+    } else {
+      "Any one of these would do:"
+    }
+    if @sundays_help {
+      <button class="small" on.click={notebook.set_sundays_off(false)}>"Work on Sundays"</button>
+    }
+    for remedy in @found {
+      <button class="small" on.click={notebook.set(remedy.input, remedy.amount)}>
+        {remedy.label}
+      </button>
+    }
   </p>
 }
 

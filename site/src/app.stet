@@ -1,4 +1,5 @@
 import widgets/toasts
+import ./accounts { Accounts }
 import ./answer { Answer }
 import ./gauges { Gauges }
 import ./inputs { Inputs, UnitSwitch }
@@ -22,6 +23,7 @@ view Page() {
       <Answer/>
       <Gauges><WhatIf/></Gauges>
       <Sums/>
+      <Accounts/>
       <Assumptions/>
     </main>
     <toasts.ToastList/>

@@ -1,4 +1,5 @@
 // What the gauges and the accounts show for each strip.
+import fields
 import ./ledger { Ledger }
 import ./model { Model, visit_hour, water_on_arrival }
 import ./units { Units }
@@ -19,6 +20,7 @@ pub fn Reading.new(soil: Model, start: Int, strip: Size, round: Size) -> Reading
 
 // A ledger that's been rounded to be printed.
 pub data Printed { starting: Int, irrigation: Int, crop_use: Int, drainage: Int, remaining: Int }
+pub Printed is fields.Fields
 
 // Rounding each entry by itself could leave a row that's out by one in its last digit. So the
 // running balance is rounded, and the entries are its differences.

@@ -1,0 +1,53 @@
+// The table of every strip's water balance.
+import fields
+import extra/data_table
+import ./calendar
+import ./notebook
+import ./readings { Printed, Reading }
+import ./survey
+
+pub data Account { strip: Int, arrival: Int, water: Printed }
+pub Account is fields.Fields
+
+pub view Accounts() {
+  live columns = [
+    data_table.column("strip", "Strip"),
+    data_table.column("arrival", "Line arrives"),
+    data_table.column("water.starting", "Starting water"),
+    data_table.column("water.irrigation", "+ Irrigation"),
+    data_table.column("water.crop_use", "− Crop use"),
+    data_table.column("water.drainage", "− Drainage"),
+    data_table.column("water.remaining", "= Remains"),
+  ]
+  live rows = survey.strips.map(reading => Account {
+    strip: reading.strip + 1,
+    arrival: reading.arrival,
+    water: Printed(reading.watered, notebook.shown_in),
+  })
+
+  live table = data_table.table(@rows, row => "{row.strip}", @columns, is_paged: false)
+
+  <section class="accounts">
+    <h2>"Where the water goes"</h2>
+    <p class="muted">
+      "Each strip's account, from the soil check until its set in round {survey.round + 1} has been counted."
+      if survey.is_trying { " This includes the change that you're trying." }
+    </p>
+    <data_table.Table table={@table} label="Water balance" cards={false} class="balance pin-first">
+      view cell(row, column) { "{cell_text(row, column)}" }
+    </data_table.Table>
+  </section>
+}
+
+fn cell_text(row: Account, column: Str) -> Text {
+  match column {
+    "strip" => "{row.strip}"
+    "arrival" => calendar.day_and_time(row.arrival)
+    "water.starting" => notebook.shown_in.water(row.water.starting)
+    "water.irrigation" => notebook.shown_in.water(row.water.irrigation)
+    "water.crop_use" => notebook.shown_in.water(row.water.crop_use)
+    "water.drainage" => notebook.shown_in.water(row.water.drainage)
+    "water.remaining" => notebook.shown_in.water(row.water.remaining)
+    else => panic("the table has no such column")
+  }
+}

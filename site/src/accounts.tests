@@ -1,0 +1,19 @@
+import test_tabs { css, open_tab }
+
+with test_tabs
+
+test "every strip's account is listed, and follows the round and the units" {
+  tab = open_tab("/")
+  tab.hover(css(".balance"))
+  rows = tab.texts(css(".balance tbody tr:has(td + td)"))
+  expect rows.size == 16
+  expect rows[0] == "1 Wed, Mar 10, 6 am 7.60 in 2.64 in 2.16 in 0.08 in 8.00 in"
+  expect rows[15] == "16 Wed, Mar 17, 6 pm 7.60 in 2.64 in 3.96 in 0.00 in 6.28 in"
+
+  // Each rounded by itself, this row would be 193.0 + 134.1 − 149.4 − 0.0, which isn't 177.8.
+  tab.click("Later round")
+  tab.click("Millimeters")
+  tab.hover(css(".balance"))
+  expect tab.texts(css(".balance tbody tr:has(td + td)"))[15]
+    == "16 Thu, Mar 25, 6 pm 193.0 mm 134.2 mm 149.4 mm 0.0 mm 177.8 mm"
+}

@@ -1,6 +1,7 @@
 import widgets/toasts
 import ./accounts { Accounts }
 import ./answer { Answer }
+import ./chart { Chart }
 import ./gauges { Gauges }
 import ./inputs { Inputs, UnitSwitch }
 import ./notebook
@@ -23,6 +24,7 @@ view Page() {
       <Answer/>
       <Gauges><WhatIf/></Gauges>
       <Sums/>
+      <Chart/>
       <Accounts/>
       <Assumptions/>
     </main>

@@ -9,7 +9,7 @@ import ./planner { rounds_to_check }
 import ./readings { Printed, Reading }
 import ./scenery { Hay, WheelLine }
 import ./step { Figure, Term }
-import ./survey
+import ./survey { percent, standing }
 
 pub view Gauges(children: view()) {
   <section class="field">
@@ -37,9 +37,6 @@ fn move_by_key(press: KeyEvent) {
   survey.choose(strip)
   Window.focus("gauge-{strip + 1}")
 }
-
-// How far up a gauge this much water comes.
-fn percent(water: Int) -> F64 { 100.0 * F64(water) / F64(survey.soil.capacity) }
 
 view Rounds() {
   <div class="rounds">
@@ -123,13 +120,6 @@ view Gauge(reading: Reading) {
     <span class="strip-number">"{reading.strip + 1}"</span>
     <span class="day">"{calendar.short_weekday(day)} {calendar.to_date(day).day}"</span>
   </button>
-}
-
-pub fn standing(water: Int) -> Text {
-  spare = water - survey.soil.stress_line
-  if spare == 0 { return "right on the stress line" }
-  side = if spare > 0 { "above" } else { "below" }
-  "{notebook.shown_in.gap(spare.abs())} {side} the stress line"
 }
 
 view Readout(reading: Reading) {

@@ -28,6 +28,16 @@ pub fn as_planned(strip: Size) -> Reading {
   Reading(notebook.entered.model(), @planned_start, strip, @round)
 }
 
+// How far up a gauge this much water comes.
+pub fn percent(water: Int) -> F64 { 100.0 * F64(water) / F64(@soil.capacity) }
+
+pub fn standing(water: Int) -> Text {
+  spare = water - @soil.stress_line
+  if spare == 0 { return "right on the stress line" }
+  side = if spare > 0 { "above" } else { "below" }
+  "{notebook.shown_in.gap(spare.abs())} {side} the stress line"
+}
+
 pub fn choose(strip: Size) {
   @chosen_strip = if strip == @last_strip { none } else { strip }
 }

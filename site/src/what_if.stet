@@ -1,10 +1,9 @@
 // Tries longer sets, Sundays off or another start day, and says what that costs the last strip.
 import ./calendar { days_and_hours, short_day }
 import ./field { Input }
-import ./gauges { standing }
 import ./notebook
 import ./planner
-import ./survey
+import ./survey { standing }
 import ./trial { Trial }
 
 // How far the sliders reach from the plan.

@@ -1,0 +1,46 @@
+.plot {
+  position: relative;
+  height: 10rem;
+  margin: 1rem 2rem 5.5rem 0;
+  border-block: 1px solid var(--rule);
+  font-size: 0.75rem;
+}
+
+svg { display: block; width: 100%; height: 100%; overflow: visible }
+polygon { fill: var(--water); opacity: 0.16 }
+
+polyline {
+  fill: none;
+  stroke: var(--water);
+  stroke-linejoin: round;
+  stroke-width: 2;
+  vector-effect: non-scaling-stroke;
+}
+
+.stress, .visit { position: absolute; bottom: 0 }
+.stress { width: 100%; padding-left: 0.4rem; border-top: 1.5px dashed; color: var(--stress) }
+.visit { border-left: 1px solid var(--track); color: var(--primary-text) }
+.visit.short { color: var(--stress) }
+
+.visit::before {
+  content: "";
+  position: absolute;
+  top: -4px;
+  left: -5px;
+  width: 9px;
+  height: 9px;
+  border-radius: 50%;
+  background: currentColor;
+}
+
+.visit span {
+  position: absolute;
+  top: calc(100% + 0.25rem);
+  line-height: 1.35;
+  text-align: center;
+  translate: -50%;
+  white-space: nowrap;
+}
+
+/* The first visit can be at the very start, and its label needs room there. */
+@media (width < 60rem) { .plot { margin-inline: 1.25rem } }

@@ -1,0 +1,29 @@
+import test_tabs { css, open_tab }
+import ./inputs { enter }
+
+with test_tabs
+
+test "the chart follows the chosen strip through four rounds at a time" {
+  tab = open_tab("/")
+  expect tab.attribute(css(".plot polyline"), "points")
+    == "0.0,5.0 40.7,54.5 40.7,21.5 60.5,45.5 60.5,12.5 80.2,36.5 80.2,3.5 100.0,27.5 100.0,0.0"
+  expect tab.texts(css(".visit")) == [
+    "Round 1 Mar 17 3.64 in",
+    "Round 2 Mar 25 4.36 in",
+    "Round 3 Apr 2 5.08 in",
+    "Round 4 Apr 10 5.80 in",
+  ]
+  tab.click(css("#gauge-1"))
+  for _ in 0..5 { tab.click("Later round") }
+  expect tab.texts(css(".chart h2")) == ["Strip 1, round after round"]
+  expect tab.texts(css(".visit"))[0] == "Round 5 Apr 11 6.08 in"
+}
+
+test "a strip that dries out runs along the bottom" {
+  tab = open_tab("/")
+
+  // Its 0.80 in is gone after 80 of the chart's 756 hours, and the line comes after 180.
+  enter(tab, "Soil moisture", "10")
+  points = tab.attribute(css(".plot polyline"), "points") else ""
+  expect points.starts_with("0.0,90.0 10.6,100.0 23.8,100.0 23.8,67.0 ")
+}

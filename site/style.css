@@ -83,3 +83,8 @@ main > section + section { margin-top: 2.25rem }
   .field { order: -1 }
   main { display: contents }
 }
+
+/* Whatever takes the focus has to come clear of the date, which stays at the top. */
+html { scroll-padding-top: 5.5rem }
+
+@media print { .page { print-color-adjust: exact } }

@@ -1,4 +1,4 @@
-.balance { max-height: 46rem; margin-top: 0.75rem; background: var(--background) }
+.balance { max-height: 46rem; margin: 0.75rem 0 0; border-radius: 0.75rem; background: var(--background) }
 .accounts :global(td) { height: auto; padding-block: 0.3rem }
 .accounts :global(td:last-child) { font-weight: 600 }
 

@@ -11,8 +11,8 @@ pub Account is fields.Fields
 
 pub view Accounts() {
   live columns = [
-    data_table.column("strip", "Strip"),
-    data_table.column("arrival", "Line arrives"),
+    data_table.column("strip", "Strip", width: 72),
+    data_table.column("arrival", "Line arrives", width: 180),
     data_table.column("water.starting", "Starting water"),
     data_table.column("water.irrigation", "+ Irrigation"),
     data_table.column("water.crop_use", "− Crop use"),

@@ -9,6 +9,7 @@
   margin-inline: -0.75rem;
   padding: 0.5rem 0.75rem;
   background: var(--paper);
+  box-shadow: 0 6px 5px -1px var(--paper);
 }
 
 h2 {
@@ -21,7 +22,7 @@ h2 {
 .when:not(.danger) { color: var(--muted-foreground) }
 
 /* It keeps its height, so that the page doesn't jump when a drag turns a date into a failure. */
-.reason { min-height: 3.9rem; margin-bottom: 0.5rem; line-height: 1.8 }
+.reason { min-height: 3.9rem; margin-block: 0.25rem; line-height: 1.8 }
 
 .remedies { display: flex; flex-wrap: wrap; align-items: center; gap: 0.25rem 0.5rem }
 

@@ -72,6 +72,11 @@ view Summary() {
     }
     " " <a href="#step-1">"See the working."</a>
   </p>
+  if notebook.is_example {
+    <p class="muted">"This is an example field. Drag or type your own figures."</p>
+  } else if notebook.start is some(day) and day < notebook.today {
+    <p class="danger">"If the line isn't running yet, check the soil again."</p>
+  }
 }
 
 view Quoted(figure: Figure) {

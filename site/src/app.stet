@@ -10,7 +10,8 @@ import ./sums { Sums }
 import ./what_if { WhatIf }
 
 view Page() {
-  <div class="page" on.keydown.escape={spotlight.clear()}>
+  // A figure that's removed from under the pointer never hears it leave, so the page listens too.
+  <div class="page" on.keydown.escape={spotlight.clear()} on.pointerover={spotlight.point_at(none)}>
     <header class="masthead">
       <h1>"Water for the Last Strip"</h1>
       <p>"One sprinkler line, moved a strip at a time. How late can you start it?"</p>

@@ -29,7 +29,9 @@ pub fn Course.new(soil: Model, start: Int, strip: Size, first_round: Size, round
   Course { visits, points }
 }
 
-fn after_set(visit: Reading) -> Point { Point { hour: visit.arrival, water: visit.watered.remaining } }
+fn after_set(visit: Reading) -> Point {
+  Point { hour: visit.arrival, water: visit.watered.remaining }
+}
 
 // How far through the course an hour is, from 0 to 1.
 pub fn Course.share(self, hour: Int) -> F64 {

@@ -76,7 +76,7 @@ header { display: flex; flex-wrap: wrap; align-items: center; justify-content: s
 @container (width < 2.6rem) { .day { font-size: 0 } }
 @container (width < 2rem) { .left { font-size: 0 } }
 
-@container (width < 1.05rem) {
+@container (width < 1.15rem) {
   :not([aria-checked="true"], :nth-child(5n)) > .strip-number { opacity: 0 }
 }
 
@@ -93,7 +93,7 @@ header { display: flex; flex-wrap: wrap; align-items: center; justify-content: s
 .levels p { position: absolute; width: 100% }
 .levels span { position: absolute; top: -0.6em; left: calc(100% + 0.5rem); white-space: nowrap }
 .levels b { display: block }
-.full span { top: -1.7em }
+.full span { top: -1.35em }
 .stress-line { border-top: 1.5px dashed #ffb08f; color: var(--stress) }
 
 .legend {

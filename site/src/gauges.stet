@@ -14,7 +14,10 @@ import ./survey { percent, standing }
 pub view Gauges(children: view()) {
   <section class="field">
     <header>
-      <h2>"Each strip, on the day the line reaches it"</h2>
+      <h2>
+        "Each strip, on the day the line reaches it"
+        if notebook.start is none and survey.tried.days_later <= 0 { ", if you start at once" }
+      </h2>
       <Rounds/>
     </header>
     <div class="slice">

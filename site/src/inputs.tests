@@ -96,6 +96,8 @@ test "her own field keeps its date as the days pass" {
     expect tab.texts(css(".verdict")) == ["Start by Tuesday, March 2 {words}"]
     wait(24h)
   }
+
+  expect tab.has_text(css(".reason"), "check the soil again")
 }
 
 test "going back to the example can be undone" {

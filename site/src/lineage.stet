@@ -8,7 +8,7 @@ data Link { outcome: Figure, sources: List<Figure> }
 
 // These are for the figures under the gauges.
 const strip_links: List<Link> = [
-  Link { outcome: :arrival, sources: [:start, :input(:set_hours), :input(:strips)] },
+  Link { outcome: :arrival, sources: [:start, :input(:set_hours), :input(:strips), :sundays_off] },
   Link { outcome: :irrigation, sources: [:set_water] },
   Link { outcome: :crop_use, sources: [:input(:daily_use), :input(:checked_on), :arrival] },
   Link { outcome: :drainage, sources: [:capacity, :starting_water, :irrigation, :crop_use] },

@@ -1,4 +1,5 @@
 import widgets/toasts
+import widgets/tooltips
 import ./accounts { Accounts }
 import ./answer { Answer }
 import ./chart { Chart }
@@ -30,6 +31,7 @@ view Page() {
       <Assumptions/>
     </main>
     <toasts.ToastList/>
+    <tooltips.Tooltips/>
   </div>
 }
 

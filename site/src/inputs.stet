@@ -9,6 +9,20 @@ import ./units { Units }
 // The date's slider reaches this far on each side of today. Any other date can be typed.
 const slider_days = 30
 
+table hint(input: Input) -> Str {
+  :storage      => "The water that roots can draw from each foot or meter of soil. Loam holds about twice what sand does."
+  :fullness     => "How full the root zone was when you checked. 100% is field capacity."
+  :checked_on   => "The morning when you checked the soil."
+  :root_depth   => "How deep the roots draw most of their water."
+  :daily_use    => "The water that the hay takes in a day, which is also called ET."
+  :allowance    => "The share of a full soil's water that the hay can use before it slows down."
+  :rate         => "The depth of water that the sprinklers put out in an hour."
+  :efficiency   => "The share of that water which isn't lost to wind, evaporation or runoff."
+  :set_hours    => "The length of one set, from one move until the next."
+  :move_minutes => "The part of each set that goes on draining and moving the line."
+  :strips       => "The number of places where the line stands, to cover the field."
+}
+
 pub view Inputs() {
   <aside class="inputs" aria-label="Your field">
     <Group title="Soil" inputs={[:storage, :fullness, :checked_on]}/>
@@ -67,13 +81,15 @@ view Entry(input: Input) {
   }
 
   <div class="entry" data-glow={spotlight.glow(:input(input)).name}>
-    <label for="entry-{input.name}">{input.label}</label>
+    <label for="entry-{input.name}" data-tip={hint(input)} data-tip-side="top">{input.label}</label>
     if input == :checked_on {
       <DateField/>
     } else {
       <span class="amount">
         <input
           id="entry-{input.name}"
+          data-tip={hint(input)}
+          data-tip-side="top"
           inputmode="decimal"
           autocomplete="off"
           value={@scale.number(@amount)}
@@ -112,6 +128,7 @@ view DateField() {
   <input
     id="entry-checked_on"
     type="date"
+    aria-label={Input.checked_on.label}
     value={edit @draft}
     on.change={save()}
     on.blur={@draft = @checked}

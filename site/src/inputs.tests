@@ -127,3 +127,10 @@ test "saved figures that are out of range give way to the example" {
   tab.reload()
   expect tab.value("Strips") == "16"
 }
+
+test "an input's label explains it" {
+  tab = open_tab("/")
+  tab.hover(css("label", text: "Root depth"))
+  wait(1s)
+  expect tab.texts(role(:tooltip)) == ["How deep the roots draw most of their water."]
+}

@@ -81,6 +81,7 @@ main > section + section { margin-top: 2.25rem }
   .page { display: flex; flex-direction: column; align-items: stretch; padding-inline: 0.75rem }
   .masthead { order: -3 }
   .field { order: -1 }
+  h2 { font-size: 1.15rem }
   main { display: contents }
 }
 

@@ -13,7 +13,7 @@
 }
 
 h2 {
-  font-size: clamp(1.2rem, 0.75rem + 2.3vw, 2.6rem);
+  font-size: min(6vw, 1.1rem + 1.85vw, 2.6rem);
   font-weight: 400;
   line-height: 1.2;
 }

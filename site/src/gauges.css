@@ -111,6 +111,7 @@ header { display: flex; flex-wrap: wrap; align-items: center; justify-content: s
 .legend .planned { height: 0; border-radius: 0 }
 .legend button { color: var(--stress); font-size: inherit; text-decoration: underline }
 .readout { line-height: 1.7 }
+.account span { display: inline-block; white-space: pre }
 
 @media (prefers-reduced-motion: no-preference) {
   .tube > span, .stress-line { transition: height 200ms, bottom 200ms }

@@ -137,12 +137,12 @@ view Readout(reading: Reading) {
         "{standing(reading.found.remaining)}."
       </span>
     </p>
-    <p class="muted">
-      <Depth figure={:starting_water} water={account.starting}/> " at the check + "
-      <Depth figure={:irrigation} water={account.irrigation}/> " irrigation − "
-      <Depth figure={:crop_use} water={account.crop_use}/> " crop use − "
-      <Depth figure={:drainage} water={account.drainage}/> " drainage = "
-      <Depth figure={:remaining} water={account.remaining}/>
+    <p class="account muted">
+      <span><Depth figure={:starting_water} water={account.starting}/> " at the check "</span>
+      <span>"+ " <Depth figure={:irrigation} water={account.irrigation}/> " irrigation "</span>
+      <span>"− " <Depth figure={:crop_use} water={account.crop_use}/> " crop use "</span>
+      <span>"− " <Depth figure={:drainage} water={account.drainage}/> " drainage "</span>
+      <span>"= " <Depth figure={:remaining} water={account.remaining}/></span>
     </p>
   </div>
 }

@@ -8,4 +8,5 @@ label b { color: var(--primary-text) }
 .cost { column-gap: 0.5rem; min-height: 2.7rem; margin-top: 0.35rem }
 .cost p { flex: 1 1 20rem }
 
+@media (width < 40rem) { h2 { width: 100% } }
 @media print { .what-if:has(.muted) { display: none } }

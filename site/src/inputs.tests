@@ -1,4 +1,4 @@
-import test_tabs { BrowserTab, css, open_blank_tab, open_tab, role, wait }
+import test_tabs { BrowserTab, css, open_tab, role, wait }
 
 with test_tabs
 
@@ -133,4 +133,18 @@ test "an input's label explains it" {
   tab.hover(css("label", text: "Root depth"))
   wait(1s)
   expect tab.texts(role(:tooltip)) == ["How deep the roots draw most of their water."]
+}
+
+test "the page says why, when a long round calls for an earlier start" {
+  tab = open_tab("/")
+  enter(tab, "Checked on", "2027-03-04")
+  enter(tab, "Sprinkler rate", "0.28")
+  enter(tab, "Reaches the soil", "73")
+  tab.click("Sundays off")
+
+  // From Friday, the last strip has 0.04 in to spare, gains 2.25 in, and then needs 2.40 in.
+  expect tab.texts(css("#step-10 .outcome")) == ["= Fri, Mar 12"]
+  expect headline(tab) == "Start by Thursday, March 11"
+  expect tab.has_text(css(".reason"), "to last through a long round later")
+  expect tab.has_text(css("#step-18"), "a long round would leave a strip short")
 }

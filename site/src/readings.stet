@@ -27,9 +27,11 @@ pub Printed is fields.Fields
 pub fn Printed.new(account: Ledger, shown_in: Units) -> Printed {
   claim result.starting + result.irrigation - result.crop_use - result.drainage == result.remaining
   spec tick = shown_in.water_scale().tick
+  claim (result.starting - account.starting).abs() < tick
   claim (result.irrigation - account.irrigation).abs() < tick
   claim (result.crop_use - account.crop_use).abs() < tick
   claim (result.drainage - account.drainage).abs() < tick
+  claim (result.remaining - account.remaining).abs() < tick
 
   scale = shown_in.water_scale()
   starting = scale.rounded(account.starting)

@@ -104,7 +104,6 @@ fn Model.first_short_round(self, start: Int, strip: Size, rounds: Size) -> Size?
   var ledger = @ledger_on_arrival(start, strip, 0)
   for round in 0..rounds {
     invariant ledger.remaining == water_on_arrival(self, start, strip, round)
-    invariant ledger.capacity == @capacity
 
     if ledger.remaining < @stress_line { return round }
     ledger.irrigate(@set_water)

@@ -47,6 +47,7 @@ pub fn latest_start(model: Model) -> Int? {
   // than others, and a strip that only just lasts the first round may not last the second.
   var start = last
   while start >= model.checked_on {
+    // Every later day has been ruled out, so the first safe day that's found is the latest.
     invariant every day: Int {
       if day > start and day >= model.checked_on { not is_safe(model, day) }
     }

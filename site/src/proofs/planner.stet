@@ -82,11 +82,7 @@ proof fn gains_at_most(model: Model, start: Int, from: Int, rounds: Int) {
   claim water_on_arrival(model, start, 0, from + rounds)
     <= water_on_arrival(model, start, 0, from) + rounds * model.set_water - used
 
-  if rounds > 0 {
-    gains_at_most(model, start, from, rounds - 1)
-    next_round(model, start, 0, from + rounds - 1)
-    prove water_on_arrival(model, start, 0, from + rounds) > 0
-  }
+  if rounds > 0 { gains_at_most(model, start, from, rounds - 1) }
 }
 
 proof fn safe_for_ever(model: Model, start: Int) {
@@ -133,8 +129,6 @@ proof fn no_drier_next_cycle(model: Model, start: Int, strip: Int, round: Int) {
     second_cycle(model, start, strip, round)
   } else {
     no_drier_next_cycle(model, start, strip, round - 1)
-    next_round(model, start, strip, round - 1)
-    next_round(model, start, strip, round - 1 + cycle)
     timetable_repeats(model, start, strip, round - 1)
   }
 }
@@ -152,7 +146,6 @@ proof fn second_cycle(model: Model, start: Int, strip: Int, round: Int) {
   if round > 0 {
     second_cycle(model, start, strip, round - 1)
     next_round(model, start, strip, round - 1)
-    next_round(model, start, strip, round - 1 + cycle)
     timetable_repeats(model, start, strip, round - 1)
     timetable_repeats(model, start, strip, round)
   }

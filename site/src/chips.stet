@@ -76,7 +76,7 @@ view Handle(input: Input, text: Str) {
     data-glow={spotlight.glow(:input(input)).name}
     on.pointerdown={take_hold(event)}
     on.pointermove={follow(event)}
-    on.pointerup={@grip = none}
+    on.pointerup={if @grip?.pointer == event.id { @grip = none }}
     on.pointercancel={cancel()}
     on.keydown={if event.key == "Escape" { cancel() } else { step_by_key(event) }}
   >

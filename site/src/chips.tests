@@ -72,3 +72,15 @@ test "the arrow keys move a figure, even the date" {
   tab.press_in("Drag checked on", "right")
   expect tab.value("Root depth") == "3.90" and tab.value("Checked on") == "2027-03-02"
 }
+
+test "a second finger neither moves a figure nor ends its drag" {
+  tab = open_tab("/")
+  tab.finger_down(roots, 10.0, 10.0)
+  tab.finger_move(roots, 50.0, 10.0)
+  tab.finger_down(roots, 20.0, 10.0, finger: 2)
+  tab.finger_move(roots, 22.0, 10.0, finger: 2)
+  expect tab.value("Root depth") == "4.50"
+  tab.finger_up(finger: 2)
+  tab.finger_move(roots, 90.0, 10.0)
+  expect tab.value("Root depth") == "5.00"
+}

@@ -1,4 +1,5 @@
 import test_tabs { css, open_tab }
+import ./gauges { level }
 import ./inputs { enter }
 
 with test_tabs
@@ -13,6 +14,9 @@ test "the chart follows the chosen strip through four rounds at a time" {
     "Round 3 Apr 2 5.08 in",
     "Round 4 Apr 10 5.80 in",
   ]
+  first_visit = tab.attribute(css(".stress + .visit"), "style") else ""
+  expect first_visit.contains("40.7") and first_visit.contains("45.5%")
+  expect level(tab, ".plot .stress") == 45.0
   tab.click(css("#gauge-1"))
   for _ in 0..5 { tab.click("Later round") }
   expect tab.texts(css(".chart h2")) == ["Strip 1, round after round"]

@@ -52,6 +52,7 @@ test "when it's too late, the gauges show which strips go short even if she star
   tab = open_tab("/")
   enter(tab, "Soil moisture", "60")
   expect tab.texts(css(".gauge.short .strip-number")) == ["12", "13", "14", "15", "16"]
+  expect tab.count(css(".hay.stressed")) == 5
   expect tab.name_of(css("#gauge-11")) == "Strip 11, Sat, Mar 6, right on the stress line"
   expect level(tab, "#gauge-16 .water") == 37.5 and level(tab, "#gauge-16 .deficit") == 45.0
 }

@@ -17,6 +17,10 @@ test "the last strips pay for longer sets, and the plan is left alone" {
   expect short_strips(tab) == ["15", "16"]
   expect level(tab, "#gauge-16 .water") == 41.75 and level(tab, "#gauge-16 .planned") == 45.5
   expect headline(tab) == "Start by Wednesday, March 10"
+  tab.click("Later round")
+  expect cost(tab).starts_with("The last strip waits 2 days 14 h longer for round 2,")
+  expect level(tab, "#gauge-16 .planned") == 54.5
+  tab.click("Earlier round")
   tab.click("Put it back")
   expect short_strips(tab).is_empty() and tab.count(css(".planned")) == 0
 }

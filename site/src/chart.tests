@@ -31,3 +31,12 @@ test "a strip that dries out runs along the bottom" {
   points = tab.attribute(css(".plot polyline"), "points") else ""
   expect points.starts_with("0.0,90.0 10.6,100.0 23.8,100.0 23.8,67.0 ")
 }
+
+test "a long wait before short rounds gets only half of the chart" {
+  tab = open_tab("/")
+
+  // Three days before the line comes, the strip still has 4.36 in.
+  enter(tab, "Strips", "2")
+  points = tab.attribute(css(".plot polyline"), "points") else ""
+  expect points.starts_with("0.0,45.5 50.0,54.5 ")
+}

@@ -5,13 +5,13 @@ import ./readings { Reading }
 
 pub data Point { hour: Int, water: Int }
 
-// The points begin at the soil check, or just after the set before the first of the visits.
+// The points begin during the wait for the first of the visits.
 pub data Course { visits: List<Reading>, points: List<Point> }
 
 pub fn Course.new(soil: Model, start: Int, strip: Size, first_round: Size, rounds: Size) -> Course {
   visits = List.filled_by(rounds, index => Reading(soil, start, strip, first_round + index))
   var points: List<Point> = if first_round == 0 {
-    [Point { hour: morning_of(soil.checked_on), water: soil.starting_water }]
+    [lead_in(soil, visits)]
   } else {
     [after_set(Reading(soil, start, strip, first_round - 1))]
   }
@@ -27,6 +27,14 @@ pub fn Course.new(soil: Model, start: Int, strip: Size, first_round: Size, round
   }
 
   Course { visits, points }
+}
+
+// This is the soil check, unless that's so long ago that the visits would be crowded together.
+fn lead_in(soil: Model, visits: [Reading]) -> Point {
+  (first, last) = (visits[0].arrival, visits[visits.size - 1].arrival)
+  checked_at = morning_of(soil.checked_on)
+  hour = max(checked_at, first - (last - first))
+  Point { hour, water: max(0, soil.starting_water - soil.hourly_use * (hour - checked_at)) }
 }
 
 fn after_set(visit: Reading) -> Point {

@@ -9,15 +9,18 @@ import ./survey
 pub data Account { strip: Int, arrival: Int, water: Printed }
 pub Account is fields.Fields
 
+// One page has room for the most strips that a field can have.
+const all_strips = data_table.Query { page_size: 50 }
+
 pub view Accounts() {
   live columns = [
-    data_table.column("strip", "Strip", width: 72),
-    data_table.column("arrival", "Line arrives", width: 180),
-    data_table.column("water.starting", "Starting water"),
-    data_table.column("water.irrigation", "+ Irrigation"),
-    data_table.column("water.crop_use", "− Crop use"),
-    data_table.column("water.drainage", "− Drainage"),
-    data_table.column("water.remaining", "= Remains"),
+    data_table.column("strip", "Strip", sortable: false),
+    data_table.column("arrival", "Line arrives", sortable: false),
+    data_table.column("water.starting", "Starting water", sortable: false),
+    data_table.column("water.irrigation", "+ Irrigation", sortable: false),
+    data_table.column("water.crop_use", "− Crop use", sortable: false),
+    data_table.column("water.drainage", "− Drainage", sortable: false),
+    data_table.column("water.remaining", "= Remains", sortable: false),
   ]
   live rows = survey.strips.map(reading => Account {
     strip: reading.strip + 1,
@@ -25,7 +28,7 @@ pub view Accounts() {
     water: Printed(reading.watered, notebook.shown_in),
   })
 
-  live table = data_table.table(@rows, row => "{row.strip}", @columns, is_paged: false)
+  live table = data_table.table(@rows, row => "{row.strip}", @columns, query: all_strips)
 
   <section class="accounts">
     <h2>"Where the water goes"</h2>

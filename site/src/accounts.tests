@@ -17,3 +17,11 @@ test "every strip's account is listed, and follows the round and the units" {
   expect tab.texts(css(".balance tbody tr:has(td + td)"))[15]
     == "16 Thu, Mar 25, 6 pm 193.0 mm 134.2 mm 149.4 mm 0.0 mm 177.8 mm"
 }
+
+test "the largest field's accounts all show, and fit a small laptop" {
+  tab = open_tab("/")
+  tab.resize(1100, 800)
+  tab.press_in("Strips slider", "end")
+  expect tab.count(css(".balance tbody tr:has(td + td)")) == tab.count(css(".gauge"))
+  expect not tab.overflows_horizontally(css(".balance"))
+}

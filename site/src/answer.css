@@ -22,7 +22,7 @@ h2 {
 .when:not(.danger) { color: var(--muted-foreground) }
 
 /* It keeps its height, so that the page doesn't jump when a drag turns a date into a failure. */
-.reason { min-height: 3.9rem; margin-block: 0.25rem; line-height: 1.8 }
+.reason { min-height: 3.4rem; margin-block: 0.25rem 0.9rem; line-height: 1.8 }
 
 .remedies { display: flex; flex-wrap: wrap; align-items: center; gap: 0.25rem 0.5rem }
 

@@ -28,7 +28,7 @@ pub fn Line.round_hours(self) -> Int { @strips * @set_hours }
 // The hour of the calendar on which a line hour falls.
 pub fn Line.hour_at(self, line_hour: Int) -> Int {
   // Nobody is sent out to move the line on a Sunday off.
-  claim @works_on(day_of(result))
+  claim if @sundays_off { result.floor_mod(7 * 24) < 6 * 24 }
 
   if @sundays_off { line_hour + 24 * line_hour.floor_div(six_day_week_hours) } else { line_hour }
 }

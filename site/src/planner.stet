@@ -23,9 +23,8 @@ pub spec fn is_safe(model: Model, start: Int) -> Bool {
 
 // Returns none if the line can't keep up, whenever it's started.
 pub fn latest_start(model: Model) -> Int? {
-  claim if result is some(start) {
-    start >= model.checked_on and model.line.works_on(start) and is_safe(model, start)
-  }
+  claim if result is some(start) { start >= model.checked_on and is_safe(model, start) }
+  claim if result is some(start) and model.line.sundays_off { start.floor_mod(7) != 6 }
 
   claim every day: Int {
     if day >= model.checked_on and is_safe(model, day) { result is some(start) and day <= start }

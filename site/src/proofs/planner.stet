@@ -28,6 +28,8 @@ proof fn too_late(model: Model, day: Int) {
   require day > count_back(model).last_day and day >= model.checked_on
   claim not is_safe(model, day)
 
+  // The line sets out too late, and so it arrives too late.
+  prove visit_hour(model.line, day, 0, 0) > count_back(model).leave_by
   prove visit_hour(model.line, day, model.line.strips - 1, 0) > count_back(model).runs_short_at
   prove water_on_arrival(model, day, model.line.strips - 1, 0) < model.stress_line
 }

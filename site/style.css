@@ -30,12 +30,12 @@ h2 { font-size: 1.35rem; font-weight: 600 }
 
 input[type="range"] {
   width: 100%;
-  height: 1.15rem;
+  height: 1.55rem;
   min-height: 0;
-  margin: 0;
+  margin: -0.2rem 0;
   cursor: ew-resize;
 
-  @media (pointer: coarse) { height: 1.9rem }
+  @media (pointer: coarse) { height: 2.3rem }
 }
 
 .page {

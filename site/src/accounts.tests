@@ -25,3 +25,28 @@ test "the largest field's accounts all show, and fit a small laptop" {
   expect tab.count(css(".balance tbody tr:has(td + td)")) == tab.count(css(".gauge"))
   expect not tab.overflows_horizontally(css(".balance"))
 }
+
+// The depths in some text, counted in their last digits.
+fn depths(text: Str) -> List<Int> {
+  text.words()
+    .list()
+    .filter(word => word.has('.'))
+    .filter_map(word => word.replace(".", "").to_int())
+}
+
+test "the digits that are printed add up, in every row and under the gauges" {
+  set_time_limit(120s)
+  tab = open_tab("/")
+  tab.click("Millimeters")
+  for _ in 0..3 {
+    tab.hover(css(".balance"))
+    rows = tab.texts(css(".balance tbody tr:has(td + td)")) + tab.texts(css(".readout .account"))
+    expect rows.size == 17
+    for row in rows {
+      expect depths(row) is [starting, irrigation, crop_use, drainage, remaining]
+        and starting + irrigation - crop_use - drainage == remaining
+    }
+
+    tab.click("Later round")
+  }
+}

@@ -2,7 +2,7 @@
 import fields
 import ./ledger { Ledger }
 import ./model { Model, visit_hour, water_on_arrival }
-import ./units { Units }
+import ./units { Units, last_digit }
 
 // A strip's account as the line reaches it, and again once that set is counted.
 pub data Reading { key strip: Size, arrival: Int, found: Ledger, watered: Ledger }
@@ -26,12 +26,24 @@ pub Printed is fields.Fields
 // running balance is rounded, and the entries are its differences.
 pub fn Printed.new(account: Ledger, shown_in: Units) -> Printed {
   claim result.starting + result.irrigation - result.crop_use - result.drainage == result.remaining
-  spec tick = shown_in.water_scale().tick
-  claim (result.starting - account.starting).abs() < tick
+
+  // Each entry is a whole number of last digits, so printing it doesn't round it again.
+  spec tick = last_digit(shown_in)
+  claim result.starting % tick == 0 and result.remaining % tick == 0
+  claim result.irrigation % tick == 0
+    and result.crop_use % tick == 0
+    and result.drainage % tick == 0
+
+  // The two balances are the nearest figures, as they are in the working and on the gauges.
+  claim 2 * (result.starting - account.starting).abs() <= tick
+  claim 2 * (result.remaining - account.remaining).abs() <= tick
   claim (result.irrigation - account.irrigation).abs() < tick
   claim (result.crop_use - account.crop_use).abs() < tick
   claim (result.drainage - account.drainage).abs() < tick
-  claim (result.remaining - account.remaining).abs() < tick
+
+  // Making the row add up never gives it a negative entry.
+  claim result.starting >= 0 and result.remaining >= 0
+  claim result.irrigation >= 0 and result.crop_use >= 0 and result.drainage >= 0
 
   scale = shown_in.water_scale()
   starting = scale.rounded(account.starting)

@@ -43,7 +43,24 @@ pub fn Units.water_scale(self) -> Scale {
   Scale { ..length, tick: length.tick * drops_per_micrometer }
 }
 
-pub fn Units.water(self, drops: Int) -> Text { @water_scale().text(drops) }
+// The drops in the last digit of a depth of water: a hundredth of an inch, or a tenth of a
+// millimeter.
+pub spec fn last_digit(shown_in: Units) -> Int {
+  (if shown_in == :us { 254 } else { 100 }) * drops_per_micrometer
+}
+
+pub fn Units.water(self, drops: Int) -> Text {
+  // A whole number of last digits is written as just that number.
+  spec digits = drops / last_digit(self)
+  claim if drops >= 0 and drops % last_digit(self) == 0 {
+    match self {
+      :us => result == "{digits / 100}.{digits / 10 % 10}{digits % 10} in"
+      :metric => result == "{digits / 10}.{digits % 10} mm"
+    }
+  }
+
+  @water_scale().text(drops)
+}
 
 // For a sentence about a gap, which mustn't call a small one zero.
 pub fn Units.gap(self, drops: Int) -> Text {

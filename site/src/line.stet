@@ -52,7 +52,7 @@ pub fn Line.arrival(self, start: Int, strip: Int, round: Int) -> Int {
 
 // The last working day whose morning isn't after `hour`.
 pub fn Line.last_morning_by(self, hour: Int) -> Int {
-  claim @works_on(result) and morning_of(result) <= hour
+  claim @works_on(result) and result * 24 + 6 <= hour
 
   day = day_of(hour - morning_hour)
   if @works_on(day) { day } else { day - 1 }

@@ -40,6 +40,18 @@ pub spec fn visit_hour(line: Line, start: Int, strip: Int, round: Int) -> Int {
   line_hour + 24 * line_hour.floor_div(144)
 }
 
+// What has drained from a strip's first `sets` sets: the part of each that found no room.
+pub spec fn drained(model: Model, start: Int, strip: Int, sets: Int) -> Int {
+  if sets <= 0 { return 0 }
+  room = model.capacity - water_on_arrival(model, start, strip, sets - 1)
+  drained(model, start, strip, sets - 1) + max(0, model.set_water - room)
+}
+
+// What the crop would use from the soil check until a visit, if it never ran out.
+pub spec fn thirst(model: Model, start: Int, strip: Int, round: Int) -> Int {
+  model.hourly_use * (visit_hour(model.line, start, strip, round) - (model.checked_on * 24 + 6))
+}
+
 // A strip's account at the moment when the line reaches it, before the water is turned on.
 pub fn Model.ledger_on_arrival(self, start: Int, strip: Size, round: Size) -> Ledger {
   require start >= @checked_on
@@ -47,10 +59,24 @@ pub fn Model.ledger_on_arrival(self, start: Int, strip: Size, round: Size) -> Le
   claim result.starting == @starting_water and result.irrigation == round * @set_water
   claim result.capacity == @capacity
 
+  // A ledger balances, so this settles its crop use too.
+  claim result.drainage == drained(self, start, strip, round)
+
+  // The crop is never charged for more than it wants, and for less only if the strip has dried out.
+  claim result.crop_use <= thirst(self, start, strip, round)
+  claim if every visit in 0..=round { water_on_arrival(self, start, strip, visit) > 0 } {
+    result.crop_use == thirst(self, start, strip, round)
+  }
+
   var ledger = Ledger(@capacity, @starting_water)
   ledger.grow(@use_before(start, strip, 0))
   for done in 0..round {
     invariant ledger.remaining == water_on_arrival(self, start, strip, done)
+    invariant ledger.drainage == drained(self, start, strip, done)
+    invariant ledger.crop_use <= thirst(self, start, strip, done)
+    invariant if every visit in 0..=done { water_on_arrival(self, start, strip, visit) > 0 } {
+      ledger.crop_use == thirst(self, start, strip, done)
+    }
 
     ledger.irrigate(@set_water)
     ledger.grow(@use_before(start, strip, done + 1))
@@ -61,6 +87,9 @@ pub fn Model.ledger_on_arrival(self, start: Int, strip: Size, round: Size) -> Le
 
 // What the crop wants while a strip waits for this round's visit.
 fn Model.use_before(self, start: Int, strip: Int, round: Int) -> Water {
+  spec earlier = if round == 0 { 0 } else { thirst(self, start, strip, round - 1) }
+  claim result == thirst(self, start, strip, round) - earlier
+
   since = if round == 0 { morning_of(@checked_on) } else { @line.arrival(start, strip, round - 1) }
   @hourly_use * (@line.arrival(start, strip, round) - since)
 }

@@ -1,7 +1,7 @@
 // What the gauges and the accounts show for each strip.
 import fields
 import ./ledger { Ledger }
-import ./model { Model, visit_hour, water_on_arrival }
+import ./model { Model, drained, visit_hour, water_on_arrival }
 import ./units { Units, last_digit }
 
 // A strip's account as the line reaches it, and again once that set is counted.
@@ -9,8 +9,21 @@ pub data Reading { key strip: Size, arrival: Int, found: Ledger, watered: Ledger
 
 pub fn Reading.new(soil: Model, start: Int, strip: Size, round: Size) -> Reading {
   require start >= soil.checked_on
-  claim result.arrival == visit_hour(soil.line, start, strip, round)
-  claim result.found.remaining == water_on_arrival(soil, start, strip, round)
+  claim result.strip == strip and result.arrival == visit_hour(soil.line, start, strip, round)
+  claim if soil.line.sundays_off { result.arrival.floor_div(24).floor_mod(7) != 6 }
+
+  spec water = water_on_arrival(soil, start, strip, round)
+  claim result.found.starting == soil.starting_water
+  claim result.found.irrigation == round * soil.set_water
+  claim result.found.drainage == drained(soil, start, strip, round)
+  claim result.found.remaining == water
+
+  // The second account has exactly one more set in it, and no more time has passed.
+  claim result.watered.starting == soil.starting_water
+  claim result.watered.irrigation == (round + 1) * soil.set_water
+  claim result.watered.crop_use == result.found.crop_use
+  claim result.watered.drainage == drained(soil, start, strip, round + 1)
+  claim result.watered.remaining == min(water + soil.set_water, soil.capacity)
 
   found = soil.ledger_on_arrival(start, strip, round)
   var watered = found

@@ -99,7 +99,10 @@ pub fn Field.get(self, input: Input) -> Int {
 // The same field with one input changed. That stops at its limits, as a slider does.
 pub fn Field.changed(self, input: Input, wanted: Int) -> Field {
   claim if input.allows(wanted) { result.get(input) == wanted }
+  claim if wanted < input.least { result.get(input) == input.least }
+  claim if wanted > input.most { result.get(input) == input.most }
   claim every other: Input { other == input or result.get(other) == @get(other) }
+  claim result.sundays_off == @sundays_off
 
   amount = wanted.clamp(input.least, input.most)
   match input {
@@ -120,6 +123,20 @@ pub fn Field.changed(self, input: Input, wanted: Int) -> Field {
 pub fn Field.watering_minutes(self) -> Int { @set_hours * 60 - @move_minutes }
 
 pub fn Field.model(self) -> Model {
+  claim result.line.strips == @strips and result.line.set_hours == @set_hours
+  claim result.line.sundays_off == @sundays_off and result.checked_on == @checked_on
+
+  // Each sum is multiplied out, so a claim would fail if even part of a drop were rounded away.
+  claim result.capacity * 6000 == @storage * @root_depth * drops_per_micrometer
+  claim result.starting_water * 100 == result.capacity * @fullness
+  claim (result.capacity - result.stress_line) * 100 == result.capacity * @allowance
+  claim result.hourly_use * 24 == @daily_use * drops_per_micrometer
+  claim result.set_water * 60 * 100
+    == @rate * (@set_hours * 60 - @move_minutes) * @efficiency * drops_per_micrometer
+
+  // Any figures that she can enter make a model that the planner's proofs cover.
+  claim never panics
+
   one_percent = @storage * @root_depth * (drops_per_micrometer / 6000 / 100)
   Model {
     line: Line { strips: @strips, set_hours: @set_hours, sundays_off: @sundays_off },

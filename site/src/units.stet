@@ -106,6 +106,13 @@ pub fn Scale.nudged(self, amount: Int, steps: Int) -> Int {
 
 // Reads what was typed over the amount `current`. Returns none unless it's a number in range.
 pub fn Units.read(self, input: Input, typed: Str, current: Int) -> Int? {
+  claim if result is some(amount) and input.allows(current) { input.allows(amount) }
+
+  // If the figure looks the same afterward, then it is the same.
+  claim if result is some(amount) and @scale(input).ticks(amount) == @scale(input).ticks(current) {
+    amount == current
+  }
+
   scale = @scale(input)
   number = try typed.trim().replace(",", ".").to_float()
   ticks = try (number * F64(10.pow(scale.places))).round().to_int()

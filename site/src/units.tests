@@ -38,3 +38,33 @@ test "a nudge goes to the next round figure" {
 
 expect Units.us.water(-inch * drops_per_micrometer / 20) == "−0.05 in"
 expect Units.us.gap(1) == "less than 0.01 in"
+
+// An inch is 25,400 micrometers, and storage is in 6,000ths.
+test "a typed figure is held exactly, in each input's own unit" {
+  (input, typed_us, held_us, typed_metric, held_metric) = each(
+    (Input.storage, "1.37", 685, "137", 822),
+    (Input.root_depth, "2.53", 771_144, "2.53", 2_530_000),
+    (Input.daily_use, "0.29", 7366, "2.9", 2900),
+    (Input.rate, "0.57", 14_478, "5.7", 5700),
+    (Input.fullness, "71", 71, "71", 71),
+    (Input.allowance, "41", 41, "41", 41),
+    (Input.efficiency, "83", 83, "83", 83),
+    (Input.set_hours, "23", 23, "23", 23),
+    (Input.move_minutes, "37", 37, "37", 37),
+    (Input.strips, "47", 47, "47", 47),
+  )
+  expect Units.us.read(input, typed_us, input.least) == held_us
+  expect Units.metric.read(input, typed_metric, input.least) == held_metric
+}
+
+test "a typed figure is rounded to the nearest that can be shown" {
+  expect Units.us.read(:rate, "0.314", inch) == 31 * 254
+  expect Units.us.read(:rate, "0.316", inch) == 32 * 254
+}
+
+test "a figure that's one last digit past a limit is refused" {
+  (units, input) = (each(Units.all), each(Input.all))
+  scale = units.scale(input)
+  typed = scale.number(each(input.least - scale.tick, input.most + scale.tick))
+  expect units.read(input, typed.replace("−", "-"), input.least) is none
+}

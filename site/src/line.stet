@@ -35,6 +35,10 @@ pub fn Line.hour_at(self, line_hour: Int) -> Int {
 
 // The last line hour that isn't after `hour`. During a Sunday off, that's Saturday's last.
 pub fn Line.line_hour_by(self, hour: Int) -> Int {
+  spec rest = if @sundays_off { 24 } else { 0 }
+  claim result + rest * result.floor_div(144) <= hour
+  claim result + 1 + rest * (result + 1).floor_div(144) > hour
+
   if not @sundays_off { return hour }
   weeks = hour.floor_div(week_hours)
   weeks * six_day_week_hours + min(hour.floor_mod(week_hours), six_day_week_hours - 1)

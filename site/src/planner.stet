@@ -21,8 +21,14 @@ pub spec fn is_safe(model: Model, start: Int) -> Bool {
   }
 }
 
+// Some day from the soil check on is safe to start on.
+pub spec fn can_keep_up(model: Model) -> Bool {
+  any day: Int { day >= model.checked_on and is_safe(model, day) }
+}
+
 // Returns none if the line can't keep up, whenever it's started.
 pub fn latest_start(model: Model) -> Int? {
+  claim (result is not none) == can_keep_up(model)
   claim if result is some(start) { start >= model.checked_on and is_safe(model, start) }
   claim if result is some(start) and model.line.sundays_off { start.floor_mod(7) != 6 }
 
@@ -88,6 +94,14 @@ pub data Countback {
 }
 
 pub fn count_back(model: Model) -> Countback {
+  claim result.spare_water == model.starting_water - model.stress_line
+
+  // It goes back past the soil check just when starting at once is too late for the last strip.
+  claim if result.spare_water >= 0 {
+    (result.last_day < model.checked_on)
+      == (water_on_arrival(model, model.checked_on, model.line.strips - 1, 0) < model.stress_line)
+  }
+
   spare_water = model.starting_water - model.stress_line
   hours_of_water = max(0, spare_water) / model.hourly_use
   runs_short_at = morning_of(model.checked_on) + hours_of_water
@@ -95,5 +109,14 @@ pub fn count_back(model: Model) -> Countback {
   arrive_by = model.line.hour_at(last_move)
   leave_by = model.line.hour_at(last_move - model.line.trip_hours())
   last_day = model.line.last_morning_by(leave_by)
+  spec first_visit = visit_hour(model.line, model.checked_on, 0, 0)
+  spec last_visit = visit_hour(model.line, model.checked_on, model.line.strips - 1, 0)
+  prove (last_day < model.checked_on) == (first_visit > leave_by)
+  spec soonest = model.line.start_hour(model.checked_on) + model.line.trip_hours()
+  prove (first_visit > leave_by) == (soonest > last_move)
+  prove last_visit
+    == soonest + (if model.line.sundays_off { 24 * soonest.floor_div(144) } else { 0 })
+  prove if soonest > last_move { soonest.floor_div(144) >= (last_move + 1).floor_div(144) }
+  prove (last_visit > runs_short_at) == (soonest > last_move)
   Countback { spare_water, hours_of_water, runs_short_at, arrive_by, leave_by, last_day }
 }

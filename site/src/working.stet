@@ -1,16 +1,27 @@
 // Sets out the planner's working as short sentences and arithmetic.
 import ./calendar { day_and_time, days_and_hours, short_day }
+import ./faults { blame, failing_steps }
 import ./field { Field, Input }
 import ./line { morning_of, six_day_week_hours }
 import ./model { Model }
-import ./planner { Countback }
+import ./planner { Countback, can_keep_up }
 import ./step { Figure, Step, Term, fill }
 import ./units { Units }
 
 // The steps before `checks_from` count back to a day, and the rest check that the line keeps up.
 pub data Working { steps: List<Step>, checks_from: Size }
 
+// The steps that are marked as failing, each named by its result.
+pub spec fn marked(steps: [Step]) -> [Figure] {
+  steps.filter(it => it.problem is not none).map(it => it.outcome.figure)
+}
+
 pub fn Working.new(entered: Field, shown_in: Units) -> Working {
+  claim marked(result.steps) == failing_steps(entered.model())
+
+  // She's never given a date above a step that fails, or refused one without being shown why.
+  claim marked(result.steps).is_empty() == can_keep_up(entered.model())
+
   numbers = entered.model()
   var writer = Writer {
     field: entered,
@@ -30,11 +41,19 @@ pub fn Working.new(entered: Field, shown_in: Units) -> Working {
   writer.write_pace()
   writer.write_margin()
   if not writer.has_failed() { writer.write_start() }
+  proof faults.each_fault_is_fatal(numbers)
   Working { steps: writer.steps, checks_from }
 }
 
 // The position of the first step that fails.
-pub fn Working.failure(self) -> Size? { @steps.find_where(it => it.problem is not none) }
+pub fn Working.failure(self) -> Size? {
+  claim (result is none) == marked(@steps).is_empty()
+  claim if result is some(at) {
+    @steps[at].problem is not none and @steps[at].outcome.figure == marked(@steps)[0]
+  }
+
+  @steps.find_where(it => it.problem is not none)
+}
 
 pub fn Working.term(self, figure: Figure) -> Term? { outcome_of(@steps, figure) }
 
@@ -43,8 +62,18 @@ fn outcome_of(steps: [Step], figure: Figure) -> Term? {
 }
 
 type Writer { field: Field, units: Units, model: Model, back: Countback, steps: List<Step> = [] }
+  claim @model.line.sundays_off == @field.sundays_off
+
+// Writing has marked these further steps, and left the figures alone.
+spec fn has_marked(after: Writer, before: Writer, figures: [Figure]) -> Bool {
+  after.model == before.model
+    and after.back == before.back
+    and marked(after.steps) == marked(before.steps) + figures
+}
 
 fn Writer.write_soil(edit self) {
+  claim has_marked(self, old self, blame(:spare_water, @back.spare_water < 0))
+
   @add(
     "When the soil is full, the roots can reach this much water.",
     "_ × _",
@@ -75,6 +104,8 @@ fn Writer.write_soil(edit self) {
 }
 
 fn Writer.write_deadline(edit self) {
+  claim has_marked(self, old self, [])
+
   is_exact = @back.spare_water % @model.hourly_use == 0
   lasts = Term { ..span(:hours_of_water, @back.hours_of_water), is_exact }
   @add("The hay takes this long to use it.", "_ ÷ _", [:spare_water, :input(:daily_use)], lasts)
@@ -95,6 +126,8 @@ fn Writer.write_deadline(edit self) {
 }
 
 fn Writer.write_trip(edit self) {
+  claim has_marked(self, old self, blame(:leave_by, @back.last_day < @model.checked_on))
+
   trip = @model.line.trip_hours()
   @add(
     "The line takes this long to get from the first strip to the last.",
@@ -132,6 +165,8 @@ fn Writer.write_trip(edit self) {
 }
 
 fn Writer.write_last_day(edit self) {
+  claim has_marked(self, old self, [])
+
   mornings = if @field.sundays_off {
     "in the morning, and not on a Sunday"
   } else {
@@ -145,6 +180,8 @@ fn Writer.write_last_day(edit self) {
 }
 
 fn Writer.write_pace(edit self) {
+  claim has_marked(self, old self, blame(:surplus, faults.sets_fall_short(@model)))
+
   @add(
     "One set puts this much water in the soil.",
     "_ × (_ − _) × _",
@@ -190,6 +227,8 @@ fn Writer.write_pace(edit self) {
 }
 
 fn Writer.write_margin(edit self) {
+  claim has_marked(self, old self, blame(:margin, faults.soil_falls_short(@model)))
+
   var longest = @model.line.round_hours(), used = Figure.round_use
   if @field.sundays_off {
     sundays = longest.ceil_div(six_day_week_hours)
@@ -222,6 +261,8 @@ fn Writer.write_margin(edit self) {
 }
 
 fn Writer.write_start(edit self) {
+  claim has_marked(self, old self, blame(:start, not can_keep_up(@model)))
+
   start = planner.latest_start(@model)
   sentence = if start == @back.last_day {
     "Followed round after round, every strip lasts. So the day stands."
@@ -241,14 +282,27 @@ fn Writer.write_start(edit self) {
 }
 
 fn Writer.add(edit self, sentence: Str, pattern: Str, figures: [Figure], outcome: Term) {
+  claim has_marked(self, old self, [])
+  claim @steps.last() is some(added) and added.outcome == outcome and added.problem is none
+
   sum = fill(pattern, figures.map(figure => @term(figure)))
   @steps.push(Step { sentence, sum, outcome })
 }
 
 // Marks the step that was just added as one that fails.
-fn Writer.reject(edit self, problem: Text) { @steps[@steps.size - 1].problem = problem }
+fn Writer.reject(edit self, problem: Text) {
+  claim if (old @steps).last() is some(last) and last.problem is none {
+    has_marked(self, old self, [last.outcome.figure])
+  }
 
-fn Writer.has_failed(self) -> Bool { @steps.any(it => it.problem is not none) }
+  @steps[@steps.size - 1].problem = problem
+}
+
+fn Writer.has_failed(self) -> Bool {
+  claim result == not marked(@steps).is_empty()
+
+  @steps.any(it => it.problem is not none)
+}
 
 fn Writer.term(self, figure: Figure) -> Term {
   match figure {

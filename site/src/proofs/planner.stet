@@ -10,7 +10,7 @@ spec fn use_until(model: Model, start: Int, strip: Int, round: Int) -> Int {
   model.hourly_use * visit_hour(model.line, start, strip, round)
 }
 
-proof fn next_round(model: Model, start: Int, strip: Int, round: Int) {
+pub proof fn next_round(model: Model, start: Int, strip: Int, round: Int) {
   require round >= 0
 
   spec watered = min(water_on_arrival(model, start, strip, round) + model.set_water, model.capacity)
@@ -54,6 +54,13 @@ proof fn same_water(model: Model, sunday: Int, strip: Int, round: Int) {
     == water_on_arrival(model, sunday + 1, strip, round)
 
   if round > 0 { same_water(model, sunday, strip, round - 1) }
+}
+
+pub proof fn safe_line_keeps_pace(model: Model, start: Int) {
+  require is_safe(model, start)
+  claim cycle * model.set_water >= model.hourly_use * cycle_hours(model)
+
+  if cycle * model.set_water < model.hourly_use * cycle_hours(model) { falls_behind(model, start) }
 }
 
 // If the sets don't keep pace, the first strip loses at least a drop in each cycle.

@@ -38,6 +38,19 @@ test "a line that can't keep up says so, and points to the step that fails" {
   expect tab.count(css(".fails")) == 1 and tab.is_visible(css("#step-13.fails"))
 }
 
+test "with three steps that fail, the page marks them all and points to the first" {
+  tab = open_tab("/")
+  enter(tab, "Sprinkler rate", "0.2")
+  enter(tab, "Root depth", "1")
+  tab.click(role(:switch, "Sundays off"))
+  expect tab.texts(css(".fails .step-number")) == ["9", "13", "16"]
+  expect tab.has_text(css(".reason"), "set out 4 days 8 h before the first morning that it can.")
+  expect tab.attribute("See step 9.", "href") == "#step-9"
+  tab.click("Millimeters")
+  expect tab.has_text(css("#step-13.fails"), "every strip loses 15.0 mm a round.")
+  expect tab.has_text(css("#step-16.fails"), "runs 33.0 mm short")
+}
+
 test "a slider sets its input, in the units that are showing" {
   tab = open_tab("/")
   tab.type("Root depth slider", "30")

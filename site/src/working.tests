@@ -83,6 +83,76 @@ test "each way of failing points to its own step" {
   }) == "18: The rounds with an extra Sunday leave a strip short before the others make it up."
 }
 
+// Every step that fails. The page has to point to the first.
+fn problems(entered: Field) -> List<Text> {
+  var found = List<Text>()
+  for at, shown in Working(entered, :us).steps {
+    if shown.problem is some(words) { found.push("{at + 1}: {words}") }
+  }
+
+  expect found.first() == problem(entered)
+  found
+}
+
+fn sets_out(number: Int, sooner: Str) -> Text {
+  "{number}: To reach the last strip in time, the line would have to set out "
+    + "{sooner} before the first morning that it can."
+}
+
+fn loses(number: Int, depth: Str) -> Text {
+  "{number}: A set doesn't put back what the hay uses, so every strip loses {depth} a round."
+}
+
+fn runs_short(number: Int, depth: Str) -> Text {
+  "{number}: Even a full soil runs {depth} short before the line comes back."
+}
+
+test "each way of failing counts Sundays off" {
+  expect problems(Field { ..resting, fullness: 40 })
+    == ["4: The soil is already 0.40 in below the stress line."]
+
+  // The last strip has five days' water, and the line would have to set out on Thursday at 6 pm.
+  expect problems(Field { ..resting, fullness: 60 }) == [sets_out(9, "3 days 12 h")]
+
+  // These two would get a date if she worked on Sundays.
+  expect problems(Field { ..resting, rate: inch / 4 }) == [loses(14, "0.18 in")]
+  expect problems(Field { ..resting, root_depth: 2 * foot, fullness: 100 })
+    == [runs_short(17, "0.20 in")]
+}
+
+test "a line that's too late allows for a deadline or a soil check on a Sunday off" {
+  late = Field { ..resting, fullness: 60 }
+
+  // This is from Friday at 11 am to Tuesday, and then from Wednesday at 6 pm to Monday.
+  expect problems(Field { ..late, checked_on: monday + 1 }) == [sets_out(10, "3 days 19 h")]
+  expect problems(Field { ..late, checked_on: monday + 6 }) == [sets_out(9, "4 days 12 h")]
+}
+
+test "when several steps fail, each is marked and the first is pointed to" {
+  weak = Field { ..example, rate: inch / 5 }
+  expect problems(Field { ..weak, fullness: 40 })
+    == ["4: The soil is already 0.40 in below the stress line.", loses(8, "0.27 in")]
+  expect problems(Field { ..weak, root_depth: foot * 17 / 10, fullness: 100 })
+    == [loses(13, "0.27 in"), runs_short(14, "0.05 in")]
+  expect problems(Field { ..weak, root_depth: foot })
+    == [sets_out(8, "3 days 8 h"), loses(12, "0.27 in"), runs_short(13, "0.82 in")]
+  expect problems(Field { ..weak, root_depth: foot, sundays_off: true })
+    == [sets_out(9, "4 days 8 h"), loses(13, "0.59 in"), runs_short(16, "1.30 in")]
+}
+
+test "a step that comes out at exactly nothing doesn't fail, and one a hair under does" {
+  expect problems(Field { ..example, fullness: 45 }) == [sets_out(8, "7 days 12 h")]
+
+  even = Field { ..example, rate: inch * 16 / 100, efficiency: 100, move_minutes: 0 }
+  expect problem(even) == "none"
+  expect problems(Field { ..even, rate: even.rate - 1 }) == [loses(13, "less than 0.01 in")]
+
+  shallow = Field { ..example, fullness: 100, allowance: 24 }
+  expect problem(shallow) == "none"
+  expect problems(Field { ..shallow, root_depth: 4 * foot - 1 })
+    == [runs_short(14, "less than 0.01 in")]
+}
+
 fn expect_agreement(entered: Field) {
   start = planner.latest_start(entered.model())
   for shown_in in Units.all {

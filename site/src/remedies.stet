@@ -8,7 +8,12 @@ pub data Remedy { key label: Text, input: Input, amount: Int }
 // For each thing about the line that she can change, the nearest setting on each side that works.
 pub fn find(entered: Field, shown_in: Units) -> List<Remedy> {
   choices = [(Input.set_hours, -1), (Input.set_hours, 1), (Input.rate, 1), (Input.strips, -1)]
-  choices.filter_map(((input, direction)) => nearest(entered, shown_in, input, direction))
+  found = choices.filter_map(((input, direction)) => nearest(entered, shown_in, input, direction))
+  if not found.is_empty() { return found }
+
+  // These are harder for her to change, so they're offered only when none of those would do.
+  last_resorts = [(Input.efficiency, 1), (Input.move_minutes, -1)]
+  last_resorts.filter_map(((input, direction)) => nearest(entered, shown_in, input, direction))
 }
 
 pub fn would_sundays_help(entered: Field) -> Bool {
@@ -36,6 +41,8 @@ fn describe(input: Input, amount: Str) -> Text {
     :set_hours => "Move every {amount}"
     :rate => "Sprinkle at {amount}"
     :strips => "Water only {amount} strips"
+    :efficiency => "Get {amount} to the soil"
+    :move_minutes => "Make each move in {amount}"
     else => "{input.label}: {amount}"
   }
 }

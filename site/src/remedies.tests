@@ -30,3 +30,35 @@ test "a late check calls for shorter sets, and nothing saves a field that's alre
   expect tab.texts(css(".remedies"))
     == ["No one change to the line would be enough. Start as soon as you can."]
 }
+
+test "a line that only less waste or a quicker move would save isn't told that nothing would" {
+  tab = open_tab("/")
+  for (label, text) in [
+    ("Soil moisture", "49"),
+    ("Daily crop use", "0.6"),
+    ("Sprinkler rate", "0.45"),
+    ("Reaches the soil", "30"),
+    ("Hours between moves", "3"),
+    ("Water off for a move", "120"),
+    ("Strips", "5"),
+  ] {
+    enter(tab, label, text)
+  }
+
+  // A round uses 0.375 in. That takes 83.3% of an hour's water, or 167 minutes at 30%.
+  expect tab.texts(css(".remedies button")) == ["Get 84% to the soil", "Make each move in 10 min"]
+  tab.click("Get 84% to the soil")
+  expect headline(tab) == "Start by Monday, March 1"
+}
+
+test "nor is a line that only working on Sundays would save" {
+  tab = open_tab("/")
+
+  // The soil is checked on a Sunday, and has eight hours' water.
+  enter(tab, "Checked on", "2027-03-07")
+  enter(tab, "Soil moisture", "46")
+  enter(tab, "Hours between moves", "6")
+  enter(tab, "Strips", "2")
+  tab.click(role(:switch, "Sundays off"))
+  expect tab.texts(css(".remedies")) == ["Any one of these would do: Work on Sundays"]
+}

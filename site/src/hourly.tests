@@ -1,6 +1,6 @@
 // A slow, plain field for the tests to compare with. It lives through every hour, and shares no
 // arithmetic with the page.
-import ./line { Line }
+import ./line { Line, Positive }
 import ./model { Model }
 
 pub data Visit { strip: Size, round: Size, hour: Int, crop_use: Int, drainage: Int, remaining: Int }
@@ -70,3 +70,33 @@ pub fn Sample.model(self) -> Model {
     set_water: 3 * round + 2 * @set_margin,
   }
 }
+
+type AnySetHours = Int where 3 <= it <= 48
+type Spare = Int where -24 <= it <= 96
+
+// A field of any size, on the edge of each way of failing. Each margin is in hours of crop use.
+pub data WideSample {
+  weekday: Weekday,
+  set_hours: AnySetHours,
+  sundays_off: Bool,
+  set_margin: Margin,
+  soil_margin: Spare,
+  start_margin: Spare,
+}
+
+pub fn WideSample.model(self, strips: Positive) -> Model {
+  // The crop uses 6 an hour, which with Sundays off is 7 for each hour of work.
+  use = if @sundays_off { 7 } else { 6 }
+  capacity = 400 + use * strips * @set_hours + 6 * @soil_margin
+  Model {
+    line: Line { strips, set_hours: @set_hours, sundays_off: @sundays_off },
+    checked_on: 700 + @weekday,
+    capacity,
+    stress_line: 400,
+    starting_water: min(capacity, 400 + use * (strips - 1) * @set_hours + 6 * @start_margin),
+    hourly_use: 6,
+    set_water: use * strips * @set_hours + 6 * @set_margin,
+  }
+}
+
+pub type ManyStrips = Int where 7 <= it <= 48

@@ -1,4 +1,5 @@
-import ./hourly { Sample }
+import ./field { Field }
+import ./hourly { ManyStrips, Sample, WideSample }
 
 // The crop uses 24 a day, and the line takes a day over each of three strips.
 const small = Model {
@@ -31,7 +32,21 @@ test "a late start leaves the last strip short first" {
 }
 
 test "every account matches a field that's followed hour by hour" (sample: Sample, delay: u8) {
-  model = sample.model()
+  expect_hourly_accounts(sample.model(), delay)
+}
+
+test "so does every account of a wide field" (sample: WideSample, strips: ManyStrips, delay: u8) {
+  set_time_limit(120s)
+  expect_hourly_accounts(sample.model(strips), delay)
+}
+
+test "so does every account of the example, and of the largest field" {
+  entered = Field { ..field.example(field.monday + each(0..7)), sundays_off: each(false, true) }
+  expect_hourly_accounts(entered.model(), 9)
+  expect_hourly_accounts(Field { ..entered, strips: 48, set_hours: 48 }.model(), 9)
+}
+
+fn expect_hourly_accounts(model: Model, delay: u8) {
   start = model.checked_on + delay % 12
   visits = hourly.visits(model, start, 8)
   for visit in visits {

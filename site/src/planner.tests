@@ -1,4 +1,4 @@
-import ./hourly { Sample }
+import ./hourly { ManyStrips, Sample, WideSample }
 import ./line { Line }
 
 // The soil has ten days' water to spare on Monday morning, and the last strip is three days away.
@@ -54,6 +54,46 @@ test "the answer matches trying every day, hour by hour" (sample: Sample) {
   }
 
   expect latest_start(model) == latest
+}
+
+// No wide sample can wait 7 days. One that falls behind loses an hour's water or more each round,
+// and has at most 96 to lose, besides a Sunday's.
+fn wide_answer(model: Model) -> Int? {
+  for start in reverse model.checked_on..=model.checked_on + 7 {
+    if lasts(model, start, 2) and lasts(model, start, 130) { return start }
+  }
+
+  none
+}
+
+test "so does the answer for a wide field" (sample: WideSample, strips: ManyStrips) {
+  set_time_limit(120s)
+  model = sample.model(strips)
+  expect latest_start(model) == wide_answer(model)
+}
+
+test "so does the answer for 16 and 48 strips, when the sets only just keep pace with Sundays off" {
+  set_time_limit(120s)
+  (strips, set_hours) = each((16, 12), (16, 11), (48, 5), (48, 47))
+  var brought_forward = 0
+  for weekday in 0..7 {
+    sample = WideSample {
+      weekday,
+      set_hours,
+      sundays_off: true,
+      set_margin: 0,
+      soil_margin: 48,
+      start_margin: 48,
+    }
+
+    model = sample.model(strips)
+    latest = wide_answer(model)
+    expect latest_start(model) == latest
+    if latest is some(day) and day < count_back(model).last_day { brought_forward += 1 }
+  }
+
+  // These are here for the case in which a later round decides the day.
+  expect brought_forward > 0
 }
 
 fn lasts(model: Model, start: Int, rounds: Int) -> Bool {

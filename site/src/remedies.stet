@@ -1,29 +1,102 @@
 // Looks for a single change to the line that would let it keep up.
+import ./faults { left_after_longest_wait, longest_wait }
 import ./field { Field, Input }
-import ./planner
+import ./model { Model, thirst, visit_hour, water_on_arrival }
+import ./planner { can_keep_up, is_safe, rounds_to_check }
 import ./units { Units }
+
+part proofs/remedies
 
 pub data Remedy { key label: Text, input: Input, amount: Int }
 
+pub spec fn would_do(entered: Field, input: Input, amount: Int) -> Bool {
+  input.least <= amount <= input.most and can_keep_up(entered.changed(input, amount).model())
+}
+
+// These are the figures in the panel "Sprinkler line".
+pub spec fn is_about_the_line(input: Input) -> Bool {
+  input is :rate | :efficiency | :set_hours | :move_minutes | :strips
+}
+
 // For each thing about the line that she can change, the nearest setting on each side that works.
 pub fn find(entered: Field, shown_in: Units) -> List<Remedy> {
+  claim every remedy in result { would_do(entered, remedy.input, remedy.amount) }
+
+  // Its label doesn't round it, so typing that figure would do as well as pressing the button.
+  claim every remedy in result { remedy.amount % shown_in.scale(remedy.input).tick == 0 }
+
+  // If nothing is offered then nothing would do, even of the settings that weren't tried.
+  claim if result.is_empty() and not can_keep_up(entered.model()) {
+    every input: Input, amount: Int {
+      not (is_about_the_line(input) and would_do(entered, input, amount))
+    }
+  }
+
   choices = [(Input.set_hours, -1), (Input.set_hours, 1), (Input.rate, 1), (Input.strips, -1)]
   found = choices.filter_map(((input, direction)) => nearest(entered, shown_in, input, direction))
   if not found.is_empty() { return found }
 
   // These are harder for her to change, so they're offered only when none of those would do.
   last_resorts = [(Input.efficiency, 1), (Input.move_minutes, -1)]
-  last_resorts.filter_map(((input, direction)) => nearest(entered, shown_in, input, direction))
+  others =
+    last_resorts.filter_map(((input, direction)) => nearest(entered, shown_in, input, direction))
+  prove if others.is_empty() { is_searched_in_vain(entered) }
+  prove every input: Input, amount: Int {
+    if others.is_empty() and not can_keep_up(entered.model()) and is_about_the_line(input) {
+      not would_do(entered, input, amount)
+    }
+  } by {
+    nothing_else_would_do(entered, input, amount)
+  }
+
+  others
 }
 
 pub fn would_sundays_help(entered: Field) -> Bool {
+  claim result
+    == (entered.sundays_off and can_keep_up(Field { ..entered, sundays_off: false }.model()))
+
   entered.sundays_off and has_date(Field { ..entered, sundays_off: false })
 }
 
+// So taking Sundays off never has to be offered.
+pub proof fn resting_never_helps(entered: Field) {
+  spec resting = Field { ..entered, sundays_off: true }
+  claim if can_keep_up(resting.model()) { can_keep_up(entered.model()) }
+
+  easier_line_keeps_up(resting.model(), entered.model())
+}
+
 fn nearest(entered: Field, shown_in: Units, input: Input, direction: Int) -> Remedy? {
+  require direction == 1 or direction == -1
+  claim if result is some(found) {
+    found.input == input and would_do(entered, input, found.amount)
+  }
+
+  claim if result is some(found) { found.amount % shown_in.scale(input).tick == 0 }
+
+  // It passes over no round figure that would do.
+  spec step = shown_in.scale(input).step()
+  claim every other: Int {
+    if other % step == 0
+        and is_past(other, entered.get(input), direction)
+        and would_do(entered, input, other) {
+      result is some(found) and not is_past(found.amount, other, direction)
+    }
+  }
+
   scale = shown_in.scale(input)
   var amount = scale.nudged(entered.get(input), direction)
   while input.allows(amount) {
+    invariant amount % step == 0 and is_past(amount, entered.get(input), direction)
+    invariant every other: Int {
+      if other % step == 0
+          and is_past(other, entered.get(input), direction)
+          and is_past(amount, other, direction) {
+        not would_do(entered, input, other)
+      }
+    }
+
     if has_date(entered.changed(input, amount)) {
       return Remedy { label: describe(input, scale.text(amount)), input, amount }
     }
@@ -32,6 +105,10 @@ fn nearest(entered: Field, shown_in: Units, input: Input, direction: Int) -> Rem
   }
 
   none
+}
+
+spec fn is_past(amount: Int, mark: Int, direction: Int) -> Bool {
+  if direction > 0 { amount > mark } else { amount < mark }
 }
 
 fn has_date(entered: Field) -> Bool { planner.latest_start(entered.model()) is not none }

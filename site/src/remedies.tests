@@ -14,6 +14,20 @@ test "a slow line is offered the smallest changes that work" {
   expect headline(tab) == "Start by Monday, March 8"
 }
 
+test "each button sets the figure that it names, in millimeters too" {
+  (button, label, figure) = each(
+    ("Sprinkle at 6.0 mm/h", "Sprinkler rate", "6.0"),
+    ("Water only 15 strips", "Strips", "15"),
+  )
+  tab = open_tab("/")
+  enter(tab, "Sprinkler rate", "0.23")
+  tab.click("Millimeters")
+
+  // A round uses 48.768 mm, and 5.9 × 11 × 75% is only 48.675.
+  tab.click(button)
+  expect tab.value(label) == figure and headline(tab) == "Start by Wednesday, March 10"
+}
+
 test "working on Sundays is offered if that's enough" {
   tab = open_tab("/")
   enter(tab, "Sprinkler rate", "0.25")

@@ -15,7 +15,7 @@ pub spec fn left_after_longest_wait(model: Model, rounds: Int) -> Int {
 }
 
 // Sooner or later the first strip has the longest wait, and it begins that no better than full.
-proof fn lasts_longest_wait(model: Model, start: Int, rounds: Int) {
+pub proof fn lasts_longest_wait(model: Model, start: Int, rounds: Int) {
   require 1 <= rounds <= rounds_to_check and is_safe(model, start)
   claim left_after_longest_wait(model, rounds) >= model.stress_line
 

@@ -94,7 +94,7 @@ proof fn gains_at_most(model: Model, start: Int, from: Int, rounds: Int) {
   if rounds > 0 { gains_at_most(model, start, from, rounds - 1) }
 }
 
-proof fn safe_for_ever(model: Model, start: Int) {
+pub proof fn safe_for_ever(model: Model, start: Int) {
   require cycle * model.set_water >= model.hourly_use * cycle_hours(model)
   require every strip in 0..model.line.strips {
     every round in 0..rounds_to_check {

@@ -1,0 +1,174 @@
+part of remedies
+
+// What's known once every search has come back with nothing.
+spec fn is_searched_in_vain(entered: Field) -> Bool {
+  (every hours: Int {
+    if hours != entered.set_hours { not would_do(entered, :set_hours, hours) }
+  })
+    and (every strips: Int {
+      if strips < entered.strips { not would_do(entered, :strips, strips) }
+    })
+    and (entered.rate == Input.rate.most or not would_do(entered, :rate, Input.rate.most))
+    and (entered.efficiency == 100 or not would_do(entered, :efficiency, 100))
+    and (entered.move_minutes == 0 or not would_do(entered, :move_minutes, 0))
+}
+
+// Any setting that wasn't tried is harder on the line than one that was.
+proof fn nothing_else_would_do(entered: Field, input: Input, amount: Int) {
+  require is_searched_in_vain(entered)
+    and not can_keep_up(entered.model())
+    and is_about_the_line(input)
+  claim not would_do(entered, input, amount)
+
+  if input != :set_hours and input.least <= amount <= input.most {
+    spec easiest = if input is :rate | :efficiency { input.most } else { input.least }
+    easiest_setting(entered, input, amount, easiest)
+    easier_line_keeps_up(
+      entered.changed(input, amount).model(),
+      entered.changed(input, easiest).model(),
+    )
+    prove if entered.get(input) == easiest { entered.changed(input, easiest) == entered }
+    prove not would_do(entered, input, easiest)
+  }
+}
+
+proof fn easiest_setting(entered: Field, input: Input, amount: Int, easiest: Int) {
+  require is_about_the_line(input) and input != :set_hours and input.least <= amount <= input.most
+  require easiest == if input is :rate | :efficiency { input.most } else { input.least }
+  claim is_no_harder(
+    entered.changed(input, amount).model(),
+    entered.changed(input, easiest).model(),
+  )
+}
+
+// The two differ only in that `easy` may have bigger sets, fewer strips or no Sundays off.
+spec fn is_no_harder(hard: Model, easy: Model) -> Bool {
+  easy.set_water >= hard.set_water
+    and easy.line.strips <= hard.line.strips
+    and (hard.line.sundays_off or not easy.line.sundays_off)
+    and easy.line.set_hours == hard.line.set_hours
+    and easy.checked_on == hard.checked_on
+    and easy.capacity == hard.capacity
+    and easy.stress_line == hard.stress_line
+    and easy.starting_water == hard.starting_water
+    and easy.hourly_use == hard.hourly_use
+}
+
+proof fn easier_line_keeps_up(hard: Model, easy: Model) {
+  require is_no_harder(hard, easy)
+  claim if can_keep_up(hard) { can_keep_up(easy) }
+
+  prove every day: Int {
+    if day >= hard.checked_on and is_safe(hard, day) { is_safe(easy, day) }
+  } by {
+    easier_line_is_safe(hard, easy, day)
+  }
+}
+
+proof fn easier_line_is_safe(hard: Model, easy: Model, start: Int) {
+  require is_no_harder(hard, easy) and start >= hard.checked_on and is_safe(hard, start)
+  claim is_safe(easy, start)
+
+  prove every strip: Int, round: Int {
+    if 0 <= strip < easy.line.strips and 0 <= round < rounds_to_check {
+      water_on_arrival(easy, start, strip, round) >= easy.stress_line
+    }
+  } by {
+    has_enough_ahead(hard, easy, start, strip, round, 0)
+  }
+
+  planner.safe_line_keeps_pace(hard, start)
+  prove easy.line.strips * easy.line.set_hours <= hard.line.strips * hard.line.set_hours
+  prove easy.hourly_use * (easy.line.strips * easy.line.set_hours)
+    <= hard.hourly_use * (hard.line.strips * hard.line.set_hours)
+  planner.safe_for_ever(easy, start)
+}
+
+// With fewer strips the Sundays fall in other rounds, so the lines can't be compared visit by
+// visit. Instead, each visit finds enough to last any number of rounds ahead, if nothing were to
+// drain.
+proof fn has_enough_ahead(
+  hard: Model,
+  easy: Model,
+  start: Int,
+  strip: Int,
+  round: Int,
+  ahead: Int,
+) {
+  require is_no_harder(hard, easy) and start >= hard.checked_on and is_safe(hard, start)
+  require 0 <= strip < easy.line.strips and round >= 0 and 0 <= ahead <= rounds_to_check - round
+
+  spec used = thirst(easy, start, strip, round + ahead) - thirst(easy, start, strip, round)
+  claim water_on_arrival(easy, start, strip, round) + ahead * easy.set_water - used
+    >= easy.stress_line
+
+  if round == 0 {
+    no_better_than_undrained(hard, start, strip, ahead)
+    comes_no_later(hard, easy, start, strip, ahead)
+    first_round(easy, start, strip)
+    prove water_on_arrival(hard, start, strip, ahead) >= hard.stress_line
+    prove ahead * easy.set_water >= ahead * hard.set_water
+  } else {
+    has_enough_ahead(hard, easy, start, strip, round - 1, ahead + 1)
+    full_strip_lasts(hard, easy, start, strip, round - 1, ahead + 1)
+    planner.next_round(easy, start, strip, round - 1)
+  }
+}
+
+proof fn first_round(model: Model, start: Int, strip: Int) {
+  require start >= model.checked_on and strip >= 0
+  claim water_on_arrival(model, start, strip, 0)
+    == max(0, model.starting_water - thirst(model, start, strip, 0))
+}
+
+proof fn no_better_than_undrained(model: Model, start: Int, strip: Int, round: Int) {
+  require start >= model.checked_on and is_safe(model, start)
+  require 0 <= strip < model.line.strips and 0 <= round <= rounds_to_check
+  claim water_on_arrival(model, start, strip, round)
+    <= model.starting_water + round * model.set_water - thirst(model, start, strip, round)
+
+  prove water_on_arrival(model, start, strip, round) >= model.stress_line
+
+  if round == 0 {
+    first_round(model, start, strip)
+  } else {
+    no_better_than_undrained(model, start, strip, round - 1)
+    planner.next_round(model, start, strip, round - 1)
+  }
+}
+
+proof fn comes_no_later(hard: Model, easy: Model, start: Int, strip: Int, round: Int) {
+  require is_no_harder(hard, easy) and strip >= 0 and round >= 0
+  claim thirst(easy, start, strip, round) <= thirst(hard, start, strip, round)
+
+  prove easy.line.strips * easy.line.set_hours <= hard.line.strips * hard.line.set_hours
+  prove round * (easy.line.strips * easy.line.set_hours)
+    <= round * (hard.line.strips * hard.line.set_hours)
+  prove visit_hour(easy.line, start, strip, round) <= visit_hour(hard.line, start, strip, round)
+}
+
+proof fn full_strip_lasts(
+  hard: Model,
+  easy: Model,
+  start: Int,
+  strip: Int,
+  from: Int,
+  rounds: Int,
+) {
+  require is_no_harder(hard, easy) and is_safe(hard, start) and 1 <= rounds <= rounds_to_check
+
+  spec used = thirst(easy, start, strip, from + rounds) - thirst(easy, start, strip, from)
+  claim easy.capacity + (rounds - 1) * easy.set_water - used >= easy.stress_line
+
+  faults.lasts_longest_wait(hard, start, rounds)
+  spec waited =
+    visit_hour(easy.line, start, strip, from + rounds) - visit_hour(easy.line, start, strip, from)
+  prove easy.line.strips * easy.line.set_hours <= hard.line.strips * hard.line.set_hours
+  prove rounds * (easy.line.strips * easy.line.set_hours)
+    <= rounds * (hard.line.strips * hard.line.set_hours)
+  prove waited <= longest_wait(easy, rounds)
+  prove longest_wait(easy, rounds) <= longest_wait(hard, rounds)
+  prove used == hard.hourly_use * waited
+  prove used <= hard.hourly_use * longest_wait(hard, rounds)
+  prove (rounds - 1) * easy.set_water >= (rounds - 1) * hard.set_water
+}

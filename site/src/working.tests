@@ -64,6 +64,28 @@ test "a sum with a rounded figure doesn't claim to be exact" {
   expect sums(example, shown_in: :metric)[0] == "167 mm/m × 1.22 m ≈ 203.2 mm"
 }
 
+test "the working's depths are right in millimeters too" {
+  metric = sums(example, shown_in: :metric)
+  expect metric[1..5] + metric[9..14] == [
+    "203.2 mm × (100% − 55%) ≈ 91.4 mm",
+    "203.2 mm × 95% ≈ 193.0 mm",
+    "193.0 mm − 91.4 mm ≈ 101.6 mm",
+    "101.6 mm ÷ 6.1 mm/day ≈ 16 days 16 h",
+    "8.1 mm/h × (12 h − 60 min) × 75% ≈ 67.1 mm",
+    "16 × 12 h = 8 days",
+    "8 days × 6.1 mm/day ≈ 48.8 mm",
+    "67.1 mm − 48.8 mm ≈ 18.3 mm",
+    "203.2 mm − 91.4 mm − 48.8 mm ≈ 63.0 mm",
+  ]
+}
+
+test "a sum of exact figures doesn't claim to be exact if its result is rounded" {
+  expect sums(Field { ..example, daily_use: inch * 23 / 100 })[4]
+    == "4.00 in ÷ 0.23 in/day ≈ 17 days 9 h"
+  expect sums(Field { ..example, rate: inch / 4 })[9]
+    == "0.25 in/h × (12 h − 60 min) × 75% ≈ 2.06 in"
+}
+
 test "each way of failing points to its own step" {
   expect problem(Field { ..example, fullness: 40 })
     == "4: The soil is already 0.40 in below the stress line."
@@ -172,5 +194,18 @@ test "that holds on both sides of each limit, as one input runs through its rang
   tight = Field { ..example, sundays_off: each(false, true), fullness: each(71, 100) }
   for amount in input.least..=input.most by Units.metric.scale(input).tick {
     expect_agreement(tight.changed(input, amount))
+  }
+}
+
+test "it also holds with the inputs at their limits, in every combination" {
+  set_time_limit(120s)
+  var corner = Field { ..example, sundays_off: each(false, true) }
+  for bits in 0..(1 << Input.all.size) {
+    for index, input in Input.all {
+      corner =
+        corner.changed(input, if ((bits >> index) & 1) == 0 { input.least } else { input.most })
+    }
+
+    expect_agreement(corner)
   }
 }

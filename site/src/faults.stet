@@ -78,7 +78,5 @@ pub proof fn only_sundays_fail_the_last_step(model: Model) {
     } by {
       even_rounds_last(model, strip, round)
     }
-
-    prove is_safe(model, model.checked_on)
   }
 }

@@ -78,8 +78,15 @@ pub fn Model.ledger_on_arrival(self, start: Int, strip: Size, round: Size) -> Le
       ledger.crop_use == thirst(self, start, strip, done)
     }
 
+    spec unmet = thirst(self, start, strip, done) - ledger.crop_use
     ledger.irrigate(@set_water)
     ledger.grow(@use_before(start, strip, done + 1))
+
+    // If any water is left, the crop got all that it wanted in this round.
+    prove ledger.remaining == water_on_arrival(self, start, strip, done + 1)
+    prove if ledger.remaining > 0 {
+      thirst(self, start, strip, done + 1) - ledger.crop_use == unmet
+    }
   }
 
   ledger

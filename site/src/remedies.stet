@@ -40,7 +40,6 @@ pub fn find(entered: Field, shown_in: Units) -> List<Remedy> {
   last_resorts = [(Input.efficiency, 1), (Input.move_minutes, -1)]
   others =
     last_resorts.filter_map(((input, direction)) => nearest(entered, shown_in, input, direction))
-  prove if others.is_empty() { is_searched_in_vain(entered) }
   prove every input: Input, amount: Int {
     if others.is_empty() and not can_keep_up(entered.model()) and is_about_the_line(input) {
       not would_do(entered, input, amount)

@@ -3,10 +3,6 @@ part of faults
 proof fn sooner_is_wetter(model: Model, day: Int) {
   require day >= model.checked_on and is_safe(model, day)
   claim not is_too_late(model)
-
-  spec last = model.line.strips - 1
-  prove visit_hour(model.line, model.checked_on, last, 0) <= visit_hour(model.line, day, last, 0)
-  prove water_on_arrival(model, day, last, 0) >= model.stress_line
 }
 
 // What a strip that begins full would have left, if none of its later sets drained.
@@ -48,7 +44,8 @@ proof fn wait_is_shorter(model: Model, start: Int, from: Int, rounds: Int) {
   claim waited <= longest_wait(model, rounds) - 24
 
   no_better_than_full(model, start, from, rounds)
-  prove water_on_arrival(model, start, 0, from + rounds) >= model.stress_line
+
+  // Waits differ only by whole Sundays, so a shorter one is shorter by a day.
   prove waited < longest_wait(model, rounds)
 }
 
@@ -61,8 +58,6 @@ proof fn no_better_than_full(model: Model, start: Int, from: Int, rounds: Int) {
     <= model.capacity + (rounds - 1) * model.set_water - model.hourly_use * waited
 
   if rounds > 1 { no_better_than_full(model, start, from, rounds - 1) }
-  planner.next_round(model, start, 0, from + rounds - 1)
-  prove water_on_arrival(model, start, 0, from + rounds) >= model.stress_line
 }
 
 proof fn even_rounds_last(model: Model, strip: Int, round: Int) {
@@ -70,8 +65,5 @@ proof fn even_rounds_last(model: Model, strip: Int, round: Int) {
   require not is_too_late(model) and not sets_fall_short(model) and not soil_falls_short(model)
   claim water_on_arrival(model, model.checked_on, strip, round) >= model.stress_line
 
-  if round > 0 {
-    even_rounds_last(model, strip, round - 1)
-    planner.next_round(model, model.checked_on, strip, round - 1)
-  }
+  if round > 0 { even_rounds_last(model, strip, round - 1) }
 }

@@ -31,7 +31,6 @@ proof fn too_late(model: Model, day: Int) {
   // The line sets out too late, and so it arrives too late.
   prove visit_hour(model.line, day, 0, 0) > count_back(model).leave_by
   prove visit_hour(model.line, day, model.line.strips - 1, 0) > count_back(model).runs_short_at
-  prove water_on_arrival(model, day, model.line.strips - 1, 0) < model.stress_line
 }
 
 proof fn sunday_is_monday(model: Model, day: Int) {

@@ -27,7 +27,8 @@ proof fn nothing_else_would_do(entered: Field, input: Input, amount: Int) {
       entered.changed(input, amount).model(),
       entered.changed(input, easiest).model(),
     )
-    prove if entered.get(input) == easiest { entered.changed(input, easiest) == entered }
+
+    // The easiest setting was either tried, or is the one that she has.
     prove not would_do(entered, input, easiest)
   }
 }
@@ -78,9 +79,6 @@ proof fn easier_line_is_safe(hard: Model, easy: Model, start: Int) {
   }
 
   planner.safe_line_keeps_pace(hard, start)
-  prove easy.line.strips * easy.line.set_hours <= hard.line.strips * hard.line.set_hours
-  prove easy.hourly_use * (easy.line.strips * easy.line.set_hours)
-    <= hard.hourly_use * (hard.line.strips * hard.line.set_hours)
   planner.safe_for_ever(easy, start)
 }
 
@@ -106,7 +104,6 @@ proof fn has_enough_ahead(
     no_better_than_undrained(hard, start, strip, ahead)
     comes_no_later(hard, easy, start, strip, ahead)
     first_round(easy, start, strip)
-    prove water_on_arrival(hard, start, strip, ahead) >= hard.stress_line
     prove ahead * easy.set_water >= ahead * hard.set_water
   } else {
     has_enough_ahead(hard, easy, start, strip, round - 1, ahead + 1)
@@ -127,24 +124,12 @@ proof fn no_better_than_undrained(model: Model, start: Int, strip: Int, round: I
   claim water_on_arrival(model, start, strip, round)
     <= model.starting_water + round * model.set_water - thirst(model, start, strip, round)
 
-  prove water_on_arrival(model, start, strip, round) >= model.stress_line
-
-  if round == 0 {
-    first_round(model, start, strip)
-  } else {
-    no_better_than_undrained(model, start, strip, round - 1)
-    planner.next_round(model, start, strip, round - 1)
-  }
+  if round > 0 { no_better_than_undrained(model, start, strip, round - 1) }
 }
 
 proof fn comes_no_later(hard: Model, easy: Model, start: Int, strip: Int, round: Int) {
   require is_no_harder(hard, easy) and strip >= 0 and round >= 0
   claim thirst(easy, start, strip, round) <= thirst(hard, start, strip, round)
-
-  prove easy.line.strips * easy.line.set_hours <= hard.line.strips * hard.line.set_hours
-  prove round * (easy.line.strips * easy.line.set_hours)
-    <= round * (hard.line.strips * hard.line.set_hours)
-  prove visit_hour(easy.line, start, strip, round) <= visit_hour(hard.line, start, strip, round)
 }
 
 proof fn full_strip_lasts(
@@ -163,12 +148,7 @@ proof fn full_strip_lasts(
   faults.lasts_longest_wait(hard, start, rounds)
   spec waited =
     visit_hour(easy.line, start, strip, from + rounds) - visit_hour(easy.line, start, strip, from)
-  prove easy.line.strips * easy.line.set_hours <= hard.line.strips * hard.line.set_hours
-  prove rounds * (easy.line.strips * easy.line.set_hours)
-    <= rounds * (hard.line.strips * hard.line.set_hours)
   prove waited <= longest_wait(easy, rounds)
   prove longest_wait(easy, rounds) <= longest_wait(hard, rounds)
   prove used == hard.hourly_use * waited
-  prove used <= hard.hourly_use * longest_wait(hard, rounds)
-  prove (rounds - 1) * easy.set_water >= (rounds - 1) * hard.set_water
 }

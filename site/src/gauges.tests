@@ -41,6 +41,30 @@ test "another strip and another round can be read" {
     == ["7.60 in", "2.64 in", "4.08 in", "0.08 in"]
 }
 
+test "each figure under the gauges lights up the inputs that it came from" {
+  tab = open_tab("/")
+  tab.click("Later round")
+  tab.hover(css(".readout .chip", text: "2.64 in"))
+  expect tab.texts(css(".entry[data-glow$=source] label"))
+    == ["Sprinkler rate", "Reaches the soil", "Hours between moves", "Water off for a move"]
+  tab.hover(css(".readout .chip", text: "5.88 in"))
+  expect tab.texts(css(".entry[data-glow=source] label")) == ["Checked on", "Daily crop use"]
+  expect tab.texts(css(".readout [data-glow=source]")) == ["Thu, Mar 25, 6 pm"]
+  tab.hover(css(".readout .chip", text: "Thu, Mar 25, 6 pm"))
+  expect tab.texts(css(".entry[data-glow=source] label")) == ["Hours between moves", "Strips"]
+  expect tab.texts(css(".verdict [data-glow=source]")) == ["Wednesday, March 10"]
+  tab.hover(css(".readout .chip", text: "0.00 in"))
+  expect tab.texts(css(".readout [data-glow=source]")) == ["7.60 in", "2.64 in", "5.88 in"]
+  expect tab.texts(css("#step-1 [data-glow=source]")) == ["8.00 in"]
+}
+
+test "the last strip stays the chosen one when strips are added" {
+  tab = open_tab("/")
+  tab.click(css("#gauge-16"))
+  enter(tab, "Strips", "20")
+  expect tab.texts(css(".readout b")) == ["strip 20"]
+}
+
 test "a chosen strip that's taken away gives way to the last" {
   tab = open_tab("/")
   tab.click(css("#gauge-12"))
@@ -55,4 +79,7 @@ test "when it's too late, the gauges show which strips go short even if she star
   expect tab.count(css(".hay.stressed")) == 5
   expect tab.name_of(css("#gauge-11")) == "Strip 11, Sat, Mar 6, right on the stress line"
   expect level(tab, "#gauge-16 .water") == 37.5 and level(tab, "#gauge-16 .deficit") == 45.0
+  expect tab.texts(css(".readout .short")) == ["0.60 in below the stress line."]
+  tab.click(css("#gauge-11"))
+  expect tab.count(css(".readout .short")) == 0
 }

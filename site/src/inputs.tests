@@ -107,6 +107,7 @@ test "her own field keeps its date as the days pass" {
     "That was 2 days ago.",
   ] {
     expect tab.texts(css(".verdict")) == ["Start by Tuesday, March 2 {words}"]
+    expect tab.is_visible(css(".when.danger")) == (words != "at 6 am tomorrow")
     wait(24h)
   }
 
@@ -158,6 +159,7 @@ test "the page says why, when a long round calls for an earlier start" {
   // From Friday, the last strip has 0.04 in to spare, gains 2.25 in, and then needs 2.40 in.
   expect tab.texts(css("#step-10 .outcome")) == ["= Fri, Mar 12"]
   expect headline(tab) == "Start by Thursday, March 11"
+  expect tab.has_text(css(".reason"), "7 days 12 h to get there, not counting Sundays.")
   expect tab.has_text(css(".reason"), "to last through a long round later")
   expect tab.has_text(css("#step-18"), "a long round would leave a strip short")
 }

@@ -47,6 +47,19 @@ test "starting one day late is too late" {
     .ends_with("0.20 in below the stress line. The latest start is still Wed, Mar 10.")
 }
 
+test "the table and the chart follow the change that's being tried" {
+  tab = open_tab("/")
+  tab.type("Try longer sets", "14")
+  tab.type("Try another start", "1")
+
+  // The last strip waits 450 h and gets 3.12 in. Each round then takes 224 h.
+  tab.hover(css(".balance"))
+  expect tab.texts(css(".balance tbody tr:has(td + td)"))[15]
+    == "16 Sat, Mar 20, 12 am 7.60 in 3.12 in 4.50 in 0.00 in 6.22 in"
+  expect tab.texts(css(".visit.short")) == ["Round 1 Mar 20 3.10 in"]
+  expect tab.texts(css(".visit"))[1] == "Round 2 Mar 29 3.98 in"
+}
+
 test "a trial that can't work says so" {
   tab = open_tab("/")
   tab.type("Try longer sets", "24")

@@ -29,26 +29,33 @@ The example field is made up. The model hasn't been compared with a real field.
 
 ## The rules, and how they're checked
 
-**Proved,** for every call that returns:
+**Proved,** for every call that returns, against the soil model and timetable that are stated in `model.stet`:
 
-- For every strip, starting water plus irrigation, less crop use and drainage, equals what remains. A strip never holds less than nothing or more than its capacity, and nothing drains while it has room (`ledger.stet`).
-- An account still adds up once it's rounded for printing, and each entry is within one of its last digit (`readings.stet`).
-- If the planner gives a day, then starting on it, the line never finds any strip below the stress line, in any round. That's true of no later day. If it gives no day, it's true of no day from the soil check on (`planner.stet`, against the model that's stated in `model.stet`).
-- Neither that start nor any move falls on a Sunday off (`line.stet`, `planner.stet`).
-- Switching units leaves the field exactly as it was (`settings.stet`). The date is worked out from the field alone, in whole numbers, so it can't change.
+| The rule | Where the proof stops |
+|-|-|
+| **Her figures make the model exactly,** with nothing rounded, whatever she enters (`field.stet`). A typed figure that's accepted is within its limits, and if it shows as it did before, it hasn't changed (`units.stet`). | Reading the digits that she types, the size of each input's units, and the sliders are only tested. |
+| **The date is the latest that's safe.** Starting on it, the line never finds any strip below the stress line, in any round. That's true of no later day. If there's no date, it's true of no day from the soil check on (`planner.stet`). | The date is a day's number. Naming that day is only tested. |
+| **For every strip, starting water plus irrigation, less crop use and drainage, equals what remains.** A strip never holds less than nothing or more than its capacity (`ledger.stet`). What drains is just the part of each set that found no room. The hay uses its full rate unless the strip has dried out, and never more (`model.stet`). Every entry is the model's, both as the line arrives and once that set is counted (`readings.stet`). | That the gauges, chart and table ask for the right start, strip and round is only tested. |
+| **A printed account adds up in the digits that are shown.** No entry is negative, or out by as much as one in its last digit, and the two balances are the nearest figures (`readings.stet`). Each is written with exactly those digits (`units.stet`). | Putting each entry in its column is only tested. |
+| **The working marks a step as failing just when there's no date.** It marks just the steps that `faults.stet` blames, any one of which rules out every day, and the first of them is the one to point to (`working.stet`). The step that blames Sundays fails only if she takes them off. | The sentences, the figures in the sums, "≈" and the link to the step are only tested. |
+| **Each change that's offered gives a date.** If none is offered, then no setting within the limits of the rate, the share that reaches the soil, the hours between moves, the time for a move or the number of strips would do by itself, and nor would switching Sundays (`remedies.stet`). | The buttons, the sentence that goes before them, and which changes are listed when several would do are only tested. |
+| **Neither a start nor a move falls on a Sunday off** (`planner.stet`, `trial.stet`, `readings.stet`). A trial changes only the hours, the Sundays and the start (`trial.stet`). | The trial's controls and its sentences are only tested. |
+| **Switching units leaves the field exactly as it was** (`settings.stet`). The date is worked out from the field alone, in whole numbers, so it can't change. | The units buttons and saving are only tested. |
 
-**Only tested:**
+**Only tested,** besides those:
 
-- Turning what's typed into the model's quantities, and the planner's day into a date.
-- The working, and that it marks a step as failing just when there's no date.
-- That the proved model is the one that's described above. The accounts and the date are compared with a separate field that's followed hour by hour (`hourly.tests`).
-- All that the page draws and does: the gauges, chart and table, lighting up, dragging, trials, suggested changes, the units buttons and saving. Page tests compare the figures with ones that were worked out by hand.
-- That nothing panics, with the inputs at their limits and under random use.
+- That the proved model is the one that's described above. The accounts and the date are compared with a separate field that's followed hour by hour, with 2 to 48 strips (`hourly.tests`).
+- That a result in the working lights up every figure of hers that can change it (`lineage.tests`).
+- All that the page draws and does. Page tests compare the figures with ones that were worked out by hand.
+- That nothing panics, with the inputs at their limits and under random use. That's proved only of making the model.
+
+**Checked at run time:** saved figures are checked against their limits as they're read, and give way to the example if they're out of range. An overflow, an index or a `require` that the compiler can't prove keeps its guard, which panics sooner than give a wrong figure.
 
 ## Smaller things
 
 - A typed figure is rounded to the places shown. Retyping the figure that's showing changes nothing.
 - A sum in the working has "≈" in place of "=" if any of its figures was rounded to be shown.
+- Getting more of the water to the soil, or making a quicker move, is offered only if no change to the hours, the rate or the strips would do.
 - The example is checked today. Once you change it, its date stays put, and the page says if the start has gone by.
 - Escape cancels a drag in the working, and turns the lights off. A trial isn't saved.
 
@@ -58,9 +65,10 @@ It's in site/src.
 
 | | Files |
 |-|-|
-| The model | `line`, `ledger`, `model`, `planner`, and its lemmas in `proofs/planner` |
+| The model | `line`, `ledger`, `model`, `planner` |
 | Figures in and out | `field`, `units`, `calendar`, `settings` |
 | Other rules | `step`, `working`, `lineage`, `readings`, `course`, `trial`, `remedies` |
+| Only for proofs | `faults`, and the lemmas in `proofs/` |
 | State | `notebook` (her figures), `survey` (what the gauges show), `spotlight` (what's lit) |
 | Views | `app`, `answer`, `inputs`, `sums`, `chips`, `gauges`, `scenery`, `what_if`, `chart`, `accounts` |
 

@@ -33,7 +33,7 @@ The example field is made up. The model hasn't been compared with a real field.
 
 | The rule | Where the proof stops |
 |-|-|
-| **Her figures make the model exactly,** with nothing rounded, whatever she enters (`field.stet`). A typed figure that's accepted is within its limits, and if it shows as it did before, it hasn't changed (`units.stet`). | Reading the digits that she types, the size of each input's units, and the sliders are only tested. |
+| **Her figures make the model exactly,** with nothing rounded, whatever she enters (`field.stet`). A typed figure that's accepted is within its limits, and if it shows as it did before, it hasn't changed (`units.stet`). | Reading the digits that she types, accepting a good figure, the size of each input's units, and the sliders are only tested. |
 | **The date is the latest that's safe.** Starting on it, the line never finds any strip below the stress line, in any round. That's true of no later day. If there's no date, it's true of no day from the soil check on (`planner.stet`). | The date is a day's number. Naming that day is only tested. |
 | **For every strip, starting water plus irrigation, less crop use and drainage, equals what remains.** A strip never holds less than nothing or more than its capacity (`ledger.stet`). What drains is just the part of each set that found no room. The hay uses its full rate unless the strip has dried out, and never more (`model.stet`). Every entry is the model's, both as the line arrives and once that set is counted (`readings.stet`). | That the gauges, chart and table ask for the right start, strip and round is only tested. |
 | **A printed account adds up in the digits that are shown.** No entry is negative, or out by as much as one in its last digit, and the two balances are the nearest figures (`readings.stet`). Each is written with exactly those digits (`units.stet`). | Putting each entry in its column is only tested. |

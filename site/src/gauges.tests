@@ -83,3 +83,14 @@ test "when it's too late, the gauges show which strips go short even if she star
   tab.click(css("#gauge-11"))
   expect tab.count(css(".readout .short")) == 0
 }
+
+test "two days after the soil check, starting at once means today" {
+  tab = open_tab("/")
+  enter(tab, "Checked on", "2027-02-27")
+  enter(tab, "Soil moisture", "60")
+  expect tab.texts(css("#gauge-1 .day")) == ["Mon 1"] and tab.count(css(".gauge.short")) == 9
+  expect tab.has_text(
+    css(".reason"),
+    "2 days 12 h before the first morning that it could (Sat, Feb 27).",
+  )
+}

@@ -76,3 +76,14 @@ test "nor is a line that only working on Sundays would save" {
   tab.click(role(:switch, "Sundays off"))
   expect tab.texts(css(".remedies")) == ["Any one of these would do: Work on Sundays"]
 }
+
+test "two days after the soil check, the changes that are offered would still do" {
+  tab = open_tab("/")
+  enter(tab, "Checked on", "2027-02-27")
+  enter(tab, "Soil moisture", "60")
+
+  // Of its five days' water, the last strip has 72 hours' left.
+  expect tab.texts(css(".remedies button")) == ["Move every 4 h", "Water only 7 strips"]
+  tab.click("Move every 4 h")
+  expect tab.texts(css(".verdict")) == ["Start by Monday, March 1 at 6 am today"]
+}

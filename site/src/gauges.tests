@@ -94,3 +94,23 @@ test "two days after the soil check, starting at once means today" {
     "2 days 12 h before the first morning that it could (Sat, Feb 27).",
   )
 }
+
+test "the gauges say \"at once\" just when the line starts on the first day that it still can" {
+  set_time_limit(120s)
+  tab = open_tab("/")
+  enter(tab, "Soil moisture", "40")
+  if each(false, true) { tab.click("I take Sundays off") }
+  for (checked_on, soonest) in [
+    ("2000-01-01", "Mon, Mar 1"),
+    ("2027-02-28", "Mon, Mar 1"),
+    ("2027-03-01", "Mon, Mar 1"),
+    ("2027-03-04", "Thu, Mar 4"),
+  ] {
+    enter(tab, "Checked on", checked_on)
+    for key in ["home", "right", "end"] {
+      tab.press_in("Try another start", key)
+      expect tab.has_text(css(".field header"), "if you start at once")
+        == tab.name_of(css("#gauge-1")).starts_with("Strip 1, {soonest},")
+    }
+  }
+}

@@ -26,6 +26,13 @@ pub spec fn can_keep_up(model: Model) -> Bool {
   any day: Int { day >= model.checked_on and is_safe(model, day) }
 }
 
+// Some day that's safe to start on hasn't yet gone by.
+pub spec fn can_still_start(model: Model, today: Int) -> Bool {
+  any day: Int {
+    day >= model.checked_on and day >= today and is_safe(model, day)
+  }
+}
+
 // Returns none if the line can't keep up, whenever it's started.
 pub fn latest_start(model: Model) -> Int? {
   claim (result is not none) == can_keep_up(model)

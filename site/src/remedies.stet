@@ -2,7 +2,7 @@
 import ./faults { left_after_longest_wait, longest_wait }
 import ./field { Field, Input }
 import ./model { Model, thirst, visit_hour, water_on_arrival }
-import ./planner { can_keep_up, is_safe, rounds_to_check }
+import ./planner { can_keep_up, can_still_start, is_safe, rounds_to_check }
 import ./units { Units }
 
 part proofs/remedies
@@ -19,7 +19,11 @@ pub spec fn is_about_the_line(input: Input) -> Bool {
 }
 
 // For each thing about the line that she can change, the nearest setting on each side that works.
-pub fn find(entered: Field, shown_in: Units) -> List<Remedy> {
+pub fn find(entered: Field, today: Int, shown_in: Units) -> List<Remedy> {
+  claim every remedy in result {
+    can_still_start(entered.changed(remedy.input, remedy.amount).model(), today)
+  }
+
   claim every remedy in result { would_do(entered, remedy.input, remedy.amount) }
 
   // Its label doesn't round it, so typing that figure would do as well as pressing the button.
@@ -51,9 +55,10 @@ pub fn find(entered: Field, shown_in: Units) -> List<Remedy> {
   others
 }
 
-pub fn would_sundays_help(entered: Field) -> Bool {
+pub fn would_sundays_help(entered: Field, today: Int) -> Bool {
   claim result
-    == (entered.sundays_off and can_keep_up(Field { ..entered, sundays_off: false }.model()))
+    == (entered.sundays_off
+      and can_still_start(Field { ..entered, sundays_off: false }.model(), today))
 
   entered.sundays_off and has_date(Field { ..entered, sundays_off: false })
 }

@@ -38,7 +38,7 @@ The example field is made up. The model hasn't been compared with a real field.
 | **For every strip, starting water plus irrigation, less crop use and drainage, equals what remains.** A strip never holds less than nothing or more than its capacity (`ledger.stet`). What drains is just the part of each set that found no room. The hay uses its full rate unless the strip has dried out, and never more (`model.stet`). Every entry is the model's, both as the line arrives and once that set is counted (`readings.stet`). | That the gauges, chart and table ask for the right start, strip and round is only tested. |
 | **A printed account adds up in the digits that are shown.** No entry is negative, or out by as much as one in its last digit, and the two balances are the nearest figures (`readings.stet`). Each is written with exactly those digits (`units.stet`). | Putting each entry in its column is only tested. |
 | **The working marks a step as failing just when there's no date.** It marks just the steps that `faults.stet` blames, any one of which rules out every day, and the first of them is the one to point to (`working.stet`). The step that blames Sundays fails only if she takes them off. | The sentences, the figures in the sums, "≈" and the link to the step are only tested. |
-| **Each change that's offered gives a date.** If none is offered, then no setting within the limits of the rate, the share that reaches the soil, the hours between moves, the time for a move or the number of strips would do by itself, and nor would switching Sundays (`remedies.stet`). | The buttons, the sentence that goes before them, and which changes are listed when several would do are only tested. |
+| **Each change that's offered gives a date that's today or later.** If none is offered, then no setting within the limits of the rate, the share that reaches the soil, the hours between moves, the time for a move or the number of strips would do by itself, and nor would switching Sundays (`remedies.stet`). | Reading today's date, the buttons, the sentence that goes before them, and which changes are listed when several would do are only tested. |
 | **Neither a start nor a move falls on a Sunday off** (`planner.stet`, `trial.stet`, `readings.stet`). A trial changes only the hours, the Sundays and the start (`trial.stet`). | The trial's controls and its sentences are only tested. |
 | **Switching units leaves the field exactly as it was** (`settings.stet`). The date is worked out from the field alone, in whole numbers, so it can't change. | The units buttons and saving are only tested. |
 
@@ -56,6 +56,7 @@ The example field is made up. The model hasn't been compared with a real field.
 - A typed figure is rounded to the places shown. Retyping the figure that's showing changes nothing.
 - A sum in the working has "≈" in place of "=" if any of its figures was rounded to be shown.
 - Getting more of the water to the soil, or making a quicker move, is offered only if no change to the hours, the rate or the strips would do.
+- If there's no date, the gauges start the line today, or on the day of the soil check if that's later.
 - The example is checked today. Once you change it, its date stays put, and the page says if the start has gone by.
 - Escape cancels a drag in the working, and turns the lights off. A trial isn't saved.
 

@@ -44,7 +44,10 @@ test "with three steps that fail, the page marks them all and points to the firs
   enter(tab, "Root depth", "1")
   tab.click(role(:switch, "Sundays off"))
   expect tab.texts(css(".fails .step-number")) == ["9", "13", "16"]
-  expect tab.has_text(css(".reason"), "set out 4 days 8 h before the first morning that it can.")
+  expect tab.has_text(
+    css(".reason"),
+    "set out 4 days 8 h before the first morning that it could (Mon, Mar 1).",
+  )
   expect tab.attribute("See step 9.", "href") == "#step-9"
   tab.click("Millimeters")
   expect tab.has_text(css("#step-13.fails"), "every strip loses 15.0 mm a round.")

@@ -1,4 +1,4 @@
-// Looks for a single change to the line that would let it keep up.
+// Looks for a single change to the line that would let it keep up, starting today or later.
 import ./faults { left_after_longest_wait, longest_wait }
 import ./field { Field, Input }
 import ./model { Model, thirst, visit_hour, water_on_arrival }
@@ -9,8 +9,9 @@ part proofs/remedies
 
 pub data Remedy { key label: Text, input: Input, amount: Int }
 
-pub spec fn would_do(entered: Field, input: Input, amount: Int) -> Bool {
-  input.least <= amount <= input.most and can_keep_up(entered.changed(input, amount).model())
+pub spec fn would_do(entered: Field, today: Int, input: Input, amount: Int) -> Bool {
+  input.least <= amount <= input.most
+    and can_still_start(entered.changed(input, amount).model(), today)
 }
 
 // These are the figures in the panel "Sprinkler line".
@@ -20,11 +21,7 @@ pub spec fn is_about_the_line(input: Input) -> Bool {
 
 // For each thing about the line that she can change, the nearest setting on each side that works.
 pub fn find(entered: Field, today: Int, shown_in: Units) -> List<Remedy> {
-  claim every remedy in result {
-    can_still_start(entered.changed(remedy.input, remedy.amount).model(), today)
-  }
-
-  claim every remedy in result { would_do(entered, remedy.input, remedy.amount) }
+  claim every remedy in result { would_do(entered, today, remedy.input, remedy.amount) }
 
   // Its label doesn't round it, so typing that figure would do as well as pressing the button.
   claim every remedy in result { remedy.amount % shown_in.scale(remedy.input).tick == 0 }
@@ -32,24 +29,26 @@ pub fn find(entered: Field, today: Int, shown_in: Units) -> List<Remedy> {
   // If nothing is offered then nothing would do, even of the settings that weren't tried.
   claim if result.is_empty() and not can_keep_up(entered.model()) {
     every input: Input, amount: Int {
-      not (is_about_the_line(input) and would_do(entered, input, amount))
+      not (is_about_the_line(input) and would_do(entered, today, input, amount))
     }
   }
 
   choices = [(Input.set_hours, -1), (Input.set_hours, 1), (Input.rate, 1), (Input.strips, -1)]
-  found = choices.filter_map(((input, direction)) => nearest(entered, shown_in, input, direction))
+  found =
+    choices.filter_map(((input, direction)) => nearest(entered, today, shown_in, input, direction))
   if not found.is_empty() { return found }
 
   // These are harder for her to change, so they're offered only when none of those would do.
   last_resorts = [(Input.efficiency, 1), (Input.move_minutes, -1)]
-  others =
-    last_resorts.filter_map(((input, direction)) => nearest(entered, shown_in, input, direction))
+  others = last_resorts.filter_map(
+    ((input, direction)) => nearest(entered, today, shown_in, input, direction)
+  )
   prove every input: Input, amount: Int {
     if others.is_empty() and not can_keep_up(entered.model()) and is_about_the_line(input) {
-      not would_do(entered, input, amount)
+      not would_do(entered, today, input, amount)
     }
   } by {
-    nothing_else_would_do(entered, input, amount)
+    nothing_else_would_do(entered, today, input, amount)
   }
 
   others
@@ -60,21 +59,21 @@ pub fn would_sundays_help(entered: Field, today: Int) -> Bool {
     == (entered.sundays_off
       and can_still_start(Field { ..entered, sundays_off: false }.model(), today))
 
-  entered.sundays_off and has_date(Field { ..entered, sundays_off: false })
+  entered.sundays_off and has_time(Field { ..entered, sundays_off: false }, today)
 }
 
 // So taking Sundays off never has to be offered.
-pub proof fn resting_never_helps(entered: Field) {
+pub proof fn resting_never_helps(entered: Field, today: Int) {
   spec resting = Field { ..entered, sundays_off: true }
-  claim if can_keep_up(resting.model()) { can_keep_up(entered.model()) }
+  claim if can_still_start(resting.model(), today) { can_still_start(entered.model(), today) }
 
-  easier_line_keeps_up(resting.model(), entered.model())
+  easier_line_keeps_up(resting.model(), entered.model(), today)
 }
 
-fn nearest(entered: Field, shown_in: Units, input: Input, direction: Int) -> Remedy? {
+fn nearest(entered: Field, today: Int, shown_in: Units, input: Input, direction: Int) -> Remedy? {
   require direction == 1 or direction == -1
   claim if result is some(found) {
-    found.input == input and would_do(entered, input, found.amount)
+    found.input == input and would_do(entered, today, input, found.amount)
   }
 
   claim if result is some(found) { found.amount % shown_in.scale(input).tick == 0 }
@@ -84,7 +83,7 @@ fn nearest(entered: Field, shown_in: Units, input: Input, direction: Int) -> Rem
   claim every other: Int {
     if other % step == 0
         and is_past(other, entered.get(input), direction)
-        and would_do(entered, input, other) {
+        and would_do(entered, today, input, other) {
       result is some(found) and not is_past(found.amount, other, direction)
     }
   }
@@ -97,11 +96,11 @@ fn nearest(entered: Field, shown_in: Units, input: Input, direction: Int) -> Rem
       if other % step == 0
           and is_past(other, entered.get(input), direction)
           and is_past(amount, other, direction) {
-        not would_do(entered, input, other)
+        not would_do(entered, today, input, other)
       }
     }
 
-    if has_date(entered.changed(input, amount)) {
+    if has_time(entered.changed(input, amount), today) {
       return Remedy { label: describe(input, scale.text(amount)), input, amount }
     }
 
@@ -115,7 +114,11 @@ spec fn is_past(amount: Int, mark: Int, direction: Int) -> Bool {
   if direction > 0 { amount > mark } else { amount < mark }
 }
 
-fn has_date(entered: Field) -> Bool { planner.latest_start(entered.model()) is not none }
+fn has_time(entered: Field, today: Int) -> Bool {
+  claim result == can_still_start(entered.model(), today)
+
+  planner.latest_start(entered.model()) is some(start) and start >= today
+}
 
 fn describe(input: Input, amount: Str) -> Text {
   match input {

@@ -11,12 +11,13 @@ pub var round: Size = 0
 var chosen_strip: Size? = none
 
 // If no day will do, the gauges show the line started as soon as it can be.
-pub live planned_start = notebook.start else notebook.entered.checked_on
+pub live planned_start = notebook.start else max(notebook.entered.checked_on, notebook.today)
 
 pub live is_trying = @tried != Trial {}
 pub live tried_field = @tried.applied_to(notebook.entered)
 pub live soil = @tried_field.model()
 pub live start = @tried.start(notebook.entered, @planned_start)
+pub live is_start_moved = @start != Trial {}.start(@tried_field, @planned_start)
 pub live shortfall = @soil.first_shortfall(@start, rounds_to_check)
 
 pub live strips = List.filled_by(@soil.line.strips, strip => Reading(@soil, @start, strip, @round))

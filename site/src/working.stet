@@ -2,7 +2,7 @@
 import ./calendar { day_and_time, days_and_hours, short_day }
 import ./faults { blame, failing_steps }
 import ./field { Field, Input }
-import ./line { morning_of, six_day_week_hours }
+import ./line { day_of, morning_of, six_day_week_hours }
 import ./model { Model }
 import ./planner { Countback, can_keep_up }
 import ./step { Figure, Step, Term, fill }
@@ -159,7 +159,8 @@ fn Writer.write_trip(edit self) {
     first_morning = @model.line.arrival(@model.checked_on, 0, 0)
     @reject(
       "To reach the last strip in time, the line would have to set out "
-        + "{days_and_hours(first_morning - @back.leave_by)} before the first morning that it can."
+        + "{days_and_hours(first_morning - @back.leave_by)} before the first morning that it "
+        + "could ({short_day(day_of(first_morning))})."
     )
   }
 }

@@ -91,7 +91,7 @@ test "each way of failing points to its own step" {
     == "4: The soil is already 0.40 in below the stress line."
   expect problem(Field { ..example, fullness: 60 })
     == "8: To reach the last strip in time, the line would have "
-      + "to set out 2 days 12 h before the first morning that it can."
+      + "to set out 2 days 12 h before the first morning that it could (Mon, Mar 1)."
   expect problem(Field { ..example, rate: inch / 5 })
     == "13: A set doesn't put back what the hay uses, so every strip loses 0.27 in a round."
   expect problem(Field { ..example, root_depth: foot * 17 / 10, fullness: 100 })
@@ -116,9 +116,9 @@ fn problems(entered: Field) -> List<Text> {
   found
 }
 
-fn sets_out(number: Int, sooner: Str) -> Text {
+fn sets_out(number: Int, sooner: Str, first_morning: Str = "Mon, Mar 1") -> Text {
   "{number}: To reach the last strip in time, the line would have to set out "
-    + "{sooner} before the first morning that it can."
+    + "{sooner} before the first morning that it could ({first_morning})."
 }
 
 fn loses(number: Int, depth: Str) -> Text {
@@ -146,8 +146,10 @@ test "a line that's too late allows for a deadline or a soil check on a Sunday o
   late = Field { ..resting, fullness: 60 }
 
   // This is from Friday at 11 am to Tuesday, and then from Wednesday at 6 pm to Monday.
-  expect problems(Field { ..late, checked_on: monday + 1 }) == [sets_out(10, "3 days 19 h")]
-  expect problems(Field { ..late, checked_on: monday + 6 }) == [sets_out(9, "4 days 12 h")]
+  expect problems(Field { ..late, checked_on: monday + 1 })
+    == [sets_out(10, "3 days 19 h", first_morning: "Tue, Mar 2")]
+  expect problems(Field { ..late, checked_on: monday + 6 })
+    == [sets_out(9, "4 days 12 h", first_morning: "Mon, Mar 8")]
 }
 
 test "when several steps fail, each is marked and the first is pointed to" {

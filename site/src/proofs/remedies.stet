@@ -1,24 +1,24 @@
 part of remedies
 
 // What's known once every search has come back with nothing.
-spec fn is_searched_in_vain(entered: Field) -> Bool {
+spec fn is_searched_in_vain(entered: Field, today: Int) -> Bool {
   (every hours: Int {
-    if hours != entered.set_hours { not would_do(entered, :set_hours, hours) }
+    if hours != entered.set_hours { not would_do(entered, today, :set_hours, hours) }
   })
     and (every strips: Int {
-      if strips < entered.strips { not would_do(entered, :strips, strips) }
+      if strips < entered.strips { not would_do(entered, today, :strips, strips) }
     })
-    and (entered.rate == Input.rate.most or not would_do(entered, :rate, Input.rate.most))
-    and (entered.efficiency == 100 or not would_do(entered, :efficiency, 100))
-    and (entered.move_minutes == 0 or not would_do(entered, :move_minutes, 0))
+    and (entered.rate == Input.rate.most or not would_do(entered, today, :rate, Input.rate.most))
+    and (entered.efficiency == 100 or not would_do(entered, today, :efficiency, 100))
+    and (entered.move_minutes == 0 or not would_do(entered, today, :move_minutes, 0))
 }
 
 // Any setting that wasn't tried is harder on the line than one that was.
-proof fn nothing_else_would_do(entered: Field, input: Input, amount: Int) {
-  require is_searched_in_vain(entered)
+proof fn nothing_else_would_do(entered: Field, today: Int, input: Input, amount: Int) {
+  require is_searched_in_vain(entered, today)
     and not can_keep_up(entered.model())
     and is_about_the_line(input)
-  claim not would_do(entered, input, amount)
+  claim not would_do(entered, today, input, amount)
 
   if input != :set_hours and input.least <= amount <= input.most {
     spec easiest = if input is :rate | :efficiency { input.most } else { input.least }
@@ -26,10 +26,11 @@ proof fn nothing_else_would_do(entered: Field, input: Input, amount: Int) {
     easier_line_keeps_up(
       entered.changed(input, amount).model(),
       entered.changed(input, easiest).model(),
+      today,
     )
 
     // The easiest setting was either tried, or is the one that she has.
-    prove not would_do(entered, input, easiest)
+    prove not would_do(entered, today, input, easiest)
   }
 }
 
@@ -55,9 +56,9 @@ spec fn is_no_harder(hard: Model, easy: Model) -> Bool {
     and easy.hourly_use == hard.hourly_use
 }
 
-proof fn easier_line_keeps_up(hard: Model, easy: Model) {
+proof fn easier_line_keeps_up(hard: Model, easy: Model, today: Int) {
   require is_no_harder(hard, easy)
-  claim if can_keep_up(hard) { can_keep_up(easy) }
+  claim if can_still_start(hard, today) { can_still_start(easy, today) }
 
   prove every day: Int {
     if day >= hard.checked_on and is_safe(hard, day) { is_safe(easy, day) }

@@ -166,3 +166,25 @@ test "the page says why, when a long round calls for an earlier start" {
   expect tab.has_text(css(".reason"), "to last through a long round later")
   expect tab.has_text(css("#step-18"), "a long round would leave a strip short")
 }
+
+test "Undo doesn't lose figures that were entered since, here or in another tab" {
+  (tab, other) = (open_tab("/"), open_tab("/"))
+  enter(tab, "Strips", "10")
+  tab.click("Back to the example")
+  enter(if each(true, false) { tab } else { other }, "Root depth", "3")
+  tab.click("Undo")
+  expect (tab.value("Strips"), tab.value("Root depth")) == ("10", "4.00")
+  expect tab.is_visible("That replaced the figures you had.")
+  tab.click("Undo")
+  expect (other.value("Strips"), other.value("Root depth")) == ("16", "3.00")
+}
+
+test "clearing twice leaves a way back to the first figures" {
+  tab = open_tab("/")
+  for strips in ["10", "12"] {
+    enter(tab, "Strips", strips)
+    tab.click("Back to the example")
+  }
+
+  expect tab.count(role(:button, "Undo")) == 2
+}

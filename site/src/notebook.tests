@@ -1,0 +1,41 @@
+import test_tabs { BrowserTab, open_tab, role }
+import ./inputs { enter }
+
+with test_tabs
+
+type Act = enter | clear | undo
+data Turn { act: Act, in_other_tab: Bool }
+type Turns = List<Turn> where it.size <= 6
+
+// F8 goes to the newest notice's button.
+fn undo(tab: BrowserTab) {
+  tab.press("f8")
+  tab.press("enter")
+}
+
+test "a field that's taken away can always be had back" (turns: Turns) {
+  set_time_limit(120s)
+  tabs = [open_tab("/"), open_tab("/")]
+  enter(tabs[0], "Strips", "10")
+  tabs[0].click("Back to the example")
+
+  // Each field is known by its number of strips. These are the ones that each tab has taken away.
+  var owed: List<List<Text>> = [["10"], []]
+  for number, turn in turns {
+    at = if turn.in_other_tab { 1 } else { 0 }
+    (tab, before) = (tabs[at], tabs[at].value("Strips"))
+    is_hers = before != "16"
+    match turn.act {
+      :enter => enter(tab, "Strips", "{number + 2}")
+      :clear if is_hers => tab.click("Back to the example")
+      :undo if not owed[at].is_empty() => {
+        undo(tab)
+        expect tab.value("Strips") == owed[at].pop()
+      }
+      else => continue
+    }
+
+    if is_hers and turn.act != :enter { owed[at].push(before) }
+    expect tab.count(role(:button, "Undo")) == owed[at].size
+  }
+}

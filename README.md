@@ -58,6 +58,7 @@ The example field is made up. The model hasn't been compared with a real field.
 - Getting more of the water to the soil, or making a quicker move, is offered only if no change to the hours, the rate or the strips would do.
 - If there's no date, the gauges start the line today, or on the day of the soil check if that's later.
 - The example is checked today. Once you change it, its date stays put, and the page says if the start has gone by.
+- "Back to the example" can be undone for ten seconds. If that replaces figures that were entered since, in any tab, it can be undone in its turn.
 - Escape cancels a drag in the working, and turns the lights off. A trial isn't saved.
 
 ## The code

@@ -33,11 +33,13 @@ pub fn set_sundays_off(sundays_off: Bool) {
 pub fn switch_units(chosen: Units) { @saved.change(it => it.switch_units(chosen)) }
 
 pub action show_example() {
-  restart if running
+  overlap if running
 
-  before = @saved.change(it => it.own_field.take())
-  if await toasts.show_with_button("Your figures were cleared.", "Undo") {
-    @saved.change(it => it.own_field = before)
+  // She may enter other figures before she presses Undo, so that can be undone in its turn.
+  var removed = @saved.change(it => it.own_field.take()), notice = "Your figures were cleared."
+  while removed is not none and await toasts.show_with_button(notice, "Undo") {
+    removed = @saved.change(it => replace(edit it.own_field, removed))
+    notice = "That replaced the figures you had."
   }
 }
 

@@ -84,3 +84,11 @@ test "a second finger neither moves a figure nor ends its drag" {
   tab.finger_move(roots, 90.0, 10.0)
   expect tab.value("Root depth") == "5.00"
 }
+
+test "a scroll that begins on a figure leaves the example as the example" {
+  tab = open_tab("/")
+  tab.finger_down(roots, 10.0, 10.0)
+  tab.finger_move(roots, 18.0, 10.0)
+  tab.cancel_touch()
+  expect tab.is_visible("This is an example field. Drag or type your own figures.")
+}

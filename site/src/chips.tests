@@ -1,5 +1,5 @@
 import test_tabs { BrowserTab, css, open_tab }
-import ./inputs { headline }
+import ./inputs { enter, headline }
 
 with test_tabs
 
@@ -91,4 +91,35 @@ test "a scroll that begins on a figure leaves the example as the example" {
   tab.finger_move(roots, 18.0, 10.0)
   tab.cancel_touch()
   expect tab.is_visible("This is an example field. Drag or type your own figures.")
+}
+
+type Ending = brought_back | escaped | interrupted
+
+test "however a drag is called off, the whole page is as it was, even after a reload" {
+  set_time_limit(120s)
+  tab = open_tab("/")
+  tab.click("Millimeters")
+
+  // The example, her own field, and her own field with the example's figures.
+  for strips in each([], ["10"], ["10", "16"]) { enter(tab, "Strips", strips) }
+  before = tab.screen()
+  for handle in [roots, "Drag soil moisture", "Drag checked on"] {
+    for ending in Ending.all {
+      tab.focus(handle)
+      tab.finger_down(handle, 10.0, 10.0)
+      tab.finger_move(handle, 42.0, 10.0)
+      expect tab.screen() != before
+      match ending {
+        :brought_back => tab.finger_move(handle, 10.0, 10.0)
+        :escaped => tab.press("escape")
+        :interrupted => tab.cancel_touch()
+      }
+
+      if ending != :interrupted { tab.finger_up() }
+      expect tab.screen() == before
+    }
+  }
+
+  tab.reload()
+  expect tab.screen() == before
 }

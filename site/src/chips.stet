@@ -28,7 +28,7 @@ view Outcome(term: Term) {
 }
 
 // Where a drag began, and what the input was then.
-data Grip { pointer: Int, x: F64, amount: Int }
+data Grip { pointer: Int, x: F64, amount: Int, was_example: Bool }
 
 view Handle(input: Input, text: Str) {
   live amount = notebook.entered.get(input)
@@ -37,20 +37,29 @@ view Handle(input: Input, text: Str) {
 
   fn take_hold(press: PointerEvent) {
     if press.button != 0 or @grip is not none { return }
-    @grip = Grip { pointer: press.id, x: press.client_x, amount: @amount }
+    @grip = Grip {
+      pointer: press.id,
+      x: press.client_x,
+      amount: @amount,
+      was_example: notebook.is_example,
+    }
   }
 
   fn follow(move: PointerEvent) {
     held = @grip else return
     if move.id != held.pointer { return }
     steps = ((move.client_x - held.x) / pixels_per_step).round().to_int() else return
-    notebook.set(input, @scale.nudged(held.amount, steps))
+    if steps == 0 {
+      notebook.put_back(input, held.amount, held.was_example)
+    } else {
+      notebook.set(input, @scale.nudged(held.amount, steps))
+    }
   }
 
   fn cancel() {
     held = @grip else return
     @grip = none
-    notebook.set(input, held.amount)
+    notebook.put_back(input, held.amount, held.was_example)
   }
 
   fn step_by_key(press: KeyEvent) {

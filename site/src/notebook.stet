@@ -25,6 +25,16 @@ pub fn set(input: Input, amount: Int) {
   @saved.change(it => it.own_field = it.shown_field(day).changed(input, amount))
 }
 
+// Calls off a drag. If that was her only change to the example, then it's the example again.
+pub fn put_back(input: Input, amount: Int, was_example: Bool) {
+  if amount == @entered.get(input) { return }
+  day = @today
+  @saved.change(it => {
+    restored = it.shown_field(day).changed(input, amount)
+    it.own_field = if was_example and restored == field.example(day) { none } else { restored }
+  })
+}
+
 pub fn set_sundays_off(sundays_off: Bool) {
   day = @today
   @saved.change(it => it.own_field = Field { ..it.shown_field(day), sundays_off })

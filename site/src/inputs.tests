@@ -188,3 +188,12 @@ test "clearing twice leaves a way back to the first figures" {
 
   expect tab.count(role(:button, "Undo")) == 2
 }
+
+test "a figure that shows as its limit isn't changed by a push past it" {
+  tab = open_tab("/")
+  tab.click("Millimeters")
+  enter(tab, "Daily crop use", "15.2")
+  before = tab.screen()
+  tab.press_in(css(each(".entry:has(#entry-daily_use) > input", "#step-5 .handle")), "right")
+  expect tab.screen() == before
+}

@@ -87,3 +87,21 @@ test "two days after the soil check, the changes that are offered would still do
   tab.click("Move every 4 h")
   expect tab.texts(css(".verdict")) == ["Start by Monday, March 1 at 6 am today"]
 }
+
+test "the rate that's offered, or that a key moves to, isn't the one that's already showing" {
+  tab = open_tab("/")
+  enter(tab, "Sprinkler rate", "0.25")
+  enter(tab, "Reaches the soil", "69")
+  enter(tab, "Water off for a move", "55")
+  tab.click("Millimeters")
+
+  // Her rate is 6.35 mm/h, and a round needs 6.38.
+  expect tab.value("Sprinkler rate") == "6.4"
+  if each(true, false) {
+    tab.click("Sprinkle at 6.5 mm/h")
+  } else {
+    tab.press_in("Drag sprinkler rate", "right")
+  }
+
+  expect tab.value("Sprinkler rate") == "6.5" and headline(tab) == "Start by Wednesday, March 10"
+}

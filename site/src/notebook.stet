@@ -22,7 +22,7 @@ pub live sums = Working(@entered, @shown_in)
 pub fn set(input: Input, amount: Int) {
   if amount == @entered.get(input) { return }
   day = @today
-  @saved.change(it => it.own_field = it.shown_field(day).changed(input, amount))
+  @saved.change(it => it.set(day, input, amount))
 }
 
 // Calls off a drag. If that was her only change to the example, then it's the example again.

@@ -14,6 +14,10 @@ pub spec fn would_do(entered: Field, today: Int, input: Input, amount: Int) -> B
     and can_still_start(entered.changed(input, amount).model(), today)
 }
 
+spec fn is_showing(entered: Field, shown_in: Units, input: Input, amount: Int) -> Bool {
+  shown_in.scale(input).ticks(amount) == shown_in.scale(input).ticks(entered.get(input))
+}
+
 // These are the figures in the panel "Sprinkler line".
 pub spec fn is_about_the_line(input: Input) -> Bool {
   input is :rate | :efficiency | :set_hours | :move_minutes | :strips
@@ -25,6 +29,11 @@ pub fn find(entered: Field, today: Int, shown_in: Units) -> List<Remedy> {
 
   // Its label doesn't round it, so typing that figure would do as well as pressing the button.
   claim every remedy in result { remedy.amount % shown_in.scale(remedy.input).tick == 0 }
+
+  // She's never told to change a figure to the one that's already showing.
+  claim every remedy in result {
+    not is_showing(entered, shown_in, remedy.input, remedy.amount)
+  }
 
   // If nothing is offered then nothing would do, even of the settings that weren't tried.
   claim if result.is_empty() and not can_keep_up(entered.model()) {
@@ -77,6 +86,7 @@ fn nearest(entered: Field, today: Int, shown_in: Units, input: Input, direction:
   }
 
   claim if result is some(found) { found.amount % shown_in.scale(input).tick == 0 }
+  claim if result is some(found) { not is_showing(entered, shown_in, input, found.amount) }
 
   // It passes over no round figure that would do.
   spec step = shown_in.scale(input).step()

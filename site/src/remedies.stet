@@ -90,9 +90,10 @@ fn nearest(entered: Field, today: Int, shown_in: Units, input: Input, direction:
 
   // It passes over no round figure that would do.
   spec step = shown_in.scale(input).step()
+  spec shown = shown_in.scale(input).rounded(entered.get(input))
   claim every other: Int {
     if other % step == 0
-        and is_past(other, entered.get(input), direction)
+        and is_past(other, shown, direction)
         and would_do(entered, today, input, other) {
       result is some(found) and not is_past(found.amount, other, direction)
     }
@@ -101,10 +102,10 @@ fn nearest(entered: Field, today: Int, shown_in: Units, input: Input, direction:
   scale = shown_in.scale(input)
   var amount = scale.nudged(entered.get(input), direction)
   while input.allows(amount) {
-    invariant amount % step == 0 and is_past(amount, entered.get(input), direction)
+    invariant amount % step == 0 and is_past(amount, shown, direction)
     invariant every other: Int {
       if other % step == 0
-          and is_past(other, entered.get(input), direction)
+          and is_past(other, shown, direction)
           and is_past(amount, other, direction) {
         not would_do(entered, today, input, other)
       }
@@ -114,7 +115,7 @@ fn nearest(entered: Field, today: Int, shown_in: Units, input: Input, direction:
       return Remedy { label: describe(input, scale.text(amount)), input, amount }
     }
 
-    amount = scale.nudged(amount, direction)
+    amount += direction * scale.step()
   }
 
   none

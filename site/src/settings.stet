@@ -9,20 +9,22 @@ pub Settings is Json
 
 pub fn Settings.shown_field(self, today: Int) -> Field { @own_field else field.example(today) }
 
-// Every control that changes a figure comes through here.
 pub fn Settings.set(edit self, today: Int, input: Input, amount: Int) {
   spec before = (old self).shown_field(today)
   spec wanted = before.changed(input, amount)
   spec scale = (old @units).scale(input)
 
-  // The answer never changes unless she can see that a figure has.
+  // A figure changes just when she can see that it has.
   claim if scale.ticks(wanted.get(input)) == scale.ticks(before.get(input)) {
     identical(self, old self)
   } else {
     @own_field == wanted and @units == old @units
   }
 
-  @own_field = @shown_field(today).changed(input, amount)
+  (current, shown_as) = (@shown_field(today), @units.scale(input))
+  changed = current.changed(input, amount)
+  if shown_as.ticks(changed.get(input)) == shown_as.ticks(current.get(input)) { return }
+  @own_field = changed
 }
 
 pub fn Settings.switch_units(edit self, chosen: Units) {

@@ -96,15 +96,16 @@ pub fn Scale.text(self, amount: Int) -> Text {
   "{@number(amount)}{space}{@unit}"
 }
 
-// A drag lands on round figures. One that ends where it began leaves the exact amount, which may
-// have been entered in the other units.
+// A drag lands on round figures, counting from the one that's shown. One that ends where it began
+// leaves the exact amount, which may have been entered in the other units.
 pub fn Scale.nudged(self, amount: Int, steps: Int) -> Int {
   require @tick > 0 and @step_ticks > 0
   claim if steps > 0 { @ticks(result) > @ticks(amount) }
   claim if steps < 0 { @ticks(result) < @ticks(amount) }
 
   if steps == 0 { return amount }
-  from = if steps > 0 { amount.floor_div(@step()) } else { amount.ceil_div(@step()) }
+  shown = @rounded(amount)
+  from = if steps > 0 { shown.floor_div(@step()) } else { shown.ceil_div(@step()) }
   (from + steps) * @step()
 }
 

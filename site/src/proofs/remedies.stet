@@ -1,5 +1,8 @@
 part of remedies
 
+// The top rate isn't tried if hers already shows as that.
+spec fn is_near_top_rate(entered: Field) -> Bool { 100 * entered.rate >= 99 * Input.rate.most }
+
 // What's known once every search has come back with nothing.
 spec fn is_searched_in_vain(entered: Field, today: Int) -> Bool {
   (every hours: Int {
@@ -8,7 +11,7 @@ spec fn is_searched_in_vain(entered: Field, today: Int) -> Bool {
     and (every strips: Int {
       if strips < entered.strips { not would_do(entered, today, :strips, strips) }
     })
-    and (entered.rate == Input.rate.most or not would_do(entered, today, :rate, Input.rate.most))
+    and (is_near_top_rate(entered) or not would_do(entered, today, :rate, Input.rate.most))
     and (entered.efficiency == 100 or not would_do(entered, today, :efficiency, 100))
     and (entered.move_minutes == 0 or not would_do(entered, today, :move_minutes, 0))
 }
@@ -29,8 +32,61 @@ proof fn nothing_else_would_do(entered: Field, today: Int, input: Input, amount:
       today,
     )
 
-    // The easiest setting was either tried, or is the one that she has.
+    // The easiest setting was either tried, or is no better than the one that she has.
+    if is_near_top_rate(entered) { top_rate_would_not_do(entered, today) }
     prove not would_do(entered, today, input, easiest)
+  }
+}
+
+// One percent less waste would do as much. If there's no waste, then on two strips either rate
+// would more than make up for a round.
+proof fn top_rate_would_not_do(entered: Field, today: Int) {
+  require is_searched_in_vain(entered, today) and not can_keep_up(entered.model())
+  require is_near_top_rate(entered)
+  claim not would_do(entered, today, :rate, Input.rate.most)
+
+  spec fastest = entered.changed(:rate, Input.rate.most)
+  if entered.efficiency < 100 {
+    easier_line_keeps_up(fastest.model(), entered.changed(:efficiency, 100).model(), today)
+  } else {
+    spec narrow = entered.changed(:strips, 2).model()
+    spec narrow_and_fast = fastest.changed(:strips, 2).model()
+    easier_line_keeps_up(fastest.model(), narrow_and_fast, today)
+    ample_sets_keep_up(narrow_and_fast, narrow, today)
+  }
+}
+
+// The two differ only in their sets, and each of `ample`'s covers the longest round.
+spec fn has_ample_sets(other: Model, ample: Model) -> Bool {
+  ample == Model { ..other, set_water: ample.set_water }
+    and ample.set_water >= ample.hourly_use * longest_wait(ample, 1)
+}
+
+proof fn ample_sets_keep_up(other: Model, ample: Model, today: Int) {
+  require has_ample_sets(other, ample)
+  claim if can_still_start(other, today) { can_still_start(ample, today) }
+
+  prove every day: Int, strip: Int, round: Int {
+    if is_safe(other, day) and 0 <= strip < ample.line.strips and round >= 0 {
+      water_on_arrival(ample, day, strip, round) >= ample.stress_line
+    }
+  } by {
+    ample_sets_last(other, ample, day, strip, round)
+  }
+}
+
+proof fn ample_sets_last(other: Model, ample: Model, start: Int, strip: Int, round: Int) {
+  require has_ample_sets(other, ample) and is_safe(other, start)
+  require 0 <= strip < ample.line.strips and round >= 0
+  claim water_on_arrival(ample, start, strip, round) >= ample.stress_line
+
+  prove water_on_arrival(other, start, strip, round) >= ample.stress_line
+
+  if round > 0 {
+    ample_sets_last(other, ample, start, strip, round - 1)
+    spec waited =
+      visit_hour(ample.line, start, strip, round) - visit_hour(ample.line, start, strip, round - 1)
+    prove waited <= longest_wait(ample, 1)
   }
 }
 

@@ -114,3 +114,11 @@ test "the gauges say \"at once\" just when the line starts on the first day that
     }
   }
 }
+
+test "with no date, the line's arrival lights up the day of the soil check" {
+  tab = open_tab("/")
+  enter(tab, "Soil moisture", "60")
+  tab.hover(css(".readout .chip", text: "Mon, Mar 8, 6 pm"))
+  expect tab.texts(css(".entry[data-glow$=source] label"))
+    == ["Checked on", "Hours between moves", "Strips"]
+}

@@ -86,3 +86,17 @@ test "a shortfall in a later round is pointed out" {
   tab.click("A strip first runs short in round 10")
   expect tab.is_visible("Round 10") and short_strips(tab) == ["15", "16"]
 }
+
+test "a result of a trial lights up what's being tried" {
+  tab = open_tab("/")
+  tab.type("Try longer sets", "14")
+  tab.type("Try another start", "1")
+  tab.click("I take Sundays off")
+  tab.click("Later round")
+  tab.hover(css(".readout .chip", text: "3.12 in"))
+  expect not tab.texts(css("[data-glow$=source]")).has("2.64 in")
+  expect tab.texts(css(".what-if [data-glow=source]")) == ["I move the line every 14 h"]
+  tab.hover(css(".readout p:first-child .chip"))
+  expect tab.texts(css(".what-if [data-glow=source]"))
+    == ["I move the line every 14 h", "I start on Thu, Mar 11", "I take Sundays off"]
+}

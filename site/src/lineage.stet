@@ -1,6 +1,7 @@
 // Which figures a result came from. For the working, that's read from the sums as they're printed,
 // so what lights up can't disagree with them.
 import ./step { Figure, Step }
+import ./trial { Trial }
 
 pub type Glow = unlit | touched | source | earlier_source
 
@@ -16,7 +17,7 @@ const strip_links: List<Link> = [
 ]
 
 // The touched figure, those in its own sum, and all that those came from in turn.
-pub fn glows(steps: [Step], touched: Figure) -> Map<Figure, Glow> {
+pub fn glows(steps: [Step], tried: Trial, touched: Figure) -> Map<Figure, Glow> {
   var lit = Map<Figure, Glow>()
   lit[touched] = :touched
 

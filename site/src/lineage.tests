@@ -1,4 +1,6 @@
 import ./field { Dials, Field, Input }
+import ./planner
+import ./readings { Reading }
 import ./working { Working }
 
 fn expect_causes_lit(entered: Field, input: Input, amount: Int) {
@@ -6,7 +8,7 @@ fn expect_causes_lit(entered: Field, input: Input, amount: Int) {
   changed = Working(entered.changed(input, amount), :metric)
   for shown in steps {
     if changed.term(shown.outcome.figure) is some(after) and after.text != shown.outcome.text {
-      expect glows(steps, shown.outcome.figure).has(:input(input))
+      expect glows(steps, Trial {}, shown.outcome.figure).has(:input(input))
     }
   }
 }
@@ -26,5 +28,51 @@ test "that holds for the example, checked on any day of the week" {
   input = each(Input.all)
   for amount in [input.least, (input.least + input.most) / 2, input.most] {
     expect_causes_lit(entered, input, amount)
+  }
+}
+
+// The figures under the gauges, for the second strip's third round.
+fn readout(plan: Field, tried: Trial) -> List<(Figure, Int)> {
+  start = tried.start(plan, planner.latest_start(plan.model()) else plan.checked_on)
+  reading = Reading(tried.applied_to(plan).model(), start, 1, 2)
+  [
+    (:arrival, reading.arrival),
+    (:irrigation, reading.found.irrigation),
+    (:crop_use, reading.found.crop_use),
+    (:drainage, reading.found.drainage),
+    (:remaining, reading.found.remaining),
+  ]
+}
+
+fn has_date(plan: Field) -> Bool { planner.latest_start(plan.model()) is not none }
+
+test "a figure under the gauges lights up whatever can change it, with a date or without" {
+  plan = Field {
+    ..field.example(field.monday),
+    fullness: each(40, 60, 95),
+    efficiency: each(50, 75),
+    sundays_off: each(false, true),
+  }
+
+  tried = Trial { hours_longer: each(0, 2), sundays_off: each(false, true), days_later: each(0, 3) }
+  var changes: List<(Figure, Field, Trial)> = [
+    (:tried_hours, plan, Trial { ..tried, hours_longer: 0 }),
+    (:tried_start, plan, Trial { ..tried, days_later: 0 }),
+    (:tried_sundays, plan, Trial { ..tried, sundays_off: false }),
+    (:sundays_off, Field { ..plan, sundays_off: not plan.sundays_off }, tried),
+  ]
+  for input in Input.all {
+    for amount in [input.least, (input.least + input.most) / 2, input.most] {
+      changes.push((:input(input), plan.changed(input, amount), tried))
+    }
+  }
+
+  (steps, before) = (Working(plan, :us).steps, readout(plan, tried))
+  for (cause, other_plan, other_trial) in changes {
+    // To gain or lose the date changes where the start comes from.
+    if has_date(other_plan) != has_date(plan) { continue }
+    for (figure, amount) in readout(other_plan, other_trial) {
+      expect before.has((figure, amount)) or glows(steps, tried, figure).has(cause)
+    }
   }
 }

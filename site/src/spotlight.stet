@@ -2,14 +2,15 @@
 import ./lineage { Glow }
 import ./notebook
 import ./step { Figure }
+import ./survey
 
 var pointed: Figure? = none
 pub var pinned: Figure? = none
 
 live lit = if @pointed is some(figure) {
-  lineage.glows(notebook.sums.steps, figure)
+  lineage.glows(notebook.sums.steps, survey.tried, figure)
 } else if @pinned is some(figure) {
-  lineage.glows(notebook.sums.steps, figure)
+  lineage.glows(notebook.sums.steps, survey.tried, figure)
 } else {
   Map<Figure, Glow>()
 }

@@ -5,6 +5,9 @@ import ./field { Input }
 pub type Figure =
   | input(Input)
   | sundays_off
+  | tried_hours
+  | tried_start
+  | tried_sundays
   | capacity
   | stress_line
   | starting_water

@@ -122,3 +122,10 @@ test "with no date, the line's arrival lights up the day of the soil check" {
   expect tab.texts(css(".entry[data-glow$=source] label"))
     == ["Checked on", "Hours between moves", "Strips"]
 }
+
+test "the crop use of a strip that has run dry lights up the water that it had" {
+  tab = open_tab("/")
+  enter(tab, "Soil moisture", "10")
+  tab.hover(css(".account span:nth-child(3) .chip"))
+  expect tab.texts(css("#step-3 [data-glow=source]")) == ["8.00 in", "0.80 in"]
+}

@@ -8,21 +8,40 @@ pub type Glow = unlit | touched | source | earlier_source
 data Link { outcome: Figure, sources: List<Figure> }
 
 // These are for the figures under the gauges.
-const strip_links: List<Link> = [
-  Link { outcome: :arrival, sources: [:start, :input(:set_hours), :input(:strips), :sundays_off] },
-  Link { outcome: :irrigation, sources: [:set_water] },
-  Link { outcome: :crop_use, sources: [:input(:daily_use), :input(:checked_on), :arrival] },
-  Link { outcome: :drainage, sources: [:capacity, :starting_water, :irrigation, :crop_use] },
-  Link { outcome: :remaining, sources: [:starting_water, :irrigation, :crop_use, :drainage] },
-]
+fn strip_links(has_date: Bool, tried: Trial, has_run_dry: Bool) -> List<Link> {
+  var timetable: List<Figure> = [:input(:set_hours), :input(:strips), :sundays_off]
+  timetable.push(if has_date { :start } else { :input(:checked_on) })
+  if tried.hours_longer != 0 { timetable.push(:tried_hours) }
+  if tried.days_later != 0 { timetable.push(:tried_start) }
+  if tried.sundays_off { timetable.push(:tried_sundays) }
+
+  // A longer set isn't the one in the working.
+  set: List<Figure> = if tried.hours_longer == 0 {
+    [:set_water]
+  } else {
+    [:input(:rate), :input(:set_hours), :tried_hours, :input(:move_minutes), :input(:efficiency)]
+  }
+
+  // On a strip that has run dry, the hay used only what there was.
+  var use: List<Figure> = [:input(:daily_use), :input(:checked_on), :arrival]
+  if has_run_dry { use.extend([:capacity, :starting_water, :irrigation]) }
+
+  [
+    Link { outcome: :arrival, sources: timetable },
+    Link { outcome: :irrigation, sources: set },
+    Link { outcome: :crop_use, sources: use },
+    Link { outcome: :drainage, sources: [:capacity, :starting_water, :irrigation, :crop_use] },
+    Link { outcome: :remaining, sources: [:starting_water, :irrigation, :crop_use, :drainage] },
+  ]
+}
 
 // The touched figure, those in its own sum, and all that those came from in turn.
-pub fn glows(steps: [Step], tried: Trial, touched: Figure) -> Map<Figure, Glow> {
+pub fn glows(steps: [Step], tried: Trial, has_run_dry: Bool, touched: Figure) -> Map<Figure, Glow> {
   var lit = Map<Figure, Glow>()
   lit[touched] = :touched
 
   // A sum only uses figures from before it, so one pass backward finds them all.
-  links = steps.map(link_for) + strip_links
+  links = steps.map(link_for) + strip_links(steps.all(it => it.problem is none), tried, has_run_dry)
   for link in reverse links {
     if not lit.has(link.outcome) { continue }
     glow: Glow = if link.outcome == touched { :source } else { :earlier_source }

@@ -8,7 +8,7 @@ fn expect_causes_lit(entered: Field, input: Input, amount: Int) {
   changed = Working(entered.changed(input, amount), :metric)
   for shown in steps {
     if changed.term(shown.outcome.figure) is some(after) and after.text != shown.outcome.text {
-      expect glows(steps, Trial {}, shown.outcome.figure).has(:input(input))
+      expect glows(steps, Trial {}, false, shown.outcome.figure).has(:input(input))
     }
   }
 }
@@ -31,10 +31,17 @@ test "that holds for the example, checked on any day of the week" {
   }
 }
 
-// The figures under the gauges, for the second strip's third round.
-fn readout(plan: Field, tried: Trial) -> List<(Figure, Int)> {
+fn third_visit(plan: Field, tried: Trial) -> Reading {
   start = tried.start(plan, planner.latest_start(plan.model()) else plan.checked_on)
-  reading = Reading(tried.applied_to(plan).model(), start, 1, 2)
+  Reading(tried.applied_to(plan).model(), start, 1, 2)
+}
+
+fn runs_dry(plan: Field, tried: Trial) -> Bool {
+  third_visit(plan, tried).has_run_dry(tried.applied_to(plan).model())
+}
+
+fn readout(plan: Field, tried: Trial) -> List<(Figure, Int)> {
+  reading = third_visit(plan, tried)
   [
     (:arrival, reading.arrival),
     (:irrigation, reading.found.irrigation),
@@ -49,7 +56,7 @@ fn has_date(plan: Field) -> Bool { planner.latest_start(plan.model()) is not non
 test "a figure under the gauges lights up whatever can change it, with a date or without" {
   plan = Field {
     ..field.example(field.monday),
-    fullness: each(40, 60, 95),
+    fullness: each(0, 40, 60, 95),
     efficiency: each(50, 75),
     sundays_off: each(false, true),
   }
@@ -68,11 +75,14 @@ test "a figure under the gauges lights up whatever can change it, with a date or
   }
 
   (steps, before) = (Working(plan, :us).steps, readout(plan, tried))
+  is_dry = runs_dry(plan, tried)
   for (cause, other_plan, other_trial) in changes {
-    // To gain or lose the date changes where the start comes from.
+    // To gain or lose the date changes where a figure comes from.
     if has_date(other_plan) != has_date(plan) { continue }
     for (figure, amount) in readout(other_plan, other_trial) {
-      expect before.has((figure, amount)) or glows(steps, tried, figure).has(cause)
+      // So does running dry, for the crop's use.
+      if figure == :crop_use and not is_dry and runs_dry(other_plan, other_trial) { continue }
+      expect before.has((figure, amount)) or glows(steps, tried, is_dry, figure).has(cause)
     }
   }
 }

@@ -1,6 +1,7 @@
 // What the gauges and the accounts show for each strip.
 import fields
 import ./ledger { Ledger }
+import ./line { morning_of }
 import ./model { Model, drained, visit_hour, water_on_arrival }
 import ./units { Units, last_digit }
 
@@ -29,6 +30,10 @@ pub fn Reading.new(soil: Model, start: Int, strip: Size, round: Size) -> Reading
   var watered = found
   watered.irrigate(soil.set_water)
   Reading { strip, arrival: soil.line.arrival(start, strip, round), found, watered }
+}
+
+pub fn Reading.has_run_dry(self, soil: Model) -> Bool {
+  @found.crop_use < soil.hourly_use * (@arrival - morning_of(soil.checked_on))
 }
 
 // A ledger that's been rounded to be printed.

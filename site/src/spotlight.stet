@@ -7,10 +7,10 @@ import ./survey
 var pointed: Figure? = none
 pub var pinned: Figure? = none
 
-live lit = if @pointed is some(figure) {
-  lineage.glows(notebook.sums.steps, survey.tried, figure)
-} else if @pinned is some(figure) {
-  lineage.glows(notebook.sums.steps, survey.tried, figure)
+live touched = if @pointed is none { @pinned } else { @pointed }
+
+live lit = if @touched is some(figure) {
+  lineage.glows(notebook.sums.steps, survey.tried, survey.chosen.has_run_dry(survey.soil), figure)
 } else {
   Map<Figure, Glow>()
 }

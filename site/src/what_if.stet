@@ -3,6 +3,7 @@ import ./calendar { days_and_hours, short_day }
 import ./field { Input }
 import ./notebook
 import ./planner
+import ./spotlight
 import ./survey { standing }
 import ./trial { Trial }
 
@@ -16,7 +17,7 @@ pub view WhatIf() {
       <h2>"What if…"</h2>
       <LongerSets/>
       <OtherStart/>
-      <label class="rest">
+      <label class="rest" data-glow={spotlight.glow(:tried_sundays).name}>
         <input
           type="checkbox"
           role="switch"
@@ -56,7 +57,7 @@ pub view WhatIf() {
 view LongerSets() {
   planned = notebook.entered.set_hours
 
-  <label>
+  <label data-glow={spotlight.glow(:tried_hours).name}>
     <span>"I move the line every " <b>"{survey.tried_field.set_hours} h"</b></span>
     <input
       type="range"
@@ -72,7 +73,7 @@ view LongerSets() {
 view OtherStart() {
   earliest = max(-most_days_moved, notebook.entered.checked_on - survey.planned_start)
 
-  <label>
+  <label data-glow={spotlight.glow(:tried_start).name}>
     <span>"I start on " <b>{short_day(survey.start)}</b></span>
     <input
       type="range"

@@ -197,3 +197,10 @@ test "a figure that shows as its limit isn't changed by a push past it" {
   tab.press_in(css(each(".entry:has(#entry-daily_use) > input", "#step-5 .handle")), "right")
   expect tab.screen() == before
 }
+
+test "the keyboard can get the date's explanation" {
+  tab = open_tab("/")
+  tab.press_in("Soil moisture slider", "tab")
+  wait(1s)
+  expect tab.texts(role(:tooltip)) == ["The morning when you checked the soil."]
+}

@@ -204,3 +204,20 @@ test "the keyboard can get the date's explanation" {
   wait(1s)
   expect tab.texts(role(:tooltip)) == ["The morning when you checked the soil."]
 }
+
+test "every input gives the keyboard the explanation that it gives the mouse" {
+  set_time_limit(120s)
+  tab = open_tab("/")
+  for input in Input.all {
+    tab.press_in("{input.label} slider", "shift+tab")
+    wait(1s)
+    expect tab.texts(role(:tooltip)) == [hint(input)]
+  }
+
+  for input in Input.all {
+    tab.press("escape")
+    tab.hover(css("[for=entry-{input.name}]"))
+    wait(1s)
+    expect tab.texts(role(:tooltip)) == [hint(input)]
+  }
+}

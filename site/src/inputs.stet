@@ -128,6 +128,8 @@ view DateField() {
   <input
     id="entry-checked_on"
     type="date"
+    data-tip={hint(:checked_on)}
+    data-tip-side="top"
     aria-label={Input.checked_on.label}
     value={edit @draft}
     on.change={save()}

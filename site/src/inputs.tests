@@ -208,10 +208,12 @@ test "the keyboard can get the date's explanation" {
 test "every input gives the keyboard the explanation that it gives the mouse" {
   set_time_limit(120s)
   tab = open_tab("/")
+  tab.focus("Millimeters")
   for input in Input.all {
-    tab.press_in("{input.label} slider", "shift+tab")
+    tab.press("tab")
     wait(1s)
     expect tab.texts(role(:tooltip)) == [hint(input)]
+    tab.focus("{input.label} slider")
   }
 
   for input in Input.all {

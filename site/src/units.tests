@@ -68,3 +68,10 @@ test "a figure that's one last digit past a limit is refused" {
   typed = scale.number(each(input.least - scale.tick, input.most + scale.tick))
   expect units.read(input, typed.replace("−", "-"), input.least) is none
 }
+
+test "a typed figure that's halfway between two is always rounded up" {
+  for hundredths in 2..60 {
+    expect Units.us.read(:daily_use, "0.{hundredths.zero_pad(2)}5", 0) == (hundredths + 1) * 254
+    expect Units.us.read(:daily_use, "0.{hundredths.zero_pad(2)}499", 0) == hundredths * 254
+  }
+}

@@ -53,7 +53,7 @@ The example field is made up. The model hasn't been compared with a real field.
 
 ## Smaller things
 
-- A typed figure is rounded to the places shown. Retyping the figure that's showing changes nothing.
+- A typed figure is rounded to the places shown, and a half goes up. Retyping the figure that's showing changes nothing.
 - A sum in the working has "≈" in place of "=" if any of its figures was rounded to be shown.
 - Getting more of the water to the soil, or making a quicker move, is offered only if no change to the hours, the rate or the strips would do.
 - If there's no date, the gauges start the line today, or on the day of the soil check if that's later.

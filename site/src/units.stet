@@ -109,6 +109,9 @@ pub fn Scale.nudged(self, amount: Int, steps: Int) -> Int {
   (from + steps) * @step()
 }
 
+// A float holds 0.285 as a little less, and this restores the digits before they're rounded.
+type Typed = Decimal(9)
+
 // Reads what was typed over the amount `current`. Returns none unless it's a number in range.
 pub fn Units.read(self, input: Input, typed: Str, current: Int) -> Int? {
   claim if result is some(amount) and input.allows(current) { input.allows(amount) }
@@ -120,7 +123,8 @@ pub fn Units.read(self, input: Input, typed: Str, current: Int) -> Int? {
 
   scale = @scale(input)
   number = try typed.trim().replace(",", ".").to_float()
-  ticks = try (number * F64(10.pow(scale.places))).round().to_int()
+  exact = try Typed.from_float(number, :half_up)
+  ticks = exact.div(10.pow(Typed.places - scale.places), :half_up).units
   if not (scale.ticks(input.least) <= ticks <= scale.ticks(input.most)) { return none }
 
   // Typing the rounded figure that's already showing mustn't move the date.

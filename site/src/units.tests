@@ -13,8 +13,11 @@ test "the same length typed in either system is the same amount" {
 }
 
 test "what isn't a number in range is refused" {
-  expect Units.us.read(:rate, each("", "fast", "-0.3", "0", "1.01", "1e300", "NaN", "inf"), inch)
-    is none
+  expect Units.us.read(
+    :rate,
+    each("", "fast", "-0.3", "0", "1.01", "9223372036.85", "1e300", "NaN", "inf"),
+    inch,
+  ) is none
 }
 
 test "retyping what's shown changes nothing" (units: Units, input: Input, offset: u32) {

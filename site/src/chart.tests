@@ -1,4 +1,4 @@
-import test_tabs { css, open_tab }
+import test_tabs { BrowserTab, css, open_tab, role }
 import ./gauges { level }
 import ./inputs { enter }
 
@@ -39,4 +39,20 @@ test "a long wait before short rounds gets only half of the chart" {
   enter(tab, "Strips", "2")
   points = tab.attribute(css(".plot polyline"), "points") else ""
   expect points.starts_with("0.0,45.5 50.0,54.5 ")
+}
+
+fn expect_labels_apart(tab: BrowserTab) {
+  boxes =
+    [1, 2, 3, 4].map(n => tab.bounding_box(css(".plot :nth-child({n} of .visit) span:has(b)")))
+  for n in 1..4 { expect boxes[n - 1].x + boxes[n - 1].width <= boxes[n].x }
+  expect not tab.overflows_horizontally(css("html"))
+}
+
+test "a Sunday off among short rounds doesn't run the labels together on a phone" {
+  tab = open_tab("/")
+  tab.resize(360, 800)
+  enter(tab, "Strips", "2")
+  enter(tab, "Checked on", "2027-03-04")
+  tab.click(role(:switch, "Sundays off"))
+  expect_labels_apart(tab)
 }

@@ -56,3 +56,21 @@ test "a Sunday off among short rounds doesn't run the labels together on a phone
   tab.click(role(:switch, "Sundays off"))
   expect_labels_apart(tab)
 }
+
+test "the widest labels stay apart and on the page, wherever a Sunday falls" {
+  set_time_limit(120s)
+  tab = open_tab("/")
+  tab.resize(each(340, 980), 800)
+  tab.click("Millimeters")
+  tab.click(role(:switch, "Sundays off"))
+  for label in ["Water storage", "Root depth"] { tab.press_in("{label} slider", "end") }
+  for label in ["Strips", "Hours between moves"] { tab.press_in("{label} slider", "home") }
+  for _ in 0..2 {
+    for days_later in 0..7 {
+      tab.type("Try another start", "{days_later}")
+      expect_labels_apart(tab)
+    }
+
+    for _ in 0..4 { tab.click("Later round") }
+  }
+}

@@ -17,12 +17,17 @@ polyline {
   vector-effect: non-scaling-stroke;
 }
 
-.stress, .visit { position: absolute; bottom: 0 }
+.stress, .marker { position: absolute; bottom: 0 }
 .stress { width: 100%; padding-left: 0.4rem; border-top: 1.5px dashed; color: var(--stress) }
-.visit { border-left: 1px solid var(--track); color: var(--primary-text) }
+.marker { border-left: 1px solid var(--track) }
+
+/* Each visit is as wide as its wait, which puts its caption under its marker if there's room. */
+.visits { display: flex; padding-top: 0.25rem }
+.visit { display: flex; justify-content: end; min-width: 4.5rem; color: var(--primary-text) }
+.visit:first-child { min-width: 0 }
 .visit.short { color: var(--stress) }
 
-.visit::before {
+.marker::before {
   content: "";
   position: absolute;
   top: -4px;
@@ -33,12 +38,10 @@ polyline {
   background: currentColor;
 }
 
-.visit span {
-  position: absolute;
-  top: calc(100% + 0.25rem);
+.caption {
   line-height: 1.35;
   text-align: center;
-  translate: -50%;
+  translate: 50%;
   white-space: nowrap;
 }
 

@@ -30,20 +30,28 @@ pub view Chart() {
       <p class="stress" style.height="{percent(survey.soil.stress_line)}%">
         "Stress below {notebook.shown_in.water(survey.soil.stress_line)}"
       </p>
-      for index, visit in @path.visits key index {
-        <p
-          class="visit"
-          class.short={visit.found.remaining < survey.soil.stress_line}
-          style.left="{100.0 * @path.share(visit.arrival)}%"
-          style.height="{percent(visit.found.remaining)}%"
-        >
-          <span>
-            "Round {@first_round + index + 1}" <br/>
-            {calendar.month_and_day(day_of(visit.arrival))} <br/>
-            <b>{notebook.shown_in.water(visit.found.remaining)}</b>
-          </span>
-        </p>
-      }
+      <div class="visits">
+        for index, visit in @path.visits key index {
+          across = @path.share(visit.arrival)
+          previous = if index == 0 { 0.0 } else { @path.share(@path.visits[index - 1].arrival) }
+          <p
+            class="visit"
+            class.short={visit.found.remaining < survey.soil.stress_line}
+            style.flex-basis="{100.0 * (across - previous)}%"
+          >
+            <span
+              class="marker"
+              style.left="{100.0 * across}%"
+              style.height="{percent(visit.found.remaining)}%"
+            ></span>
+            <span class="caption">
+              "Round {@first_round + index + 1}" <br/>
+              {calendar.month_and_day(day_of(visit.arrival))} <br/>
+              <b>{notebook.shown_in.water(visit.found.remaining)}</b>
+            </span>
+          </p>
+        }
+      </div>
     </div>
   </section>
 }

@@ -14,8 +14,14 @@ test "the chart follows the chosen strip through four rounds at a time" {
     "Round 3 Apr 2 5.08 in",
     "Round 4 Apr 10 5.80 in",
   ]
-  first_visit = tab.attribute(css(".stress + .visit"), "style") else ""
+  first_visit = tab.attribute(css(".visit:first-child .marker"), "style") else ""
   expect first_visit.contains("40.7") and first_visit.contains("45.5%")
+  for n in 1..=4 {
+    marker = tab.bounding_box(css(".visit:nth-child({n}) .marker"))
+    caption = tab.bounding_box(css(".visit:nth-child({n}) .caption"))
+    expect (caption.x + caption.width / 2.0 - marker.x).abs() < 1.0
+  }
+
   expect level(tab, ".plot .stress") == 45.0
   tab.click(css("#gauge-1"))
   for _ in 0..5 { tab.click("Later round") }
@@ -42,8 +48,7 @@ test "a long wait before short rounds gets only half of the chart" {
 }
 
 fn expect_labels_apart(tab: BrowserTab) {
-  boxes =
-    [1, 2, 3, 4].map(n => tab.bounding_box(css(".plot :nth-child({n} of .visit) span:has(b)")))
+  boxes = [1, 2, 3, 4].map(n => tab.bounding_box(css(".visit:nth-child({n}) .caption")))
   for n in 1..4 { expect boxes[n - 1].x + boxes[n - 1].width <= boxes[n].x }
   expect not tab.overflows_horizontally(css("html"))
 }

@@ -34,7 +34,7 @@ The example field is made up. The model hasn't been compared with a real field.
 | The rule | Where the proof stops |
 |-|-|
 | **Her figures make the model exactly,** with nothing rounded, whatever she enters (`field.stet`). A typed figure that's accepted is within its limits (`units.stet`). Setting a figure changes it just if it then looks different, and changes no other (`settings.stet`). | Reading the digits that she types, accepting a good figure, the size of each input's units, the sliders, and calling off a drag are only tested. |
-| **The date is the latest that's safe.** Starting on it, the line never finds any strip below the stress line, in any round. That's true of no later day. If there's no date, it's true of no day from the soil check on (`planner.stet`). | The date is a day's number. Naming that day is only tested. |
+| **The date is the latest that's safe.** Starting on it, the line never finds any strip below the stress line, in any round. That's true of no later day. If there's no date, it's true of no day from the soil check on (`planner.stet`). Any day from the soil check up to the date is safe too (`remedies.stet`). The day that's counted back to is in time for the last strip's first visit (`planner.stet`). | The date is a day's number. Naming that day is only tested. |
 | **For every strip, starting water plus irrigation, less crop use and drainage, equals what remains.** A strip never holds less than nothing or more than its capacity (`ledger.stet`). What drains is just the part of each set that found no room. The hay uses its full rate unless the strip has dried out, and never more (`model.stet`). Every entry is the model's, both as the line arrives and once that set is counted (`readings.stet`). | That the gauges, chart and table ask for the right start, strip and round is only tested. |
 | **A printed account adds up in the digits that are shown.** No entry is negative, or out by as much as one in its last digit, and the two balances are the nearest figures (`readings.stet`). Each is written with exactly those digits (`units.stet`). | Putting each entry in its column is only tested. |
 | **The working marks a step as failing just when there's no date.** It marks just the steps that `faults.stet` blames, any one of which rules out every day, and the first of them is the one to point to (`working.stet`). The step that blames Sundays fails only if she takes them off. | The sentences, the figures in the sums, "≈" and the link to the step are only tested. |

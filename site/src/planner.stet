@@ -127,3 +127,15 @@ pub fn count_back(model: Model) -> Countback {
   prove (last_visit > runs_short_at) == (soonest > last_move)
   Countback { spare_water, hours_of_water, runs_short_at, arrive_by, leave_by, last_day }
 }
+
+// The day that's counted back to gets the line to the last strip in time. So if the date is any
+// sooner, the working is right to blame a later round.
+pub proof fn last_day_is_in_time(model: Model) {
+  spec day = count_back(model).last_day
+  claim if model.starting_water >= model.stress_line and day >= model.checked_on {
+    water_on_arrival(model, day, model.line.strips - 1, 0) >= model.stress_line
+  }
+
+  prove visit_hour(model.line, day, 0, 0) <= count_back(model).leave_by
+  prove visit_hour(model.line, day, model.line.strips - 1, 0) <= count_back(model).runs_short_at
+}

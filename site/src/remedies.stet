@@ -79,6 +79,14 @@ pub proof fn resting_never_helps(entered: Field, today: Int) {
   easier_line_keeps_up(resting.model(), entered.model(), today)
 }
 
+// The page says "Start by", and Sundays fall differently for a line that starts sooner.
+pub proof fn starting_sooner_is_safe(model: Model, sooner: Int, start: Int) {
+  require model.checked_on <= sooner <= start and is_safe(model, start)
+  claim is_safe(model, sooner)
+
+  easier_line_is_safe(model, model, start, sooner)
+}
+
 fn nearest(entered: Field, today: Int, shown_in: Units, input: Input, direction: Int) -> Remedy? {
   require direction == 1 or direction == -1
   claim if result is some(found) {

@@ -119,24 +119,24 @@ proof fn easier_line_keeps_up(hard: Model, easy: Model, today: Int) {
   prove every day: Int {
     if day >= hard.checked_on and is_safe(hard, day) { is_safe(easy, day) }
   } by {
-    easier_line_is_safe(hard, easy, day)
+    easier_line_is_safe(hard, easy, day, day)
   }
 }
 
-proof fn easier_line_is_safe(hard: Model, easy: Model, start: Int) {
-  require is_no_harder(hard, easy) and start >= hard.checked_on and is_safe(hard, start)
-  claim is_safe(easy, start)
+proof fn easier_line_is_safe(hard: Model, easy: Model, start: Int, sooner: Int) {
+  require is_no_harder(hard, easy) and hard.checked_on <= sooner <= start and is_safe(hard, start)
+  claim is_safe(easy, sooner)
 
   prove every strip: Int, round: Int {
     if 0 <= strip < easy.line.strips and 0 <= round < rounds_to_check {
-      water_on_arrival(easy, start, strip, round) >= easy.stress_line
+      water_on_arrival(easy, sooner, strip, round) >= easy.stress_line
     }
   } by {
-    has_enough_ahead(hard, easy, start, strip, round, 0)
+    has_enough_ahead(hard, easy, start, sooner, strip, round, 0)
   }
 
   planner.safe_line_keeps_pace(hard, start)
-  planner.safe_for_ever(easy, start)
+  planner.safe_for_ever(easy, sooner)
 }
 
 // With fewer strips the Sundays fall in other rounds, so the lines can't be compared visit by
@@ -146,26 +146,27 @@ proof fn has_enough_ahead(
   hard: Model,
   easy: Model,
   start: Int,
+  sooner: Int,
   strip: Int,
   round: Int,
   ahead: Int,
 ) {
-  require is_no_harder(hard, easy) and start >= hard.checked_on and is_safe(hard, start)
+  require is_no_harder(hard, easy) and hard.checked_on <= sooner <= start and is_safe(hard, start)
   require 0 <= strip < easy.line.strips and round >= 0 and 0 <= ahead <= rounds_to_check - round
 
-  spec used = thirst(easy, start, strip, round + ahead) - thirst(easy, start, strip, round)
-  claim water_on_arrival(easy, start, strip, round) + ahead * easy.set_water - used
+  spec used = thirst(easy, sooner, strip, round + ahead) - thirst(easy, sooner, strip, round)
+  claim water_on_arrival(easy, sooner, strip, round) + ahead * easy.set_water - used
     >= easy.stress_line
 
   if round == 0 {
     no_better_than_undrained(hard, start, strip, ahead)
-    comes_no_later(hard, easy, start, strip, ahead)
-    first_round(easy, start, strip)
+    comes_no_later(hard, easy, start, sooner, strip, ahead)
+    first_round(easy, sooner, strip)
     prove ahead * easy.set_water >= ahead * hard.set_water
   } else {
-    has_enough_ahead(hard, easy, start, strip, round - 1, ahead + 1)
-    full_strip_lasts(hard, easy, start, strip, round - 1, ahead + 1)
-    planner.next_round(easy, start, strip, round - 1)
+    has_enough_ahead(hard, easy, start, sooner, strip, round - 1, ahead + 1)
+    full_strip_lasts(hard, easy, start, sooner, strip, round - 1, ahead + 1)
+    planner.next_round(easy, sooner, strip, round - 1)
   }
 }
 
@@ -184,27 +185,28 @@ proof fn no_better_than_undrained(model: Model, start: Int, strip: Int, round: I
   if round > 0 { no_better_than_undrained(model, start, strip, round - 1) }
 }
 
-proof fn comes_no_later(hard: Model, easy: Model, start: Int, strip: Int, round: Int) {
-  require is_no_harder(hard, easy) and strip >= 0 and round >= 0
-  claim thirst(easy, start, strip, round) <= thirst(hard, start, strip, round)
+proof fn comes_no_later(hard: Model, easy: Model, start: Int, sooner: Int, strip: Int, round: Int) {
+  require is_no_harder(hard, easy) and sooner <= start and strip >= 0 and round >= 0
+  claim thirst(easy, sooner, strip, round) <= thirst(hard, start, strip, round)
 }
 
 proof fn full_strip_lasts(
   hard: Model,
   easy: Model,
   start: Int,
+  sooner: Int,
   strip: Int,
   from: Int,
   rounds: Int,
 ) {
   require is_no_harder(hard, easy) and is_safe(hard, start) and 1 <= rounds <= rounds_to_check
 
-  spec used = thirst(easy, start, strip, from + rounds) - thirst(easy, start, strip, from)
+  spec used = thirst(easy, sooner, strip, from + rounds) - thirst(easy, sooner, strip, from)
   claim easy.capacity + (rounds - 1) * easy.set_water - used >= easy.stress_line
 
   faults.lasts_longest_wait(hard, start, rounds)
   spec waited =
-    visit_hour(easy.line, start, strip, from + rounds) - visit_hour(easy.line, start, strip, from)
+    visit_hour(easy.line, sooner, strip, from + rounds) - visit_hour(easy.line, sooner, strip, from)
   prove waited <= longest_wait(easy, rounds)
   prove longest_wait(easy, rounds) <= longest_wait(hard, rounds)
   prove used == hard.hourly_use * waited

@@ -72,7 +72,11 @@ pub fn Model.ledger_on_arrival(self, start: Int, strip: Size, round: Size) -> Le
   ledger.grow(@use_before(start, strip, 0))
   for done in 0..round {
     invariant ledger.remaining == water_on_arrival(self, start, strip, done)
+
+    // What has drained is the overflow of the sets so far.
     invariant ledger.drainage == drained(self, start, strip, done)
+
+    // The crop has had no more than it wanted, and all of that unless the strip has dried out.
     invariant ledger.crop_use <= thirst(self, start, strip, done)
     invariant if every visit in 0..=done { water_on_arrival(self, start, strip, visit) > 0 } {
       ledger.crop_use == thirst(self, start, strip, done)
@@ -82,8 +86,9 @@ pub fn Model.ledger_on_arrival(self, start: Int, strip: Size, round: Size) -> Le
     ledger.irrigate(@set_water)
     ledger.grow(@use_before(start, strip, done + 1))
 
-    // If any water is left, the crop got all that it wanted in this round.
     prove ledger.remaining == water_on_arrival(self, start, strip, done + 1)
+
+    // If any water is left, the crop got all that it wanted in this round.
     prove if ledger.remaining > 0 {
       thirst(self, start, strip, done + 1) - ledger.crop_use == unmet
     }

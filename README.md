@@ -15,6 +15,18 @@ It's written in Stet, whose pages are experimental, and it has only been tried i
     stet test           # runs the tests, many of them in Chromium
     stet release        # writes the site to site/dist
 
+## Questions for the owner
+
+The brief doesn't settle these. The first two can leave a strip short, so answer them before a release.
+
+1. **Should a typed figure keep more places?** A rate of 0.235 in/h becomes 0.24, and shows as that. With 73% reaching the soil, the example then gets a date, though at her real rate it can't keep up. The page could keep the digit, or refuse it.
+2. **When has today's start gone by?** It counts until midnight. At 11 pm the page still says "at 6 am today", and offers changes that need that start. It could stop at 6 am, but then she could never check the soil and start on the same day.
+3. **Must the line keep up for good?** At 0.23 in/h the example gets no date, though no strip runs short until round 99, over two years on. She could enter the season's end instead.
+4. **May the soil check be in the future?** It may, and no start before it is tried, so "whenever you start" leaves out the days until then. Such a date could be refused.
+5. **May an account differ from the working in its last digit?** To make a row add up, a set of 2.06 in can be printed as 2.07 (at 0.25 in/h and 1.83 in/ft). The row could have the nearest figures and "≈" instead.
+6. **Should "Make it my plan" keep a tried start?** It keeps the hours and Sundays, and goes back to the latest start. A plan could have a start of its own.
+7. **Should her figures be harder to lose?** Undo doesn't outlast a reload. Saved figures that can't be read give way to the example, with no notice of why. One step of the date's slider brings any date to within 30 days of today. Each could ask or tell her first.
+
 ## The soil model
 
 The brief leaves the model open, so these are choices that the owner may want to change.
@@ -22,7 +34,7 @@ The brief leaves the model open, so these are choices that the owner may want to
 - **Keeping up means for good.** A date is given only if no strip ever falls below the stress line. A line that loses a little each round gets no date, even if it would last until a cutting.
 - Each strip is a bucket that holds water storage × root depth. All start equally full, at 6 am on the day when the soil was checked. The line starts at 6 am, on that day or a later one.
 - The hay uses water steadily while there is any. It's stressed once it has used *more* than its usable share. There's no rain, and no stop for a cutting.
-- A set is rate × (hours between moves − time for the move) × the share that reaches the soil. It all counts as the line arrives, and what doesn't fit drains at once. The move after the last strip is to the first, and takes no extra time. Moves can fall at night.
+- A set is rate × (hours between moves − time for the move) × the share that reaches the soil. It all counts as the line arrives, and what doesn't fit drains at once. The move after the last strip is to the first, and takes no extra time. Moves can fall at night. Every day has 24 hours, even when the clocks change.
 - A Sunday off runs from midnight to midnight. It puts every later move back a day, and adds no water.
 
 The example field is made up. The model hasn't been compared with a real field.
@@ -46,6 +58,7 @@ The example field is made up. The model hasn't been compared with a real field.
 
 - That the proved model is the one that's described above. The accounts and the date are compared with a separate field that's followed hour by hour, with 2 to 48 strips (`hourly.tests`).
 - That a result in the working or under the gauges lights up every figure that can change it, including those of a trial (`lineage.tests`). The working lights the Sundays switch only while it's on.
+- That a field which is cleared or replaced can be had back, with two tabs open (`notebook.tests`).
 - All that the page draws and does. Page tests compare the figures with ones that were worked out by hand.
 - That nothing panics, with the inputs at their limits and under random use. That's proved only of making the model.
 

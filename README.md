@@ -57,7 +57,7 @@ The example field is made up. The model hasn't been compared with a real field.
 **Only tested,** besides those:
 
 - That the proved model is the one that's described above. The accounts and the date are compared with a separate field that's followed hour by hour, with 2 to 48 strips (`hourly.tests`).
-- That a result in the working or under the gauges lights up every figure that can change it, including those of a trial (`lineage.tests`). The working lights the Sundays switch only while it's on.
+- That a result in the working or under the gauges lights up every figure that can change it, including those of a trial (`lineage.tests`). That leaves out a figure that would matter only by gaining or losing the date, or by drying a strip out. The working lights the Sundays switch only while it's on.
 - That a field which is cleared or replaced can be had back, with two tabs open (`notebook.tests`).
 - All that the page draws and does. Page tests compare the figures with ones that were worked out by hand.
 - That nothing panics, with the inputs at their limits and under random use. That's proved only of making the model.

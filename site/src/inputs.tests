@@ -1,4 +1,5 @@
-import test_tabs { BrowserTab, css, open_tab, role, wait }
+import test_tabs { BrowserTab, css, open_blank_tab, open_tab, role, wait }
+import time
 
 with test_tabs
 
@@ -7,6 +8,16 @@ pub fn headline(tab: BrowserTab) -> Text { tab.texts(css(".verdict h2")).join(""
 pub fn enter(tab: BrowserTab, label: Str, text: Str) {
   tab.type(role(:field, label), text)
   tab.press("enter")
+}
+
+// Opens the page when the device's clock reads, say, "2027-06-07T23:00:00". It's seven hours behind
+// UTC, so a page that went by UTC would fail. A plain `open_tab` opens at 9 am on March 1.
+pub fn open_at(local_time: Str) -> BrowserTab {
+  tab = open_blank_tab()
+  tab.set_time_zone("America/Phoenix")
+  wait((time.parse("{local_time}-07:00") else panic("that isn't a time")) - Clock.now())
+  tab.visit("/")
+  tab
 }
 
 test "each input moves the date as it does by hand" {

@@ -1,6 +1,6 @@
 import test_tabs { BrowserTab, css, open_tab, role }
 import ./gauges { level }
-import ./inputs { enter, headline }
+import ./inputs { enter, headline, open_at }
 
 with test_tabs
 
@@ -99,4 +99,18 @@ test "a result of a trial lights up what's being tried" {
   tab.hover(css(".readout p:first-child .chip"))
   expect tab.texts(css(".what-if [data-glow=source]"))
     == ["I move the line every 14 h", "I start on Thu, Mar 11", "I take Sundays off"]
+}
+
+test "a trial says if the latest start that it names has gone" {
+  (hour, ending) = each(("05", ""), ("23", " That has gone by."))
+  tab = open_at("2027-06-07T{hour}:00:00")
+  enter(tab, "Soil moisture", "72")
+  expect headline(tab) == "Start by Tuesday, June 8"
+  tab.type("Try longer sets", "13")
+  expect cost(tab).ends_with("You'd have to start by Mon, Jun 7.{ending}")
+  tab.click("Put it back")
+  tab.type("Try another start", "1")
+  expect cost(tab).ends_with("The latest start is still Tue, Jun 8.")
+  enter(tab, "Soil moisture", "68")
+  expect cost(tab).ends_with("The latest start is still Mon, Jun 7.{ending}")
 }

@@ -1,0 +1,66 @@
+import test_tabs { BrowserTab, css, role, wait }
+import ./inputs { enter, open_at }
+
+with test_tabs
+
+fn verdict(tab: BrowserTab) -> Text { tab.texts(css(".verdict")).join("") }
+
+fn offers(tab: BrowserTab) -> List<Text> { tab.texts(css(".remedies button")) }
+
+fn warnings(tab: BrowserTab) -> List<Text> { tab.texts(css(".reason .danger")) }
+
+fn expect_gauges_from(tab: BrowserTab, day: Str) {
+  expect tab.texts(css(".field header h2"))
+    == ["Each strip, on the day the line reaches it, if you start on {day}"]
+  tab.click(css("#gauge-1"))
+  expect tab.texts(css(".readout p:first-child .chip")) == ["{day}, 6 am"]
+}
+
+test "at 11 pm, the offers and the gauges begin the next morning" {
+  tab = open_at("2027-06-07T23:00:00")
+  enter(tab, "Soil moisture", "60")
+  expect verdict(tab) == "The line can't keep up whenever you start"
+  expect offers(tab) == ["Move every 6 h", "Water only 9 strips"]
+  expect_gauges_from(tab, "Tue, Jun 8")
+  tab.click(each("Move every 6 h", "Water only 9 strips"))
+  expect verdict(tab) == "Start by Tuesday, June 8 at 6 am tomorrow"
+}
+
+test "at 6:00 am today's start still counts, and a page that's left open sees it go" {
+  tab = open_at("2027-06-07T06:00:{each("00", "58")}")
+  enter(tab, "Soil moisture", "60")
+  expect offers(tab) == ["Move every 8 h", "Water only 11 strips"]
+  expect_gauges_from(tab, "Mon, Jun 7")
+  wait(61s)
+  expect offers(tab) == ["Move every 6 h", "Water only 9 strips"]
+  expect_gauges_from(tab, "Tue, Jun 8")
+}
+
+test "once Saturday's start has gone, the next is Monday's, unless she works on Sundays" {
+  tab = open_at("2027-06-12T09:00:00")
+  enter(tab, "Soil moisture", "70")
+  tab.click(role(:switch, "Sundays off"))
+  expect verdict(tab) == "The line can't keep up whenever you start"
+  expect offers(tab) == ["Move every 9 h", "Water only 12 strips"]
+  expect_gauges_from(tab, "Mon, Jun 14")
+  enter(tab, "Soil moisture", "71")
+  expect offers(tab) == ["Work on Sundays", "Move every 9 h", "Water only 12 strips"]
+  tab.click("Work on Sundays")
+  expect verdict(tab) == "Start by Sunday, June 13 at 6 am tomorrow"
+}
+
+test "a date that's today says so when its start has gone, and the working stays as it was" {
+  tab = open_at("2027-06-07T05:00:00")
+  enter(tab, "Soil moisture", "68")
+  expect verdict(tab) == "Start by Monday, June 7 at 6 am today" and warnings(tab).is_empty()
+  working = tab.texts(css(".working li"))
+  wait(18h)
+  expect verdict(tab) == "Start by Monday, June 7 That was at 6 am today."
+  expect warnings(tab)
+    == ["If the line isn't running yet, start it now. The far strips may run short."]
+  expect tab.texts(css(".working li")) == working
+  wait(61m)
+  expect verdict(tab) == "Start by Monday, June 7 That was yesterday."
+  expect warnings(tab) == ["If the line isn't running yet, check the soil again."]
+  expect tab.texts(css(".working li")) == working
+}

@@ -42,8 +42,8 @@ view Failure(position: Size) {
 }
 
 view Remedies() {
-  live found = remedies.find(notebook.entered, notebook.today, notebook.shown_in)
-  live sundays_help = remedies.would_sundays_help(notebook.entered, notebook.today)
+  live found = remedies.find(notebook.entered, notebook.now, notebook.shown_in)
+  live sundays_help = remedies.would_sundays_help(notebook.entered, notebook.now)
 
   <p class="remedies">
     if @found.is_empty() and not @sundays_help {

@@ -18,6 +18,8 @@ pub fn from_date(date: time.Date) -> Int { date.day_number() + days_before_1970 
 
 pub fn to_date(day: Int) -> time.Date { time.Date.from_day_number(day - days_before_1970) }
 
+pub fn minute_of(at: Moment) -> Int { at.ms().floor_div(60_000) + days_before_1970 * 24 * 60 }
+
 pub fn short_weekday(day: Int) -> Text { weekdays[day.floor_mod(7)].first_bytes(3) }
 
 pub fn month_and_day(day: Int) -> Text {

@@ -4,6 +4,7 @@ import storage
 import widgets/toasts
 import ./calendar
 import ./field { Field, Input }
+import ./now { Now }
 import ./planner
 import ./settings { Settings }
 import ./units { Units }
@@ -11,8 +12,9 @@ import ./working { Working }
 
 live saved = storage.slot("settings", Settings {})
 
-pub var today = current_day()
+pub var now = read_clock()
 
+pub live today = @now.today
 pub live entered = @saved.value.shown_field(@today)
 pub live is_example = @saved.value.own_field is none
 pub live shown_in = @saved.value.units
@@ -53,14 +55,16 @@ pub action show_example() {
   }
 }
 
-fn current_day() -> Int {
-  calendar.from_date(locale.local_date(Clock.now()) else panic("the device has no time zone"))
+fn read_clock() -> Now {
+  moment = Clock.now()
+  offset = locale.utc_offset(moment) else panic("the device has no time zone")
+  Now(calendar.minute_of(moment + offset))
 }
 
 // A page that's left open overnight has one day less to count down.
 task follow_calendar {
   loop {
     await sleep(1m)
-    @today = current_day()
+    @now = read_clock()
   }
 }

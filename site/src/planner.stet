@@ -26,10 +26,10 @@ pub spec fn can_keep_up(model: Model) -> Bool {
   any day: Int { day >= model.checked_on and is_safe(model, day) }
 }
 
-// Some day that's safe to start on hasn't yet gone by.
-pub spec fn can_still_start(model: Model, today: Int) -> Bool {
+// Some day from `earliest` on is safe to start on.
+pub spec fn can_still_start(model: Model, earliest: Int) -> Bool {
   any day: Int {
-    day >= model.checked_on and day >= today and is_safe(model, day)
+    day >= model.checked_on and day >= earliest and is_safe(model, day)
   }
 }
 

@@ -11,7 +11,7 @@ pub var round: Size = 0
 var chosen_strip: Size? = none
 
 // If no day will do, the gauges show the line started as soon as it can be.
-pub live planned_start = notebook.start else max(notebook.entered.checked_on, notebook.today)
+pub live planned_start = notebook.start else notebook.now.next_start(notebook.entered.model())
 
 pub live is_trying = @tried != Trial {}
 pub live tried_field = @tried.applied_to(notebook.entered)

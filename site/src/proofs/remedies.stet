@@ -4,24 +4,24 @@ part of remedies
 spec fn is_near_top_rate(entered: Field) -> Bool { 100 * entered.rate >= 99 * Input.rate.most }
 
 // What's known once every search has come back with nothing.
-spec fn is_searched_in_vain(entered: Field, today: Int) -> Bool {
+spec fn is_searched_in_vain(entered: Field, earliest: Int) -> Bool {
   (every hours: Int {
-    if hours != entered.set_hours { not would_do(entered, today, :set_hours, hours) }
+    if hours != entered.set_hours { not would_do(entered, earliest, :set_hours, hours) }
   })
     and (every strips: Int {
-      if strips < entered.strips { not would_do(entered, today, :strips, strips) }
+      if strips < entered.strips { not would_do(entered, earliest, :strips, strips) }
     })
-    and (is_near_top_rate(entered) or not would_do(entered, today, :rate, Input.rate.most))
-    and (entered.efficiency == 100 or not would_do(entered, today, :efficiency, 100))
-    and (entered.move_minutes == 0 or not would_do(entered, today, :move_minutes, 0))
+    and (is_near_top_rate(entered) or not would_do(entered, earliest, :rate, Input.rate.most))
+    and (entered.efficiency == 100 or not would_do(entered, earliest, :efficiency, 100))
+    and (entered.move_minutes == 0 or not would_do(entered, earliest, :move_minutes, 0))
 }
 
 // Any setting that wasn't tried is harder on the line than one that was.
-proof fn nothing_else_would_do(entered: Field, today: Int, input: Input, amount: Int) {
-  require is_searched_in_vain(entered, today)
+proof fn nothing_else_would_do(entered: Field, earliest: Int, input: Input, amount: Int) {
+  require is_searched_in_vain(entered, earliest)
     and not can_keep_up(entered.model())
     and is_about_the_line(input)
-  claim not would_do(entered, today, input, amount)
+  claim not would_do(entered, earliest, input, amount)
 
   if input != :set_hours and input.least <= amount <= input.most {
     spec easiest = if input is :rate | :efficiency { input.most } else { input.least }
@@ -29,30 +29,30 @@ proof fn nothing_else_would_do(entered: Field, today: Int, input: Input, amount:
     easier_line_keeps_up(
       entered.changed(input, amount).model(),
       entered.changed(input, easiest).model(),
-      today,
+      earliest,
     )
 
     // The easiest setting was either tried, or is no better than the one that she has.
-    if is_near_top_rate(entered) { top_rate_would_not_do(entered, today) }
-    prove not would_do(entered, today, input, easiest)
+    if is_near_top_rate(entered) { top_rate_would_not_do(entered, earliest) }
+    prove not would_do(entered, earliest, input, easiest)
   }
 }
 
 // One percent less waste would do as much. If there's no waste, then on two strips either rate
 // would more than make up for a round.
-proof fn top_rate_would_not_do(entered: Field, today: Int) {
-  require is_searched_in_vain(entered, today) and not can_keep_up(entered.model())
+proof fn top_rate_would_not_do(entered: Field, earliest: Int) {
+  require is_searched_in_vain(entered, earliest) and not can_keep_up(entered.model())
   require is_near_top_rate(entered)
-  claim not would_do(entered, today, :rate, Input.rate.most)
+  claim not would_do(entered, earliest, :rate, Input.rate.most)
 
   spec fastest = entered.changed(:rate, Input.rate.most)
   if entered.efficiency < 100 {
-    easier_line_keeps_up(fastest.model(), entered.changed(:efficiency, 100).model(), today)
+    easier_line_keeps_up(fastest.model(), entered.changed(:efficiency, 100).model(), earliest)
   } else {
     spec narrow = entered.changed(:strips, 2).model()
     spec narrow_and_fast = fastest.changed(:strips, 2).model()
-    easier_line_keeps_up(fastest.model(), narrow_and_fast, today)
-    ample_sets_keep_up(narrow_and_fast, narrow, today)
+    easier_line_keeps_up(fastest.model(), narrow_and_fast, earliest)
+    ample_sets_keep_up(narrow_and_fast, narrow, earliest)
   }
 }
 
@@ -62,9 +62,9 @@ spec fn has_ample_sets(other: Model, ample: Model) -> Bool {
     and ample.set_water >= ample.hourly_use * longest_wait(ample, 1)
 }
 
-proof fn ample_sets_keep_up(other: Model, ample: Model, today: Int) {
+proof fn ample_sets_keep_up(other: Model, ample: Model, earliest: Int) {
   require has_ample_sets(other, ample)
-  claim if can_still_start(other, today) { can_still_start(ample, today) }
+  claim if can_still_start(other, earliest) { can_still_start(ample, earliest) }
 
   prove every day: Int, strip: Int, round: Int {
     if is_safe(other, day) and 0 <= strip < ample.line.strips and round >= 0 {
@@ -112,9 +112,9 @@ spec fn is_no_harder(hard: Model, easy: Model) -> Bool {
     and easy.hourly_use == hard.hourly_use
 }
 
-proof fn easier_line_keeps_up(hard: Model, easy: Model, today: Int) {
+proof fn easier_line_keeps_up(hard: Model, easy: Model, earliest: Int) {
   require is_no_harder(hard, easy)
-  claim if can_still_start(hard, today) { can_still_start(easy, today) }
+  claim if can_still_start(hard, earliest) { can_still_start(easy, earliest) }
 
   prove every day: Int {
     if day >= hard.checked_on and is_safe(hard, day) { is_safe(easy, day) }

@@ -17,15 +17,14 @@ It's written in Stet, whose pages are experimental, and it has only been tried i
 
 ## Questions for the owner
 
-The brief doesn't settle these. The first two can leave a strip short, so answer them before a release.
+The brief doesn't settle these. The first can leave a strip short, so answer it before a release.
 
 1. **Should a typed figure keep more places?** A rate of 0.235 in/h becomes 0.24, and shows as that. With 73% reaching the soil, the example then gets a date, though at her real rate it can't keep up. The page could keep the digit, or refuse it.
-2. **When has today's start gone by?** It counts until midnight. At 11 pm the page still says "at 6 am today", and offers changes that need that start. It could stop at 6 am, but then she could never check the soil and start on the same day.
-3. **Must the line keep up for good?** At 0.23 in/h the example gets no date, though no strip runs short until round 99, over two years on. She could enter the season's end instead.
-4. **May the soil check be in the future?** It may, and no start before it is tried, so "whenever you start" leaves out the days until then. Such a date could be refused.
-5. **May an account differ from the working in its last digit?** To make a row add up, a set of 2.06 in can be printed as 2.07 (at 0.25 in/h and 1.83 in/ft). The row could have the nearest figures and "≈" instead.
-6. **Should "Make it my plan" keep a tried start?** It keeps the hours and Sundays, and goes back to the latest start. A plan could have a start of its own.
-7. **Should her figures be harder to lose?** Undo doesn't outlast a reload. Saved figures that can't be read give way to the example, with no notice of why. One step of the date's slider brings any date to within 30 days of today. Each could ask or tell her first.
+2. **Must the line keep up for good?** At 0.23 in/h the example gets no date, though no strip runs short until round 99, over two years on. She could enter the season's end instead.
+3. **May the soil check be in the future?** It may, and no start before it is tried, so "whenever you start" leaves out the days until then. Such a date could be refused.
+4. **May an account differ from the working in its last digit?** To make a row add up, a set of 2.06 in can be printed as 2.07 (at 0.25 in/h and 1.83 in/ft). The row could have the nearest figures and "≈" instead.
+5. **Should "Make it my plan" keep a tried start?** It keeps the hours and Sundays, and goes back to the latest start. A plan could have a start of its own.
+6. **Should her figures be harder to lose?** Undo doesn't outlast a reload. Saved figures that can't be read give way to the example, with no notice of why. One step of the date's slider brings any date to within 30 days of today. Each could ask or tell her first.
 
 ## The soil model
 
@@ -39,6 +38,13 @@ The brief leaves the model open, so these are choices that the owner may want to
 
 The example field is made up. The model hasn't been compared with a real field.
 
+## The clock
+
+- **A day's 6 am start has gone from 6:01 am,** by the device's clock. A page that's left open catches up within a minute.
+- **Her next start** is the first 6 am that hasn't gone, isn't before the soil check, and isn't on a Sunday off. With no date, the gauges begin then, and their heading names it unless she's trying another start.
+- Each change that's offered gives a date whose start hasn't gone.
+- The date and the working follow from her figures alone. If the date's start has gone, the headline stays and the page says so. On that day it tells her to start now, and after it to check the soil again. A trial also says if its latest start has gone.
+
 ## The rules, and how they're checked
 
 **Proved,** for every call that returns, against the soil model and timetable that are stated in `model.stet`:
@@ -50,7 +56,8 @@ The example field is made up. The model hasn't been compared with a real field.
 | **For every strip, starting water plus irrigation, less crop use and drainage, equals what remains.** A strip never holds less than nothing or more than its capacity (`ledger.stet`). What drains is just the part of each set that found no room. The hay uses its full rate unless the strip has dried out, and never more (`model.stet`). Every entry is the model's, both as the line arrives and once that set is counted (`readings.stet`). | That the gauges, chart and table ask for the right start, strip and round is only tested. |
 | **A printed account adds up in the digits that are shown.** No entry is negative, or out by as much as one in its last digit, and the two balances are the nearest figures (`readings.stet`). Each is written with exactly those digits (`units.stet`). | Putting each entry in its column is only tested. |
 | **The working marks a step as failing just when there's no date.** It marks just the steps that `faults.stet` blames, any one of which rules out every day, and the first of them is the one to point to (`working.stet`). The step that blames Sundays fails only if she takes them off. | The sentences, the figures in the sums, "≈" and the link to the step are only tested. |
-| **Each change that's offered gives a date that's today or later,** and isn't the figure that's already showing. If none is offered, then no setting within the limits of the rate, the share that reaches the soil, the hours between moves, the time for a move or the number of strips would do by itself, and nor would switching Sundays (`remedies.stet`). | Reading today's date, the buttons, the sentence that goes before them, and which changes are listed when several would do are only tested. |
+| **A start has gone just from 6:01 am on its day,** and her next start is the first that hasn't gone, isn't before the soil check and isn't on a Sunday off (`now.stet`). | Reading the device's clock and time zone, catching up while the page is open, and what the page says of a start that has gone are only tested. |
+| **Each change that's offered gives a date whose start hasn't gone,** and with it no strip is ever stressed if she begins at her next start. It isn't the figure that's already showing. If none is offered, then no setting within the limits of the rate, the share that reaches the soil, the hours between moves, the time for a move or the number of strips would do by itself, and nor would switching Sundays (`remedies.stet`). | The buttons, the sentence that goes before them, and which changes are listed when several would do are only tested. |
 | **Neither a start nor a move falls on a Sunday off** (`planner.stet`, `trial.stet`, `readings.stet`). A trial changes only the hours, the Sundays and the start (`trial.stet`). | The trial's controls and its sentences are only tested. |
 | **Switching units leaves the field exactly as it was** (`settings.stet`). The date is worked out from the field alone, in whole numbers, so it can't change. | The units buttons and saving are only tested. |
 
@@ -69,7 +76,6 @@ The example field is made up. The model hasn't been compared with a real field.
 - A typed figure is rounded to the places shown, and a half goes up. Retyping the figure that's showing changes nothing.
 - A sum in the working has "≈" in place of "=" if any of its figures was rounded to be shown.
 - Getting more of the water to the soil, or making a quicker move, is offered only if no change to the hours, the rate or the strips would do.
-- If there's no date, the gauges start the line today, or on the day of the soil check if that's later.
 - The example is checked today. Once you change it, its date stays put, and the page says if the start has gone by.
 - "Back to the example" can be undone for ten seconds. If that replaces figures that were entered since, in any tab, it can be undone in its turn.
 - Escape cancels a drag in the working, and turns the lights off. A trial isn't saved.
@@ -82,9 +88,9 @@ It's in site/src.
 |-|-|
 | The model | `line`, `ledger`, `model`, `planner` |
 | Figures in and out | `field`, `units`, `calendar`, `settings` |
-| Other rules | `step`, `working`, `lineage`, `readings`, `course`, `trial`, `remedies` |
+| Other rules | `step`, `working`, `lineage`, `readings`, `course`, `trial`, `now`, `remedies` |
 | Only for proofs | `faults`, and the lemmas in `proofs/` |
-| State | `notebook` (her figures), `survey` (what the gauges show), `spotlight` (what's lit) |
+| State | `notebook` (her figures, and the clock), `survey` (what the gauges show), `spotlight` (what's lit) |
 | Views | `app`, `answer`, `inputs`, `sums`, `chips`, `gauges`, `scenery`, `what_if`, `chart`, `accounts` |
 
 Of Stet's parts, it uses the look, data_table, icons, toasts, tooltips and list_keys. It leaves out tabs, since a result and its sources have to show together, and shortcuts, since Escape is the only page-wide key. It also leaves out extra/gestures, which pans and zooms where a drag here moves one number, and extra/undo, since only clearing the field loses work, and that has its own Undo.

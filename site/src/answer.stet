@@ -9,7 +9,7 @@ pub view Answer() {
   <div class="verdict" class.failing={notebook.start is none} role="status">
     if notebook.start is some(day) {
       <h2>"Start by " <Chip term={Term { figure: :start, text: calendar.long_day(day) }}/></h2>
-      <p class="when" class.danger={day <= notebook.today}>{countdown(day - notebook.today)}</p>
+      <p class="when" class.danger={day <= notebook.today}>{countdown(day)}</p>
     } else {
       <h2>"The line can't keep up"</h2>
       <p class="when">"whenever you start"</p>
@@ -24,9 +24,11 @@ pub view Answer() {
   </div>
 }
 
-fn countdown(days: Int) -> Text {
+fn countdown(start: Int) -> Text {
+  days = start - notebook.today
   match days {
     -1 => "That was yesterday."
+    0 if notebook.now.has_gone(start) => "That was at 6 am today."
     0 => "at 6 am today"
     1 => "at 6 am tomorrow"
     else => if days < 0 { "That was {-days} days ago." } else { "at 6 am, {days} days from now" }
@@ -76,6 +78,10 @@ view Summary() {
     <p class="muted">"This is an example field. Drag or type your own figures."</p>
   } else if notebook.start is some(day) and day < notebook.today {
     <p class="danger">"If the line isn't running yet, check the soil again."</p>
+  } else if notebook.start is some(day) and notebook.now.has_gone(day) {
+    <p class="danger">
+      "If the line isn't running yet, start it now. The far strips may run short."
+    </p>
   }
 }
 

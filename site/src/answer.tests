@@ -1,4 +1,5 @@
-import test_tabs { BrowserTab, css, role, wait }
+import test_tabs { BrowserTab, css, open_blank_tab, role, wait }
+import time
 import ./inputs { enter, open_at }
 
 with test_tabs
@@ -63,4 +64,25 @@ test "a date that's today says so when its start has gone, and the working stays
   expect verdict(tab) == "Start by Monday, June 7 That was yesterday."
   expect warnings(tab) == ["If the line isn't running yet, check the soil again."]
   expect tab.texts(css(".working li")) == working
+}
+
+test "a start goes at 6:01 by the device's clock, in any zone and when the clocks change" {
+  (zone, six_oh_one) = each(
+    ("America/Denver", "2027-03-14T06:01:00-06:00"),
+    ("America/Denver", "2027-11-07T06:01:00-07:00"),
+    ("Australia/Adelaide", "2027-06-07T06:01:00+09:30"),
+  )
+  gone_at = time.parse(six_oh_one) else panic("that isn't a time")
+  tab = open_blank_tab()
+  tab.set_time_zone(zone)
+  wait(gone_at - 5h - Clock.now())
+  tab.visit("/")
+  enter(tab, "Soil moisture", "68")
+
+  // She's in the middle of typing as it goes.
+  tab.type("Root depth", "3.")
+  wait(gone_at - 1s - Clock.now())
+  expect tab.texts(css(".when")) == ["at 6 am today"]
+  wait(2s)
+  expect tab.texts(css(".when")) == ["That was at 6 am today."] and tab.value("Root depth") == "3."
 }

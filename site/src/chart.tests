@@ -1,6 +1,6 @@
 import test_tabs { BrowserTab, css, open_tab, role }
 import ./gauges { level }
-import ./inputs { enter }
+import ./inputs { enter, open_at }
 
 with test_tabs
 
@@ -30,7 +30,7 @@ test "the chart follows the chosen strip through four rounds at a time" {
 }
 
 test "a strip that dries out runs along the bottom" {
-  tab = open_tab("/")
+  tab = open_at("2027-03-01T05:00:00")
 
   // Its 0.80 in is gone after 80 of the chart's 756 hours, and the line comes after 180.
   enter(tab, "Soil moisture", "10")

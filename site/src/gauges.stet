@@ -16,7 +16,9 @@ pub view Gauges(children: view()) {
     <header>
       <h2>
         "Each strip, on the day the line reaches it"
-        if notebook.start is none and not survey.is_start_moved { ", if you start at once" }
+        if notebook.start is none and not survey.is_start_moved {
+          ", if you start on {calendar.short_day(survey.start)}"
+        }
       </h2>
       <Rounds/>
     </header>

@@ -1,5 +1,5 @@
 import test_tabs { BrowserTab, css, open_tab }
-import ./inputs { enter }
+import ./inputs { enter, open_at }
 
 with test_tabs
 
@@ -73,7 +73,7 @@ test "a chosen strip that's taken away gives way to the last" {
 }
 
 test "when it's too late, the gauges show which strips go short even if she starts at once" {
-  tab = open_tab("/")
+  tab = open_at("2027-03-01T05:00:00")
   enter(tab, "Soil moisture", "60")
   expect tab.texts(css(".gauge.short .strip-number")) == ["12", "13", "14", "15", "16"]
   expect tab.count(css(".hay.stressed")) == 5
@@ -85,7 +85,7 @@ test "when it's too late, the gauges show which strips go short even if she star
 }
 
 test "two days after the soil check, starting at once means today" {
-  tab = open_tab("/")
+  tab = open_at("2027-03-01T05:00:00")
   enter(tab, "Checked on", "2027-02-27")
   enter(tab, "Soil moisture", "60")
   expect tab.texts(css("#gauge-1 .day")) == ["Mon 1"] and tab.count(css(".gauge.short")) == 9
@@ -95,28 +95,33 @@ test "two days after the soil check, starting at once means today" {
   )
 }
 
-test "the gauges say \"at once\" just when the line starts on the first day that it still can" {
+test "the gauges' heading names the start just when it's the first that she still has" {
   set_time_limit(120s)
-  tab = open_tab("/")
+  (hour, next_morning) = each(("05", "Mon, Mar 1"), ("09", "Tue, Mar 2"))
+  tab = open_at("2027-03-01T{hour}:00:00")
   enter(tab, "Soil moisture", "40")
-  if each(false, true) { tab.click("I take Sundays off") }
+  is_resting = each(false, true)
+  if is_resting { tab.click("I take Sundays off") }
   for (checked_on, soonest) in [
-    ("2000-01-01", "Mon, Mar 1"),
-    ("2027-02-28", "Mon, Mar 1"),
-    ("2027-03-01", "Mon, Mar 1"),
+    ("2000-01-01", next_morning),
+    ("2027-02-28", next_morning),
+    ("2027-03-01", next_morning),
     ("2027-03-04", "Thu, Mar 4"),
+    ("2027-03-07", if is_resting { "Mon, Mar 8" } else { "Sun, Mar 7" }),
   ] {
     enter(tab, "Checked on", checked_on)
     for key in ["home", "right", "end"] {
       tab.press_in("Try another start", key)
-      expect tab.has_text(css(".field header"), "if you start at once")
-        == tab.name_of(css("#gauge-1")).starts_with("Strip 1, {soonest},")
+      is_soonest = tab.name_of(css("#gauge-1")).starts_with("Strip 1, {soonest},")
+      ending = if is_soonest { ", if you start on {soonest}" } else { "" }
+      expect tab.texts(css(".field header h2"))
+        == ["Each strip, on the day the line reaches it{ending}"]
     }
   }
 }
 
 test "with no date, the line's arrival lights up the day of the soil check" {
-  tab = open_tab("/")
+  tab = open_at("2027-03-01T05:00:00")
   enter(tab, "Soil moisture", "60")
   tab.hover(css(".readout .chip", text: "Mon, Mar 8, 6 pm"))
   expect tab.texts(css(".entry[data-glow$=source] label"))

@@ -112,7 +112,7 @@ test "a date that's blank or out of range goes back to the last good one" {
 }
 
 test "her own field keeps its date as the days pass" {
-  tab = open_tab("/")
+  tab = open_at("2027-03-01T05:00:00")
   enter(tab, "Hours between moves", "24")
   for words in [
     "at 6 am tomorrow",

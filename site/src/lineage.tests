@@ -1,4 +1,5 @@
 import ./field { Dials, Field, Input }
+import ./now { Now }
 import ./planner
 import ./readings { Reading }
 import ./working { Working }
@@ -32,7 +33,9 @@ test "that holds for the example, checked on any day of the week" {
 }
 
 fn third_visit(plan: Field, tried: Trial) -> Reading {
-  start = tried.start(plan, planner.latest_start(plan.model()) else plan.checked_on)
+  midnight = Now(plan.checked_on * 24 * 60)
+  start =
+    tried.start(plan, planner.latest_start(plan.model()) else midnight.next_start(plan.model()))
   Reading(tried.applied_to(plan).model(), start, 1, 2)
 }
 

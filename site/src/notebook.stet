@@ -61,10 +61,10 @@ fn read_clock() -> Now {
   Now(calendar.minute_of(moment + offset))
 }
 
-// A page that's left open overnight has one day less to count down.
-task follow_calendar {
+// A page that's left open looks again as each minute begins.
+task follow_clock {
   loop {
-    await sleep(1m)
+    await sleep(1m - Duration.from_ms(Clock.now().ms().floor_mod(60_000)))
     @now = read_clock()
   }
 }

@@ -78,6 +78,10 @@ pub fn would_sundays_help(entered: Field, now: Now) -> Bool {
 // So after any change that's offered, no strip is ever stressed if she starts as soon as she can.
 pub proof fn next_start_is_safe(model: Model, now: Now) {
   claim if can_still_start(model, now.first_morning) { is_safe(model, now.next_start(model)) }
+
+  if planner.latest_start(model) is some(latest) and not now.has_gone(latest) {
+    starting_sooner_is_safe(model, now.next_start(model), latest)
+  }
 }
 
 // So taking Sundays off never has to be offered.

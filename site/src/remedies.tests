@@ -1,5 +1,5 @@
 import test_tabs { css, open_tab, role }
-import ./inputs { enter, headline }
+import ./inputs { enter, headline, open_at }
 
 with test_tabs
 
@@ -37,7 +37,7 @@ test "working on Sundays is offered if that's enough" {
 }
 
 test "a late check calls for shorter sets, and nothing saves a field that's already stressed" {
-  tab = open_tab("/")
+  tab = open_at("2027-03-01T05:00:00")
   enter(tab, "Soil moisture", "60")
   expect tab.texts(css(".remedies button")) == ["Move every 8 h", "Water only 11 strips"]
   enter(tab, "Soil moisture", "40")
@@ -46,7 +46,7 @@ test "a late check calls for shorter sets, and nothing saves a field that's alre
 }
 
 test "a line that only less waste or a quicker move would save isn't told that nothing would" {
-  tab = open_tab("/")
+  tab = open_at("2027-03-01T05:00:00")
   for (label, text) in [
     ("Soil moisture", "49"),
     ("Daily crop use", "0.6"),
@@ -78,7 +78,7 @@ test "nor is a line that only working on Sundays would save" {
 }
 
 test "two days after the soil check, the changes that are offered would still do" {
-  tab = open_tab("/")
+  tab = open_at("2027-03-01T05:00:00")
   enter(tab, "Checked on", "2027-02-27")
   enter(tab, "Soil moisture", "60")
 

@@ -103,6 +103,10 @@ fn cost_in_days() -> Text {
   latest =
     planner.latest_start(survey.soil) else return "The line couldn't keep up, whenever you started."
 
-  if latest == notebook.start { return "The latest start is still {short_day(latest)}." }
-  "You'd have to start by {short_day(latest)}."
+  gone = if notebook.now.has_gone(latest) { " That has gone by." } else { "" }
+  if latest == notebook.start {
+    return "The latest start is still {short_day(latest)}.{gone}"
+  }
+
+  "You'd have to start by {short_day(latest)}.{gone}"
 }

@@ -78,7 +78,7 @@ test "a tried start is never on a Sunday off, or before the soil was checked" {
 }
 
 test "a shortfall in a later round is pointed out" {
-  tab = open_tab("/")
+  tab = open_at("2027-03-01T05:00:00")
   enter(tab, "Sprinkler rate", "0.2")
 
   // The last strip has 2.20 in to spare in round 1, and loses 0.27 in a round.

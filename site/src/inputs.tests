@@ -234,3 +234,40 @@ test "every input gives the keyboard the explanation that it gives the mouse" {
     expect tab.texts(role(:tooltip)) == [hint(input)]
   }
 }
+
+test "a figure with too many places is refused, with the figures on either side" {
+  set_time_limit(120s)
+  (units, label, text, choices) = each(
+    ("Inches", "Daily crop use", "0.244", "0.24 or 0.25"),
+    ("Inches", "Sprinkler rate", "0.235", "0.23 or 0.24"),
+    ("Inches", "Hours between moves", "12.4", "12 or 13"),
+    ("Millimeters", "Sprinkler rate", "5.97", "5.9 or 6.0"),
+  )
+  tab = open_at("2027-06-07T23:00:00")
+  tab.click(units)
+  before = tab.value(label)
+  enter(tab, label, text)
+  expect tab.texts(role(:alert)) == ["Too many decimal places. Enter {choices}."]
+  expect tab.value(label) == before and tab.is_disabled("Back to the example")
+}
+
+test "a figure that its box can show is taken, whatever zeros follow it" {
+  set_time_limit(120s)
+  (label, text, shown, day) = each(
+    ("Daily crop use", "0.250", "0.25", "Tuesday, June 15"),
+    ("Daily crop use", "0,25", "0.25", "Tuesday, June 15"),
+    ("Daily crop use", "0.29", "0.29", "Sunday, June 13"),
+    ("Root depth", "4.35", "4.35", "Thursday, June 17"),
+  )
+  tab = open_at("2027-06-07T23:00:00")
+  enter(tab, label, text)
+  expect tab.value(label) == shown and headline(tab) == "Start by {day}"
+  expect tab.count(role(:alert)) == 0
+}
+
+test "a figure that's only just out of range is refused, with the range to use" {
+  tab = open_at("2027-06-07T23:00:00")
+  enter(tab, "Daily crop use", each("0.604", "0.016"))
+  expect tab.texts(role(:alert)) == ["Enter a number from 0.02 to 0.60 in/day."]
+  expect tab.is_disabled("Back to the example")
+}

@@ -1,4 +1,5 @@
 // Shows and reads figures in inches or millimeters. Nothing that works out the date imports this.
+import decimal
 import ./calendar
 import ./field { Input, drops_per_micrometer, foot, inch, millimeter }
 
@@ -112,9 +113,23 @@ pub fn Scale.nudged(self, amount: Int, steps: Int) -> Int {
 // A float holds 0.285 as a little less, and this restores the digits before they're rounded.
 type Typed = Decimal(9)
 
+fn tidied(typed: Str) -> Text { typed.trim().replace(",", ".") }
+
 // Reads what was typed over the amount `current`. Returns none unless it's a number in range.
 pub fn Units.read(self, input: Input, typed: Str, current: Int) -> Int? {
   claim if result is some(amount) and input.allows(current) { input.allows(amount) }
+
+  // This is what she typed, in ticks. It's none if that isn't a whole number of them.
+  spec box = @scale(input)
+  spec meant = decimal.read(tidied(typed), box.places)
+  spec fits = meant is some(figure) and box.ticks(input.least) <= figure <= box.ticks(input.most)
+  claim (result is not none) == fits
+
+  // It's never rounded. It's held exactly, unless it's how a limit or her present figure is shown.
+  claim if result is some(amount) { box.ticks(amount) == meant }
+  claim if result is some(amount) {
+    box.is_exact(amount) or amount == current or amount == input.least or amount == input.most
+  }
 
   // If the figure looks the same afterward, then it is the same.
   claim if result is some(amount) and @scale(input).ticks(amount) == @scale(input).ticks(current) {
@@ -122,7 +137,7 @@ pub fn Units.read(self, input: Input, typed: Str, current: Int) -> Int? {
   }
 
   scale = @scale(input)
-  number = try typed.trim().replace(",", ".").to_float()
+  number = try tidied(typed).to_float()
   exact = try Typed.from_float(number, :half_up)
   ticks = exact.div(10.pow(Typed.places - scale.places), :half_up).units
   if not (scale.ticks(input.least) <= ticks <= scale.ticks(input.most)) { return none }

@@ -17,14 +17,13 @@ It's written in Stet, whose pages are experimental, and it has only been tried i
 
 ## Questions for the owner
 
-The brief doesn't settle these. The first can leave a strip short, so answer it before a release.
+The brief doesn't settle these.
 
-1. **Should a typed figure keep more places?** A rate of 0.235 in/h becomes 0.24, and shows as that. With 73% reaching the soil, the example then gets a date, though at her real rate it can't keep up. The page could keep the digit, or refuse it.
-2. **Must the line keep up for good?** At 0.23 in/h the example gets no date, though no strip runs short until round 99, over two years on. She could enter the season's end instead.
-3. **May the soil check be in the future?** It may, and no start before it is tried, so "whenever you start" leaves out the days until then. Such a date could be refused.
-4. **May an account differ from the working in its last digit?** To make a row add up, a set of 2.06 in can be printed as 2.07 (at 0.25 in/h and 1.83 in/ft). The row could have the nearest figures and "≈" instead.
-5. **Should "Make it my plan" keep a tried start?** It keeps the hours and Sundays, and goes back to the latest start. A plan could have a start of its own.
-6. **Should her figures be harder to lose?** Undo doesn't outlast a reload. Saved figures that can't be read give way to the example, with no notice of why. One step of the date's slider brings any date to within 30 days of today. Each could ask or tell her first.
+1. **Must the line keep up for good?** At 0.23 in/h the example gets no date, though no strip runs short until round 99, over two years on. She could enter the season's end instead.
+2. **May the soil check be in the future?** It may, and no start before it is tried, so "whenever you start" leaves out the days until then. Such a date could be refused.
+3. **May an account differ from the working in its last digit?** To make a row add up, a set of 2.06 in can be printed as 2.07 (at 0.25 in/h and 1.83 in/ft). The row could have the nearest figures and "≈" instead.
+4. **Should "Make it my plan" keep a tried start?** It keeps the hours and Sundays, and goes back to the latest start. A plan could have a start of its own.
+5. **Should her figures be harder to lose?** Undo doesn't outlast a reload. Saved figures that can't be read give way to the example, with no notice of why. One step of the date's slider brings any date to within 30 days of today. Each could ask or tell her first.
 
 ## The soil model
 
@@ -45,13 +44,21 @@ The example field is made up. The model hasn't been compared with a real field.
 - Each change that's offered gives a date whose start hasn't gone.
 - The date and the working follow from her figures alone. If the date's start has gone, the headline stays and the page says so. On that day it tells her to start now, and after it to check the soil again. A trial also says if its latest start has gone.
 
+## Typed figures
+
+- **A typed figure is never rounded.** It's shown at the value that she typed, or it's refused and her field stays as it was.
+- One that needs more decimal places than its box shows is refused, with the figures on either side. Trailing zeros don't count. One that's outside the range, however slightly, is refused with the range. A refusal goes when she types in that box again.
+- Retyping the figure that's showing changes nothing.
+- The range is the one that its message shows. The limits are in inches, so five metric figures stand for the limit that shows as them: 33 mm/m (33⅓), 0.15 m (0.1524), 3.05 m (3.048), and 0.5 mm a day or an hour (0.508).
+
 ## The rules, and how they're checked
 
 **Proved,** for every call that returns, against the soil model and timetable that are stated in `model.stet`:
 
 | The rule | Where the proof stops |
 |-|-|
-| **Her figures make the model exactly,** with nothing rounded, whatever she enters (`field.stet`). A typed figure that's accepted is within its limits (`units.stet`). Setting a figure changes it just if it then looks different, and changes no other (`settings.stet`). | Reading the digits that she types, accepting a good figure, the size of each input's units, the sliders, and calling off a drag are only tested. |
+| **Her figures make the model exactly,** with nothing rounded, whatever she enters (`field.stet`). Setting a figure changes it just if it then looks different, and changes no other (`settings.stet`). | The size of each input's units, the sliders, and calling off a drag are only tested. |
+| **A typed figure is accepted just if it's in the range and needs no more places than its box shows.** It's then held at exactly that value, unless it's how a limit or her present figure is shown, when it stands for that (`units.stet`). | Reading a comma as a point, printing the figure in its box, and what a refusal says are only tested, with every figure that each box can show. |
 | **The date is the latest that's safe.** Starting on it, the line never finds any strip below the stress line, in any round. That's true of no later day. If there's no date, it's true of no day from the soil check on (`planner.stet`). Any day from the soil check up to the date is safe too (`remedies.stet`). The day that's counted back to is in time for the last strip's first visit (`planner.stet`). | The date is a day's number. Naming that day is only tested. |
 | **For every strip, starting water plus irrigation, less crop use and drainage, equals what remains.** A strip never holds less than nothing or more than its capacity (`ledger.stet`). What drains is just the part of each set that found no room. The hay uses its full rate unless the strip has dried out, and never more (`model.stet`). Every entry is the model's, both as the line arrives and once that set is counted (`readings.stet`). | That the gauges, chart and table ask for the right start, strip and round is only tested. |
 | **A printed account adds up in the digits that are shown.** No entry is negative, or out by as much as one in its last digit, and the two balances are the nearest figures (`readings.stet`). Each is written with exactly those digits (`units.stet`). | Putting each entry in its column is only tested. |
@@ -73,7 +80,6 @@ The example field is made up. The model hasn't been compared with a real field.
 
 ## Smaller things
 
-- A typed figure is rounded to the places shown, and a half goes up. Retyping the figure that's showing changes nothing.
 - A sum in the working has "≈" in place of "=" if any of its figures was rounded to be shown.
 - Getting more of the water to the soil, or making a quicker move, is offered only if no change to the hours, the rate or the strips would do.
 - The example is checked today. Once you change it, its date stays put, and the page says if the start has gone by.

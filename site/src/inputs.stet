@@ -66,17 +66,17 @@ view Group(title: Str, inputs: List<Input>, children: view()) {
 view Entry(input: Input) {
   live amount = notebook.entered.get(input)
   live scale = notebook.shown_in.scale(input)
-  var is_refused = false
+  var refusal: Text? = none
 
   task forget_refusal {
     restart on @amount, @scale
 
-    @is_refused = false
+    @refusal = none
   }
 
   fn enter(typed: Str) {
     wanted = notebook.shown_in.read(input, typed, @amount)
-    @is_refused = wanted is none
+    @refusal = if wanted is none { notebook.shown_in.refusal(input, typed) } else { none }
     if wanted is some(accepted) { notebook.set(input, accepted) }
   }
 
@@ -85,7 +85,9 @@ view Entry(input: Input) {
     if input == :checked_on {
       <DateField/>
     } else {
-      <span class="amount">
+      // Retyping the figure that's showing sends no change, so typing is what clears a refusal. A
+      // handler on the field itself would put its text back at each key.
+      <span class="amount" on.input={@refusal = none}>
         <input
           id="entry-{input.name}"
           data-tip={hint(input)}
@@ -99,11 +101,7 @@ view Entry(input: Input) {
       </span>
     }
     <Slider input={input}/>
-    if @is_refused {
-      <p role="alert">
-        "Enter a number from {@scale.number(input.least)} to {@scale.text(input.most)}."
-      </p>
-    }
+    if @refusal is some(refusal) { <p role="alert">{refusal}</p> }
   </div>
 }
 

@@ -271,3 +271,13 @@ test "a figure that's only just out of range is refused, with the range to use" 
   expect tab.texts(role(:alert)) == ["Enter a number from 0.02 to 0.60 in/day."]
   expect tab.is_disabled("Back to the example")
 }
+
+test "a refusal goes once she enters either figure that it names" {
+  (text, day) = each(("0.24", "Wednesday, June 16"), ("0.25", "Tuesday, June 15"))
+  tab = open_at("2027-06-07T23:00:00")
+  enter(tab, "Daily crop use", "0.244")
+  expect tab.count(role(:alert)) == 1
+  enter(tab, "Daily crop use", text)
+  expect tab.count(role(:alert)) == 0 and headline(tab) == "Start by {day}"
+  expect tab.is_disabled("Back to the example") == (text == "0.24")
+}

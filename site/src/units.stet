@@ -110,12 +110,10 @@ pub fn Scale.nudged(self, amount: Int, steps: Int) -> Int {
   (from + steps) * @step()
 }
 
-// A float holds 0.285 as a little less, and this restores the digits before they're rounded.
-type Typed = Decimal(9)
-
 fn tidied(typed: Str) -> Text { typed.trim().replace(",", ".") }
 
-// Reads what was typed over the amount `current`. Returns none unless it's a number in range.
+// Reads what was typed over the amount `current`. Returns none unless it's a number in range that
+// its box can show.
 pub fn Units.read(self, input: Input, typed: Str, current: Int) -> Int? {
   claim if result is some(amount) and input.allows(current) { input.allows(amount) }
 
@@ -137,12 +135,33 @@ pub fn Units.read(self, input: Input, typed: Str, current: Int) -> Int? {
   }
 
   scale = @scale(input)
-  number = try tidied(typed).to_float()
-  exact = try Typed.from_float(number, :half_up)
-  ticks = exact.div(10.pow(Typed.places - scale.places), :half_up).units
+  ticks = try decimal.read(tidied(typed), scale.places)
   if not (scale.ticks(input.least) <= ticks <= scale.ticks(input.most)) { return none }
 
   // Typing the rounded figure that's already showing mustn't move the date.
   if ticks == scale.ticks(current) { return current }
   (ticks * scale.tick).clamp(input.least, input.most)
+}
+
+// What she's told when `read` refuses what she typed.
+pub fn Units.refusal(self, input: Input, typed: Str) -> Text {
+  scale = @scale(input)
+  if tick_below(tidied(typed), scale.places) is some(below)
+      and scale.ticks(input.least) <= below < scale.ticks(input.most) {
+    (lower, higher) = (scale.number(below * scale.tick), scale.number((below + 1) * scale.tick))
+    return "Too many decimal places. Enter {lower} or {higher}."
+  }
+
+  "Enter a number from {scale.number(input.least)} to {scale.text(input.most)}."
+}
+
+// Returns none unless the figure is positive, and falls between two ticks. It works on the digits,
+// since she can type more of them than a float holds.
+fn tick_below(figure: Str, places: Size) -> Int? {
+  written = try decimal.split(figure)
+  (digits, power) = written.significant()
+  extra_places = -power - places
+  if written.is_negative or extra_places <= 0 { return none }
+  if extra_places >= digits.size { return 0 }
+  digits.first_bytes(digits.size - extra_places).to_int()
 }

@@ -60,11 +60,6 @@ test "a typed figure is held exactly, in each input's own unit" {
   expect Units.metric.read(input, typed_metric, input.least) == held_metric
 }
 
-test "a typed figure is rounded to the nearest that can be shown" {
-  expect Units.us.read(:rate, "0.314", inch) == 31 * 254
-  expect Units.us.read(:rate, "0.316", inch) == 32 * 254
-}
-
 test "a figure that's one last digit past a limit is refused" {
   (units, input) = (each(Units.all), each(Input.all))
   scale = units.scale(input)
@@ -72,9 +67,51 @@ test "a figure that's one last digit past a limit is refused" {
   expect units.read(input, typed.replace("−", "-"), input.least) is none
 }
 
-test "a typed figure that's halfway between two is always rounded up" {
-  for hundredths in 2..60 {
-    expect Units.us.read(:daily_use, "0.{hundredths.zero_pad(2)}5", 0) == (hundredths + 1) * 254
-    expect Units.us.read(:daily_use, "0.{hundredths.zero_pad(2)}499", 0) == hundredths * 254
+// A figure of so many ticks, with more digits after its last place.
+fn with_tail(scale: Scale, ticks: Int, tail: Str) -> Text {
+  "{scale.number(ticks * scale.tick)}{if scale.places == 0 { "." } else { "" }}{tail}"
+}
+
+test "every figure that a box can show is taken, and any between two is refused by naming them" {
+  (units, input) = (each(Units.all), each(Input.all.filter(it => it != :checked_on)))
+  (scale, zeros) = (units.scale(input), "0".repeat(30))
+  (least, most) = (scale.ticks(input.least), scale.ticks(input.most))
+  for ticks in 0..=most + 1 {
+    (shown, next) = (scale.number(ticks * scale.tick), scale.number((ticks + 1) * scale.tick))
+    for tail in ["", "0", zeros] {
+      taken = units.read(input, with_tail(scale, ticks, tail), input.least)
+      expect taken.map(amount => scale.number(amount))
+        == if least <= ticks <= most { some(shown) } else { none }
+    }
+
+    for tail in ["1", "50", "{zeros}1", "9".repeat(30)] {
+      typed = with_tail(scale, ticks, tail)
+      expect units.read(input, typed, ticks * scale.tick) is none
+      expect units.refusal(input, typed)
+        == if least <= ticks < most {
+          "Too many decimal places. Enter {shown} or {next}."
+        } else {
+          "Enter a number from {scale.number(input.least)} to {scale.text(input.most)}."
+        }
+    }
   }
+}
+
+test "a figure is judged by its value, however it's written" {
+  for typed in ["+.24", "00,2400", "24e-2", "0.024E1"] {
+    expect Units.us.read(:daily_use, typed, inch / 2) == 24 * 254
+  }
+
+  for typed in [" +.244 ", "00,2440", "244e-3", "0.0244E1"] {
+    expect Units.us.read(:daily_use, typed, inch / 2) is none
+    expect Units.us.refusal(:daily_use, typed) == "Too many decimal places. Enter 0.24 or 0.25."
+  }
+
+  for typed in ["", ".", "1.2.3", "-0.001", "-5.5", "1e300", "{"9".repeat(30)}.5"] {
+    expect Units.us.read(:fullness, typed, 50) is none
+    expect Units.us.refusal(:fullness, typed) == "Enter a number from 0 to 100%."
+  }
+
+  expect Units.us.refusal(:fullness, "1e-99999999999999999999")
+    == "Too many decimal places. Enter 0 or 1."
 }

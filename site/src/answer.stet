@@ -12,7 +12,12 @@ pub view Answer() {
       <p class="when" class.danger={day <= notebook.today}>{countdown(day)}</p>
     } else {
       <h2>"The line can't keep up"</h2>
-      <p class="when">"whenever you start"</p>
+      <p class="when">
+        "whenever you start"
+        if notebook.entered.checked_on > notebook.today {
+          ", from {calendar.short_day(notebook.entered.checked_on)} on"
+        }
+      </p>
     }
   </div>
   <div class="reason">

@@ -86,3 +86,16 @@ test "a start goes at 6:01 by the device's clock, in any zone and when the clock
   wait(2s)
   expect tab.texts(css(".when")) == ["That was at 6 am today."] and tab.value("Root depth") == "3."
 }
+
+test "with no date, a soil check that's still to come is named until its day" {
+  tab = open_at("2027-06-07T23:00:00")
+  enter(tab, "Checked on", "2027-06-15")
+  enter(tab, "Soil moisture", "65")
+  expect verdict(tab) == "The line can't keep up whenever you start, from Tue, Jun 15 on"
+  expect offers(tab) == ["Move every 10 h", "Water only 14 strips"]
+  expect_gauges_from(tab, "Tue, Jun 15")
+  enter(tab, "Checked on", "2027-06-08")
+  expect verdict(tab) == "The line can't keep up whenever you start, from Tue, Jun 8 on"
+  wait(61m)
+  expect verdict(tab) == "The line can't keep up whenever you start"
+}

@@ -15,22 +15,13 @@ It's written in Stet, whose pages are experimental, and it has only been tried i
     stet test           # runs the tests, many of them in Chromium
     stet release        # writes the site to site/dist
 
-## Questions for the owner
-
-The brief doesn't settle these.
-
-1. **Must the line keep up for good?** At 0.23 in/h the example gets no date, though no strip runs short until round 99, over two years on. She could enter the season's end instead.
-2. **May the soil check be in the future?** It may, and no start before it is tried, so "whenever you start" leaves out the days until then. Such a date could be refused.
-3. **May an account differ from the working in its last digit?** To make a row add up, a set of 2.06 in can be printed as 2.07 (at 0.25 in/h and 1.83 in/ft). The row could have the nearest figures and "≈" instead.
-4. **Should "Make it my plan" keep a tried start?** It keeps the hours and Sundays, and goes back to the latest start. A plan could have a start of its own.
-5. **Should her figures be harder to lose?** Undo doesn't outlast a reload. Saved figures that can't be read give way to the example, with no notice of why. One step of the date's slider brings any date to within 30 days of today. Each could ask or tell her first.
-
 ## The soil model
 
 The brief leaves the model open, so these are choices that the owner may want to change.
 
 - **Keeping up means for good.** A date is given only if no strip ever falls below the stress line. A line that loses a little each round gets no date, even if it would last until a cutting.
 - Each strip is a bucket that holds water storage × root depth. All start equally full, at 6 am on the day when the soil was checked. The line starts at 6 am, on that day or a later one.
+- The soil check may be in the future, for planning ahead. No start before it is tried, so if it's after today and there's no date, the page names it: "whenever you start, from Tue, Jun 15 on".
 - The hay uses water steadily while there is any. It's stressed once it has used *more* than its usable share. There's no rain, and no stop for a cutting.
 - A set is rate × (hours between moves − time for the move) × the share that reaches the soil. It all counts as the line arrives, and what doesn't fit drains at once. The move after the last strip is to the first, and takes no extra time. Moves can fall at night. Every day has 24 hours, even when the clocks change.
 - A Sunday off runs from midnight to midnight. It puts every later move back a day, and adds no water.
@@ -66,7 +57,7 @@ The example field is made up. The model hasn't been compared with a real field.
 | **A start has gone just from 6:01 am on its day,** and her next start is the first that hasn't gone, isn't before the soil check and isn't on a Sunday off (`now.stet`). | Reading the device's clock and time zone, catching up while the page is open, and what the page says of a start that has gone are only tested. |
 | **Each change that's offered gives a date whose start hasn't gone,** and with it no strip is ever stressed if she begins at her next start. It isn't the figure that's already showing. If none is offered, then no setting within the limits of the rate, the share that reaches the soil, the hours between moves, the time for a move or the number of strips would do by itself, and nor would switching Sundays (`remedies.stet`). | The buttons, the sentence that goes before them, and which changes are listed when several would do are only tested. |
 | **Neither a start nor a move falls on a Sunday off** (`planner.stet`, `trial.stet`, `readings.stet`). A trial changes only the hours, the Sundays and the start (`trial.stet`). | The trial's controls and its sentences are only tested. |
-| **Switching units leaves the field exactly as it was** (`settings.stet`). The date is worked out from the field alone, in whole numbers, so it can't change. | The units buttons and saving are only tested. |
+| **Switching units leaves the field exactly as it was** (`settings.stet`). The date is worked out from the field alone, in whole numbers, so it can't change. | The units buttons and saving are only tested, and so is that the page's date and working stay put as the clock moves. |
 
 **Only tested,** besides those:
 
@@ -81,9 +72,13 @@ The example field is made up. The model hasn't been compared with a real field.
 ## Smaller things
 
 - A sum in the working has "≈" in place of "=" if any of its figures was rounded to be shown.
+- An account may differ from the working by one in its last digit, since its row must add up.
+- "Make it my plan" keeps the hours and Sundays that she tried, and goes back to the latest start.
 - Getting more of the water to the soil, or making a quicker move, is offered only if no change to the hours, the rate or the strips would do.
 - The example is checked today. Once you change it, its date stays put, and the page says if the start has gone by.
-- "Back to the example" can be undone for ten seconds. If that replaces figures that were entered since, in any tab, it can be undone in its turn.
+- "Back to the example" can be undone for ten seconds. If that replaces figures that were entered since, in any tab, it can be undone in its turn. Undo doesn't outlast a reload.
+- Saved figures that can't be read give way to the example, with no notice.
+- The date's slider reaches 30 days on each side of today, so one step brings any other date within that.
 - Escape cancels a drag in the working, and turns the lights off. A trial isn't saved.
 
 ## The code

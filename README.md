@@ -49,7 +49,7 @@ The example field is made up. The model hasn't been compared with a real field.
 | The rule | Where the proof stops |
 |-|-|
 | **Her figures make the model exactly,** with nothing rounded, whatever she enters (`field.stet`). Setting a figure changes it just if it then looks different, and changes no other (`settings.stet`). | The size of each input's units, the sliders, and calling off a drag are only tested. |
-| **A typed figure is accepted just if it's in the range and needs no more places than its box shows.** It's then held at exactly that value, unless it's how a limit or her present figure is shown, when it stands for that (`units.stet`). | Reading a comma as a point, printing the figure in its box, and what a refusal says are only tested, with every figure that each box can show. |
+| **A typed figure is accepted just if it's in the range and needs no more places than its box shows.** It's then held at exactly that value, unless it's how a limit or her present figure is shown, when it may stand for that (`units.stet`). | Reading a comma as a point, printing the figure in its box, and what a refusal says are only tested. |
 | **The date is the latest that's safe.** Starting on it, the line never finds any strip below the stress line, in any round. That's true of no later day. If there's no date, it's true of no day from the soil check on (`planner.stet`). Any day from the soil check up to the date is safe too (`remedies.stet`). The day that's counted back to is in time for the last strip's first visit (`planner.stet`). | The date is a day's number. Naming that day is only tested. |
 | **For every strip, starting water plus irrigation, less crop use and drainage, equals what remains.** A strip never holds less than nothing or more than its capacity (`ledger.stet`). What drains is just the part of each set that found no room. The hay uses its full rate unless the strip has dried out, and never more (`model.stet`). Every entry is the model's, both as the line arrives and once that set is counted (`readings.stet`). | That the gauges, chart and table ask for the right start, strip and round is only tested. |
 | **A printed account adds up in the digits that are shown.** No entry is negative, or out by as much as one in its last digit, and the two balances are the nearest figures (`readings.stet`). Each is written with exactly those digits (`units.stet`). | Putting each entry in its column is only tested. |

@@ -6,6 +6,7 @@ A web page for a hay grower who moves one sprinkler line across her field, a str
 - Point at a result, or press it, to light up the figures that it came from.
 - The gauges show each strip as the line reaches it. Press one to follow it, or step to a later round.
 - Under "What if…", try longer sets, Sundays off or another start, while your plan stays as it is.
+- Enter your next cutting, and it plans only up to that, with the water off for your dry days.
 - If no day works, the page points to the step that fails, and offers single changes that would do.
 
 It's written in Stet, whose pages are experimental, and it has only been tried in Chromium. It has no server.
@@ -19,20 +20,33 @@ It's written in Stet, whose pages are experimental, and it has only been tried i
 
 The brief leaves the model open, so these are choices that the owner may want to change.
 
-- **Keeping up means for good.** A date is given only if no strip ever falls below the stress line. A line that loses a little each round gets no date, even if it would last until a cutting.
+- **With no cutting, keeping up means for good.** A date is given only if no strip ever falls below the stress line, so a line that loses a little each round gets no date.
 - Each strip is a bucket that holds water storage × root depth. All start equally full, at 6 am on the day when the soil was checked. The line starts at 6 am, on that day or a later one.
 - The soil check may be in the future, for planning ahead. No start before it is tried, so if it's after today and there's no date, the page names it: "whenever you start, from Tue, Jun 15 on".
-- The hay uses water steadily while there is any. It's stressed once it has used *more* than its usable share. There's no rain, and no stop for a cutting.
+- The hay uses water steadily while there is any. It's stressed once it has used *more* than its usable share. There's no rain.
 - A set is rate × (hours between moves − time for the move) × the share that reaches the soil. It all counts as the line arrives, and what doesn't fit drains at once. The move after the last strip is to the first, and takes no extra time. Moves can fall at night. Every day has 24 hours, even when the clocks change.
 - A Sunday off runs from midnight to midnight. It puts every later move back a day, and adds no water.
 
 The example field is made up. The model hasn't been compared with a real field.
 
+## The next cutting
+
+- **A cutting counts only from 1 to 90 days after the soil check.** Any other stays in its box with a message, and changes no answer. The dry days before it are 0 to 14. Fields that were saved earlier open with no cutting, and 4 dry days.
+- She cuts at 6 am, even on a Sunday off. The water goes off at 6 am, the dry days before that, counting Sundays.
+- **No set runs into the dry days.** One is made only if the move that ends it is due by the time that the water goes off, including any delay for a Sunday off. There are no part sets.
+- **A start is safe if no strip falls below the stress line up to and including the cutting.** Nothing later counts.
+- If the soil lasts unwatered, there's no start and no trials. Otherwise the date is the latest safe start.
+- **"Start by" means that every sooner start is safe too,** from the soil check on. If any isn't, the page says "Start on" and names those days, apart from Sundays off. A trial says "start on" too.
+- The working shows when the water goes off, and what the driest strip holds at the cutting (the last of any that tie). With no date, it follows the line from the first morning that it could start. If the date is sooner than the day that's counted back to, it says what goes wrong on the next day that she could start.
+- Fewer dry days are offered alongside the hours, the rate and the strips, and listed last.
+- The rounds end with the last that has a set, and "At the cutting" follows. A strip with no set in a round is shown as it will be at the cutting. The chart stops there, and marks the dry days.
+- A trial keeps the cutting, and names every strip that would run short by then.
+
 ## The clock
 
 - **A day's 6 am start has gone from 6:01 am,** by the device's clock. A page that's left open catches up within a minute.
 - **Her next start** is the first 6 am that hasn't gone, isn't before the soil check, and isn't on a Sunday off. With no date, the gauges begin then, and their heading names it unless she's trying another start.
-- Each change that's offered gives a date whose start hasn't gone.
+- Each change that's offered is safe from her next start, and is the nearest that is.
 - The date and the working follow from her figures alone. If the date's start has gone, the headline stays and the page says so. On that day it tells her to start now, and after it to check the soil again. A trial also says if its latest start has gone.
 
 ## Typed figures

@@ -1,7 +1,7 @@
 // A slow, plain field for the tests to compare with. It lives through every hour, and shares no
 // arithmetic with the page.
 import ./line { Line, Positive }
-import ./model { Model }
+import ./model { Cutting, Model }
 
 pub data Visit { strip: Size, round: Size, hour: Int, crop_use: Int, drainage: Int, remaining: Int }
 
@@ -38,6 +38,63 @@ pub fn visits(model: Model, start: Int, rounds: Int) -> List<Visit> {
   }
 
   found
+}
+
+pub data Strip { sets: List<Int> = [], crop_use: Int = 0, drainage: Int = 0, water: Int, was_short: Bool = false }
+
+// Every strip at the cutting, with the hours at which its sets began.
+pub fn at_cutting(model: Model, start: Int) -> List<Strip> {
+  cutting = model.cutting else panic("there's no cutting")
+  var moves = List<Int>(), until_move = 0
+  for hour in start * 24 + 6..=(cutting.day - cutting.dry_days) * 24 + 6 {
+    if model.line.sundays_off and hour / 24 % 7 == 6 { continue }
+    if moves.is_empty() and hour % 24 != 6 { continue }
+    if until_move == 0 {
+      moves.push(hour)
+      until_move = model.line.set_hours
+    }
+
+    until_move -= 1
+  }
+
+  // The last move before the water goes off ends a set, and doesn't begin one.
+  _ = moves.pop()
+  var strips = List.filled(model.line.strips, Strip { water: model.starting_water }), made = 0
+  for hour in model.checked_on * 24 + 6..cutting.day * 24 + 6 {
+    if moves.get(made) == hour {
+      edit watered = strips[made % model.line.strips]
+      spilled = max(0, watered.water + model.set_water - model.capacity)
+      watered.sets.push(hour)
+      watered.drainage += spilled
+      watered.water += model.set_water - spilled
+      made += 1
+    }
+
+    for edit strip in strips {
+      taken = min(strip.water, model.hourly_use)
+      strip.water -= taken
+      strip.crop_use += taken
+      if strip.water < model.stress_line { strip.was_short = true }
+    }
+  }
+
+  strips
+}
+
+type DaysToCutting = Int where 1 <= it <= 90
+type DryDays = Int where 0 <= it <= 14
+
+pub data Season { days: DaysToCutting, dry_days: DryDays }
+
+// The soil is made deeper by the dry days' water, so that the answers are still close.
+pub fn Season.applied_to(self, model: Model) -> Model {
+  extra = 24 * @dry_days * model.hourly_use
+  Model {
+    ..model,
+    capacity: model.capacity + extra,
+    starting_water: model.starting_water + extra,
+    cutting: Cutting { day: model.checked_on + @days, dry_days: @dry_days },
+  }
 }
 
 type Weekday = Int where 0 <= it <= 6

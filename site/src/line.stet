@@ -54,6 +54,14 @@ pub fn Line.arrival(self, start: Int, strip: Int, round: Int) -> Int {
   @hour_at(@start_hour(start) + strip * @set_hours + round * @round_hours())
 }
 
+// How many sets are over by the morning of `day`, each with the move that ends it.
+pub fn Line.sets_by(self, start: Int, day: Int) -> Size {
+  max(0, @line_hour_by(morning_of(day)) - @start_hour(start)) / @set_hours
+}
+
+// How many rounds have one of those sets.
+pub fn Line.rounds_by(self, start: Int, day: Int) -> Size { @sets_by(start, day).ceil_div(@strips) }
+
 // The last working day whose morning isn't after `hour`.
 pub fn Line.last_morning_by(self, hour: Int) -> Int {
   claim @works_on(result) and result * 24 + 6 <= hour

@@ -27,3 +27,10 @@ test "counting back skips a Sunday off" {
   expect resting.last_morning_by(next_monday * 24 + 5) == saturday
   expect daily.last_morning_by(next_monday * 24 + 5) == sunday
 }
+
+test "a set isn't over until its move is due, which a Sunday off delays" {
+  expect [friday - 1, friday, saturday, sunday].map(day => daily.sets_by(friday, day))
+    == [0, 0, 2, 4]
+  expect [saturday, sunday, next_monday].map(day => resting.sets_by(friday, day)) == [2, 3, 4]
+  expect [0, 8, 9].map(days => daily.rounds_by(friday, friday + days)) == [0, 1, 2]
+}

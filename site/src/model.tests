@@ -1,5 +1,5 @@
 import ./field { Field }
-import ./hourly { ManyStrips, Sample, WideSample }
+import ./hourly { ManyStrips, Sample, Season, WideSample }
 
 // The crop uses 24 a day, and the line takes a day over each of three strips.
 const small = Model {
@@ -59,4 +59,38 @@ fn expect_hourly_accounts(model: Model, delay: u8) {
   short = visits.first_where(visit => visit.remaining < model.stress_line)
   expect model.first_shortfall(start, 8)
     == short.map(visit => Shortfall { strip: visit.strip, round: visit.round })
+}
+
+test "with a cutting, the sets and the accounts match too" (
+  sample: Sample,
+  season: Season,
+  delay: u8,
+) {
+  expect_hourly_cutting(season.applied_to(sample.model()), delay % 12)
+}
+
+test "they match whichever day the water goes off, even if a move is due at midnight" {
+  line = Line { strips: 3, set_hours: each(12, 18, 47), sundays_off: each(false, true) }
+  cutting = Cutting { day: each(1..16), dry_days: each(0, 4) }
+  for delay in 0..7 {
+    expect_hourly_cutting(Model { ..small, line, cutting }, delay)
+  }
+}
+
+fn expect_hourly_cutting(model: Model, delay: Int) {
+  (start, cutting) = (model.checked_on + delay, model.cutting else panic("there's no cutting"))
+  strips = hourly.at_cutting(model, start)
+  rounds = model.line.rounds_by(start, cutting.water_off())
+  expect rounds == strips[0].sets.size
+  expect model.line.sets_by(start, cutting.water_off()) == strips.sum(it => it.sets.size)
+  for strip, slow in strips {
+    for round in 0..=rounds {
+      expect model.has_set(start, strip, round) == (round < slow.sets.size)
+      expect model.waits_until(start, strip, round)
+        == (slow.sets.get(round) else morning_of(cutting.day))
+    }
+
+    expect entries(model.ledger_on_arrival(start, strip, rounds))
+      == (slow.sets.size * model.set_water, slow.crop_use, slow.drainage, slow.water)
+  }
 }

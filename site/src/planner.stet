@@ -1,6 +1,6 @@
 // Finds the latest day to start, by working backward from the last strip.
 import ./line { morning_of, six_day_week_hours }
-import ./model { Model, visit_hour, water_on_arrival }
+import ./model { Model, end_of_wait, is_made, visit_hour, water_on_arrival }
 
 part proofs/planner
 
@@ -10,7 +10,14 @@ const cycle = six_day_week_hours
 // If the sets keep pace, a strip that lasts this many rounds lasts for ever.
 pub const rounds_to_check = 2 * cycle
 
-// No strip is ever below the stress line when the line reaches it, however long the line runs.
+// With a cutting, these are the rounds that have a set, and one more that finds every strip at the
+// cutting.
+pub fn rounds_to_follow(model: Model, start: Int) -> Size {
+  cutting = model.cutting else return rounds_to_check
+  model.line.rounds_by(start, cutting.water_off()) + 1
+}
+
+// No strip is ever below the stress line when the line reaches it, or when it's cut.
 pub spec fn is_safe(model: Model, start: Int) -> Bool {
   every strip in 0..model.line.strips {
     every round: Int {
@@ -33,17 +40,71 @@ pub spec fn can_still_start(model: Model, earliest: Int) -> Bool {
   }
 }
 
-// Returns none if the line can't keep up, whenever it's started.
+// `bad_days` are the sooner days that aren't safe to start on.
+pub type Verdict = needs_no_water | start(day: Int, bad_days: List<Int>) | cannot_keep_up
+
+pub fn decide(model: Model) -> Verdict {
+  claim (result is :needs_no_water) == lasts_unwatered(model)
+  claim (result is :cannot_keep_up) == not can_keep_up(model)
+  claim if result is :start(day, _) { latest_start(model) == day }
+
+  // The days that are named are just the working days that aren't safe, in order.
+  claim if result is :start(day, bad_days) and model.cutting is not none {
+    every sooner: Int {
+      bad_days.has(sooner)
+        == (model.checked_on <= sooner < day
+          and not (model.line.sundays_off and sooner.floor_mod(7) == 6)
+          and not is_safe(model, sooner))
+    }
+  }
+
+  claim if result is :start(_, bad_days) and model.cutting is none { bad_days.is_empty() }
+  claim if result is :start(_, bad_days) {
+    every at in 1..bad_days.size { bad_days[at - 1] < bad_days[at] }
+  }
+
+  if lasts_unwatered(model) { return :needs_no_water }
+  latest = latest_start(model) else return :cannot_keep_up
+
+  // remedies.stet proves that only a cutting can make a sooner start unsafe.
+  if model.cutting is none { return :start(latest, []) }
+  var found = List<Int>()
+  for sooner in model.checked_on..latest {
+    if model.line.works_on(sooner) and not is_safe_start(model, sooner) { found.push(sooner) }
+  }
+
+  :start(latest, found)
+}
+
+pub fn lasts_unwatered(model: Model) -> Bool {
+  claim result
+    == (model.cutting is some(next)
+      and model.starting_water - model.hourly_use * 24 * (next.day - model.checked_on)
+        >= model.stress_line)
+
+  model.cutting is some(cutting) and water_needed(model, cutting.day) <= 0
+}
+
+// How much more the hay wants by the morning of `day` than the soil can spare.
+pub fn water_needed(model: Model, day: Int) -> Int {
+  wanted = model.hourly_use * (morning_of(day) - morning_of(model.checked_on))
+  wanted - (model.starting_water - model.stress_line)
+}
+
+// Returns none if the line can't keep up whenever it's started, or if it needn't be started at all.
 pub fn latest_start(model: Model) -> Int? {
-  claim (result is not none) == can_keep_up(model)
+  claim (result is not none) == (can_keep_up(model) and not lasts_unwatered(model))
   claim if result is some(start) { start >= model.checked_on and is_safe(model, start) }
   claim if result is some(start) and model.line.sundays_off { start.floor_mod(7) != 6 }
 
   claim every day: Int {
-    if day >= model.checked_on and is_safe(model, day) { result is some(start) and day <= start }
+    if day >= model.checked_on and is_safe(model, day) and not lasts_unwatered(model) {
+      result is some(start) and day <= start
+    }
   }
 
-  if not keeps_pace(model) {
+  if lasts_unwatered(model) { return none }
+  if model.cutting is none and not keeps_pace(model) {
     prove every day: Int { not is_safe(model, day) } by { falls_behind(model, day) }
     return none
   }
@@ -55,8 +116,8 @@ pub fn latest_start(model: Model) -> Int? {
     too_late(model, day)
   }
 
-  // The first day that's tried is nearly always the answer. But Sundays off make some rounds longer
-  // than others, and a strip that only just lasts the first round may not last the second.
+  // The first day that's tried is often the answer. But a strip that only just lasts the first
+  // round may not last a longer one, with a Sunday off in it, or last until the cutting.
   var start = last
   while start >= model.checked_on {
     // Every later day has been ruled out, so the first safe day that's found is the latest.
@@ -64,7 +125,7 @@ pub fn latest_start(model: Model) -> Int? {
       if day > start and day >= model.checked_on { not is_safe(model, day) }
     }
 
-    if model.line.works_on(start) and lasts_every_round(model, start) { return start }
+    if model.line.works_on(start) and is_safe_start(model, start) { return start }
     proof sunday_is_monday(model, start)
     start -= 1
   }
@@ -72,11 +133,16 @@ pub fn latest_start(model: Model) -> Int? {
   none
 }
 
-fn lasts_every_round(model: Model, start: Int) -> Bool {
-  require start >= model.checked_on and keeps_pace(model)
+pub fn is_safe_start(model: Model, start: Int) -> Bool {
+  require start >= model.checked_on
   claim result == is_safe(model, start)
 
-  if model.first_shortfall(start, rounds_to_check) is not none { return false }
+  if model.cutting is none and not keeps_pace(model) {
+    proof falls_behind(model, start)
+    return false
+  }
+
+  if model.first_shortfall(start, rounds_to_follow(model, start)) is not none { return false }
   proof safe_for_ever(model, start)
   true
 }

@@ -1,5 +1,6 @@
-import ./hourly { ManyStrips, Sample, WideSample }
+import ./hourly { ManyStrips, Sample, Season, WideSample }
 import ./line { Line }
+import ./model { Cutting }
 
 // The soil has ten days' water to spare on Monday morning, and the last strip is three days away.
 const small = Model {
@@ -98,4 +99,67 @@ test "so does the answer for 16 and 48 strips, when the sets only just keep pace
 
 fn lasts(model: Model, start: Int, rounds: Int) -> Bool {
   hourly.visits(model, start, rounds).all(visit => visit.remaining >= model.stress_line)
+}
+
+fn hourly_verdict(model: Model) -> Verdict {
+  cutting = model.cutting else panic("there's no cutting")
+  if lasts_until_cut(Model { ..model, set_water: 0 }, model.checked_on) { return :needs_no_water }
+  var verdict = Verdict.cannot_keep_up, bad_days = List<Int>()
+  for day in model.checked_on..=cutting.day {
+    if model.line.sundays_off and day % 7 == 6 { continue }
+    if lasts_until_cut(model, day) { verdict = :start(day, bad_days) } else { bad_days.push(day) }
+  }
+
+  verdict
+}
+
+fn lasts_until_cut(model: Model, start: Int) -> Bool {
+  not hourly.at_cutting(model, start).any(strip => strip.was_short)
+}
+
+test "with a cutting, the verdict matches trying every day, hour by hour" (
+  sample: Sample,
+  season: Season,
+) {
+  set_time_limit(120s)
+  model = season.applied_to(sample.model())
+  expect decide(model) == hourly_verdict(model)
+}
+
+test "so does the verdict for a wide field" (
+  sample: WideSample,
+  strips: ManyStrips,
+  season: Season,
+) {
+  set_time_limit(120s)
+  model = season.applied_to(sample.model(strips))
+  expect decide(model) == hourly_verdict(model)
+}
+
+test "so does each kind of verdict, as the cutting moves through a month" {
+  sundays_off = each(false, true)
+  var verdicts = List<Verdict>()
+  for day in 1..=30 {
+    for (set_hours, dry_days) in [(35, 0), (35, 4), (35, 6), (35, 14), (48, 2), (48, 3)] {
+      line = Line { strips: 4, set_hours, sundays_off }
+      model = Model {
+        ..small,
+        line,
+        set_water: 7 * set_hours - 75,
+        cutting: Cutting { day, dry_days },
+      }
+
+      verdicts.push(hourly_verdict(model))
+      expect decide(model) == verdicts.last()
+    }
+  }
+
+  expect verdicts.has(:needs_no_water) and verdicts.has(:cannot_keep_up)
+  expect verdicts.any(it => it is :start(_, [])) and verdicts.any(it => it is :start(_, [_, _, ..]))
+}
+
+test "no water is needed if the soil ends on the stress line, but not a drop below it" {
+  cut = Model { ..small, cutting: Cutting { day: 10, dry_days: 0 } }
+  expect decide(cut) == :needs_no_water
+  expect decide(Model { ..cut, starting_water: 339 }) == :start(6, [])
 }

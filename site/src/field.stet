@@ -1,7 +1,7 @@
 // What the grower enters. It's kept in units that divide both the inch and the millimeter, so a
 // figure that's typed in either system is held exactly, and no rule needs to know which is shown.
 import ./line { Line }
-import ./model { Model }
+import ./model { Cutting, Model, most_days_to_cutting }
 
 // Lengths are in micrometers.
 pub const millimeter = 1000
@@ -20,6 +20,13 @@ pub const drops_per_micrometer = 600_000
 const first_day = 10_960
 const last_day = 47_484
 
+// The box for the cutting keeps any date, from the year 0 to 9999.
+const first_date = -719_525
+const last_date = 2_932_899
+
+// What an empty date reads as. It's none that she can enter, so entering one is always a change.
+pub const no_date = first_date - 1
+
 pub table Input | label: Str             | least: Int            | most: Int {
   storage       | "Water storage"        | inch_per_foot * 2 / 5 | 4 * inch_per_foot
   fullness      | "Soil moisture"        | 0                     | 100
@@ -27,6 +34,8 @@ pub table Input | label: Str             | least: Int            | most: Int {
   root_depth    | "Root depth"           | foot / 2              | 10 * foot
   daily_use     | "Daily crop use"       | inch / 50             | inch * 3 / 5
   allowance     | "Usable before stress" | 10                    | 90
+  cutting       | "Next cutting"         | first_date            | last_date
+  dry_days      | "Dry days before it"   | 0                     | 14
   rate          | "Sprinkler rate"       | inch / 50             | inch
   efficiency    | "Reaches the soil"     | 30                    | 100
   set_hours     | "Hours between moves"  | 3                     | 48
@@ -35,6 +44,8 @@ pub table Input | label: Str             | least: Int            | most: Int {
 }
 
 pub fn Input.allows(self, amount: Int) -> Bool { @least <= amount <= @most }
+
+pub fn Input.is_date(self) -> Bool { self is :checked_on | :cutting }
 
 pub data Field {
   storage: Int,
@@ -49,6 +60,8 @@ pub data Field {
   move_minutes: Int,
   strips: Int,
   sundays_off: Bool,
+  cutting: Int? = none,
+  dry_days: Int = 4,
 }
   where Input.storage.allows(storage)
     and Input.fullness.allows(fullness)
@@ -61,6 +74,8 @@ pub data Field {
     and Input.set_hours.allows(set_hours)
     and Input.move_minutes.allows(move_minutes)
     and Input.strips.allows(strips)
+    and (if cutting is some(day) { Input.cutting.allows(day) } else { true })
+    and Input.dry_days.allows(dry_days)
 
 // Alfalfa on silt loam, under a wheel line that's moved morning and evening.
 pub fn example(today: Int) -> Field {
@@ -88,6 +103,8 @@ pub fn Field.get(self, input: Input) -> Int {
     :root_depth => @root_depth
     :daily_use => @daily_use
     :allowance => @allowance
+    :cutting => @cutting else no_date
+    :dry_days => @dry_days
     :rate => @rate
     :efficiency => @efficiency
     :set_hours => @set_hours
@@ -112,12 +129,26 @@ pub fn Field.changed(self, input: Input, wanted: Int) -> Field {
     :root_depth => Field { ..self, root_depth: amount }
     :daily_use => Field { ..self, daily_use: amount }
     :allowance => Field { ..self, allowance: amount }
+    :cutting => Field { ..self, cutting: amount }
+    :dry_days => Field { ..self, dry_days: amount }
     :rate => Field { ..self, rate: amount }
     :efficiency => Field { ..self, efficiency: amount }
     :set_hours => Field { ..self, set_hours: amount }
     :move_minutes => Field { ..self, move_minutes: amount }
     :strips => Field { ..self, strips: amount }
   }
+}
+
+// How far an input can be dragged. A cutting stops while it still counts, or it would drop out of
+// the working in the middle of the drag.
+pub fn Field.reach(self, input: Input) -> (Int, Int) {
+  if input == :cutting { return (@checked_on + 1, @checked_on + most_days_to_cutting) }
+  (input.least, input.most)
+}
+
+pub fn Field.counted_cutting(self) -> Cutting? {
+  day = try @cutting
+  if model.counts(day, @checked_on) { Cutting { day, dry_days: @dry_days } } else { none }
 }
 
 pub fn Field.watering_minutes(self) -> Int { @set_hours * 60 - @move_minutes }

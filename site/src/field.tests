@@ -9,6 +9,8 @@ const hundredth_inch = inch / 100 * drops_per_micrometer
 expect [first_day, monday, last_day].map(day => "{calendar.to_date(day)}")
   == ["2000-01-01", "2027-03-01", "2099-12-31"]
 
+expect [first_date, last_date].map(day => "{calendar.to_date(day)}") == ["0000-01-01", "9999-12-31"]
+
 test "the example's water comes out exactly as it does by hand" {
   model = example(monday).model()
   expect model.capacity == 800 * hundredth_inch
@@ -30,7 +32,7 @@ test "an input stops at its limits" (input: Input) {
   expect example(monday).changed(input, input.least - 1).get(input) == input.least
 }
 
-pub type Dials = [u16; 11]
+pub type Dials = [u16; 13]
 
 // Any field that can be entered, with each input somewhere between its limits.
 pub fn dialed(dials: Dials, sundays_off: Bool) -> Field {

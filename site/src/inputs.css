@@ -33,6 +33,8 @@ legend {
 label { font-weight: 400 }
 .rest { display: flex; justify-content: space-between; padding-block: 0.35rem }
 .amount { display: flex; align-items: baseline; gap: 0.3rem }
+.date { display: flex; align-items: center }
+.date button { width: 1.5rem; min-width: 0; height: 1.6rem; min-height: 0; padding: 0 }
 .unit { width: 2.8rem; color: var(--muted-foreground); font-size: 0.8rem }
 
 .amount input, [type="date"] {

@@ -1,12 +1,14 @@
 // The panel of inputs. Each one can be typed, or dragged by its slider.
+import icons { Icon }
 import time
 import ./calendar
 import ./field { Input }
+import ./model { most_days_to_cutting }
 import ./notebook
 import ./spotlight
 import ./units { Units }
 
-// The date's slider reaches this far on each side of today. Any other date can be typed.
+// The soil check's slider reaches this far on each side of today. Any other date can be typed.
 const slider_days = 30
 
 table hint(input: Input) -> Str {
@@ -16,6 +18,8 @@ table hint(input: Input) -> Str {
   :root_depth   => "How deep the roots draw most of their water."
   :daily_use    => "The water that the hay takes in a day, which is also called ET."
   :allowance    => "The share of a full soil's water that the hay can use before it slows down."
+  :cutting      => "The morning when you'll next cut the hay. Leave it empty to plan as if the line never stops."
+  :dry_days     => "How many days the water is off before you cut, so that the ground will carry the mower."
   :rate         => "The depth of water that the sprinklers put out in an hour."
   :efficiency   => "The share of that water which isn't lost to wind, evaporation or runoff."
   :set_hours    => "The length of one set, from one move until the next."
@@ -26,7 +30,7 @@ table hint(input: Input) -> Str {
 pub view Inputs() {
   <aside class="inputs" aria-label="Your field">
     <Group title="Soil" inputs={[:storage, :fullness, :checked_on]}/>
-    <Group title="Hay" inputs={[:root_depth, :daily_use, :allowance]}/>
+    <Group title="Hay" inputs={[:root_depth, :daily_use, :allowance, :cutting, :dry_days]}/>
     <Group title="Sprinkler line" inputs={[:rate, :efficiency, :set_hours, :move_minutes, :strips]}>
       <label class="entry rest" data-glow={spotlight.glow(:sundays_off).name}>
         "Sundays off"
@@ -82,8 +86,8 @@ view Entry(input: Input) {
 
   <div class="entry" data-glow={spotlight.glow(:input(input)).name}>
     <label for="entry-{input.name}" data-tip={hint(input)} data-tip-side="top">{input.label}</label>
-    if input == :checked_on {
-      <DateField/>
+    if input.is_date() {
+      <DateField input={input}/>
     } else {
       // Retyping the figure that's showing sends no change, so typing is what clears a refusal. A
       // handler on the field itself would put its text back at each key.
@@ -102,46 +106,70 @@ view Entry(input: Input) {
     }
     <Slider input={input}/>
     if @refusal is some(refusal) { <p role="alert">{refusal}</p> }
+    if input == :cutting
+        and @amount != field.no_date
+        and notebook.entered.counted_cutting() is none {
+      <p role="alert">
+        "Left out: a cutting must be 1 to {most_days_to_cutting} days after the soil check."
+      </p>
+    }
   </div>
 }
 
 // A half-typed year such as 0020 is a real date, so the field has a draft of its own, which is
 // saved once it's in range.
-view DateField() {
-  live checked = calendar.to_date(notebook.entered.checked_on)
+view DateField(input: Input) {
+  live amount = notebook.entered.get(input)
+  live saved = if @amount == field.no_date { none } else { some(calendar.to_date(@amount)) }
   var draft: time.Date? = none
 
   task follow_notebook {
-    restart on @checked
+    restart on @saved
 
-    @draft = @checked
+    @draft = @saved
   }
 
   fn save() {
-    date = @draft else return
-    day = calendar.from_date(date)
-    if Input.checked_on.allows(day) { notebook.set(:checked_on, day) }
+    if @draft is some(date) {
+      day = calendar.from_date(date)
+      if input.allows(day) { notebook.set(input, day) }
+    } else if input == :cutting {
+      notebook.clear_cutting()
+    }
   }
 
-  <input
-    id="entry-checked_on"
-    type="date"
-    data-tip={hint(:checked_on)}
-    data-tip-side="top"
-    aria-label={Input.checked_on.label}
-    value={edit @draft}
-    on.change={save()}
-    on.blur={@draft = @checked}
-  />
+  <span class="date">
+    <input
+      id="entry-{input.name}"
+      type="date"
+      data-tip={hint(input)}
+      data-tip-side="top"
+      aria-label={input.label}
+      value={edit @draft}
+      on.change={save()}
+      on.blur={@draft = @saved}
+    />
+    if input == :cutting and @saved is not none {
+      <button class="ghost icon small" aria-label="Clear the cutting" on.click={clear_cutting()}>
+        <Icon name={icons.x}/>
+      </button>
+    }
+  </span>
+}
+
+fn clear_cutting() {
+  notebook.clear_cutting()
+  Window.focus("entry-cutting")
 }
 
 view Slider(input: Input) {
   scale = notebook.shown_in.scale(input)
   amount = notebook.entered.get(input)
+  (lowest, highest) = notebook.entered.reach(input)
   (least, most) = if input == :checked_on {
     (notebook.today - slider_days, notebook.today + slider_days)
   } else {
-    (input.least.floor_div(scale.step()), input.most.ceil_div(scale.step()))
+    (lowest.floor_div(scale.step()), highest.ceil_div(scale.step()))
   }
 
   <input

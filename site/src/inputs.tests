@@ -20,6 +20,13 @@ pub fn open_at(local_time: Str) -> BrowserTab {
   tab
 }
 
+// The example at 5 am on Monday, June 7, 2027, with a cutting on a day such as "07-05".
+pub fn open_with_cutting(day: Str) -> BrowserTab {
+  tab = open_at("2027-06-07T05:00:00")
+  enter(tab, "Next cutting", "2027-{day}")
+  tab
+}
+
 test "each input moves the date as it does by hand" {
   set_time_limit(120s)
   (label, text, day) = each(
@@ -280,4 +287,84 @@ test "a refusal goes once she enters either figure that it names" {
   enter(tab, "Daily crop use", text)
   expect tab.count(role(:alert)) == 0 and headline(tab) == "Start by {day}"
   expect tab.is_disabled("Back to the example") == (text == "0.24")
+}
+
+fn cutting(tab: BrowserTab) -> (Text, Text) {
+  (tab.value("Next cutting"), tab.value("Dry days before it"))
+}
+
+test "the cutting and its dry days can be slid, saved, reset and cleared" {
+  set_time_limit(120s)
+  tab = open_at("2027-06-07T05:00:00")
+  expect cutting(tab) == ("", "4")
+  for (key, slid) in [("end", ("2027-09-05", "14")), ("home", ("2027-06-08", "0"))] {
+    for label in ["Next cutting", "Dry days before it"] { tab.press_in("{label} slider", key) }
+    tab.reload()
+    expect cutting(tab) == slid
+  }
+
+  tab.click("Back to the example")
+  expect cutting(tab) == ("", "4")
+  tab.click("Undo")
+  expect cutting(tab) == ("2027-06-08", "0")
+  if each(true, false) { tab.click("Clear the cutting") } else { enter(tab, "Next cutting", "") }
+  expect cutting(tab) == ("", "0") and tab.is_focused("Next cutting")
+  tab.reload()
+  expect cutting(tab) == ("", "0")
+}
+
+test "15 dry days are refused" {
+  tab = open_with_cutting("06-25")
+  enter(tab, "Dry days before it", "15")
+  expect tab.texts(role(:alert)) == ["Enter a number from 0 to 14."]
+  expect cutting(tab) == ("2027-06-25", "4")
+}
+
+pub const left_out = "Left out: a cutting must be 1 to 90 days after the soil check."
+
+test "a cutting that doesn't count stays in its box, and changes no answer" {
+  set_time_limit(120s)
+  tab = open_at("2027-06-07T05:00:00")
+  enter(tab, "Dry days before it", "5")
+  before = tab.texts(css("main"))
+  for day in ["2027-09-06", "2027-06-07", "1999-12-31", "1000-01-01", "9999-12-31"] {
+    enter(tab, "Next cutting", day)
+    tab.reload()
+    expect tab.value("Next cutting") == day and tab.texts(role(:alert)) == [left_out]
+    expect tab.texts(css("main")) == before
+  }
+
+  for day in ["2027-06-08", "2027-09-05"] {
+    enter(tab, "Next cutting", day)
+    expect tab.count(role(:alert)) == 0
+  }
+}
+
+test "a cutting with half a year is no date, and she's told so" {
+  tab = open_with_cutting("06-25")
+  tab.type("Next cutting", "0027-07-05")
+  tab.focus("Strips")
+  expect tab.is_visible("Next cutting: Enter the year in full.")
+  expect cutting(tab) == ("", "4") and headline(tab) == "Start by Wednesday, June 16"
+}
+
+test "a cutting can be typed a key at a time, into an empty box or over another" {
+  tab = if each(true, false) { open_with_cutting("06-25") } else { open_at("2027-06-07T05:00:00") }
+
+  // This moves the test to Chromium, whose date box is empty or in the year 2 along the way.
+  _ = tab.bounding_box("Next cutting")
+  tab.press_in("Usable before stress slider", "tab")
+  for key in "07052027".chars { tab.press("{key}") }
+  tab.reload()
+  expect cutting(tab) == ("2027-07-05", "4")
+}
+
+test "a field that was saved before there were cuttings opens with none" {
+  tab = open_tab("/")
+  saved = `{"own_field":{"storage":1000,"fullness":95,"checked_on":20881,"root_depth":1219200,`
+    + `"daily_use":6096,"allowance":55,"rate":8128,"efficiency":75,"set_hours":12,`
+    + `"move_minutes":60,"strips":10,"sundays_off":false},"units":"us"}`
+  tab.store(:local, "settings", saved)
+  tab.reload()
+  expect cutting(tab) == ("", "4") and headline(tab) == "Start by Saturday, March 13"
 }

@@ -37,6 +37,12 @@ pub fn put_back(input: Input, amount: Int, was_example: Bool) {
   })
 }
 
+pub fn clear_cutting() {
+  @saved.change(it => {
+    if edit it.own_field is some(own) { own.cutting = none }
+  })
+}
+
 pub fn set_sundays_off(sundays_off: Bool) {
   day = @today
   @saved.change(it => it.own_field = Field { ..it.shown_field(day), sundays_off })

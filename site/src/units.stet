@@ -28,7 +28,7 @@ pub fn Units.scale(self, input: Input) -> Scale {
     (:fullness | :allowance | :efficiency, _) => Scale { unit: "%" }
     (:set_hours, _) => Scale { unit: "h" }
     (:move_minutes, _) => Scale { unit: "min", step_ticks: 5 }
-    (:strips | :checked_on, _) => Scale { unit: "" }
+    (:strips | :checked_on | :cutting | :dry_days, _) => Scale { unit: "" }
   }
 }
 
@@ -70,7 +70,8 @@ pub fn Units.gap(self, drops: Int) -> Text {
 }
 
 pub fn Units.input_text(self, input: Input, amount: Int) -> Text {
-  if input == :checked_on { calendar.short_day(amount) } else { @scale(input).text(amount) }
+  if not input.is_date() { return @scale(input).text(amount) }
+  if amount == field.no_date { "None" } else { calendar.short_day(amount) }
 }
 
 fn nearest(amount: Int, size: Int) -> Int { (amount + size / 2).floor_div(size) }

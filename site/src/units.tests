@@ -1,9 +1,9 @@
 test "the example reads in both systems" {
   example = field.example(field.monday)
   expect Input.all.map(input => Units.us.input_text(input, example.get(input))).join("; ")
-    == "2.00 in/ft; 95%; Mon, Mar 1; 4.00 ft; 0.24 in/day; 55%; 0.32 in/h; 75%; 12 h; 60 min; 16"
+    == "2.00 in/ft; 95%; Mon, Mar 1; 4.00 ft; 0.24 in/day; 55%; None; 4; 0.32 in/h; 75%; 12 h; 60 min; 16"
   expect Input.all.map(input => Units.metric.input_text(input, example.get(input))).join("; ")
-    == "167 mm/m; 95%; Mon, Mar 1; 1.22 m; 6.1 mm/day; 55%; 8.1 mm/h; 75%; 12 h; 60 min; 16"
+    == "167 mm/m; 95%; Mon, Mar 1; 1.22 m; 6.1 mm/day; 55%; None; 4; 8.1 mm/h; 75%; 12 h; 60 min; 16"
 }
 
 test "the same length typed in either system is the same amount" {
@@ -20,15 +20,18 @@ test "what isn't a number in range is refused" {
   ) is none
 }
 
+// A keyboard has a hyphen for a minus sign.
+fn keyed(shown: Str) -> Text { shown.replace("−", "-") }
+
 test "retyping what's shown changes nothing" (units: Units, input: Input, offset: u32) {
   amount = input.least + Int(offset) % (input.most - input.least + 1)
-  expect units.read(input, units.scale(input).number(amount), amount) == amount
+  expect units.read(input, keyed(units.scale(input).number(amount)), amount) == amount
 }
 
 test "each limit can be typed as it's shown" (units: Units, input: Input) {
   scale = units.scale(input)
   for limit in [input.least, input.most] {
-    expect units.read(input, scale.number(limit), -1000) is some(amount)
+    expect units.read(input, keyed(scale.number(limit)), -1000) is some(amount)
       and input.allows(amount)
       and scale.number(amount) == scale.number(limit)
   }
@@ -64,7 +67,7 @@ test "a figure that's one last digit past a limit is refused" {
   (units, input) = (each(Units.all), each(Input.all))
   scale = units.scale(input)
   typed = scale.number(each(input.least - scale.tick, input.most + scale.tick))
-  expect units.read(input, typed.replace("−", "-"), input.least) is none
+  expect units.read(input, keyed(typed), input.least) is none
 }
 
 // A figure of so many ticks, with more digits after its last place.
@@ -73,7 +76,7 @@ fn with_tail(scale: Scale, ticks: Int, tail: Str) -> Text {
 }
 
 test "every figure that a box can show is taken, and any between two is refused by naming them" {
-  (units, input) = (each(Units.all), each(Input.all.filter(it => it != :checked_on)))
+  (units, input) = (each(Units.all), each(Input.all.filter(it => not it.is_date())))
   (scale, zeros) = (units.scale(input), "0".repeat(30))
   (least, most) = (scale.ticks(input.least), scale.ticks(input.most))
   for ticks in 0..=most + 1 {

@@ -6,10 +6,18 @@ import ./remedies
 import ./step { Figure, Term }
 
 pub view Answer() {
-  <div class="verdict" class.failing={notebook.start is none} role="status">
-    if notebook.start is some(day) {
-      <h2>"Start by " <Chip term={Term { figure: :start, text: calendar.long_day(day) }}/></h2>
+  <div class="verdict" class.failing={notebook.verdict is :cannot_keep_up} role="status">
+    if notebook.verdict is :start(day, bad_days) {
+      <h2>
+        if bad_days.is_empty() { "Start by " } else { "Start on " }
+        <Chip term={Term { figure: :start, text: calendar.long_day(day) }}/>
+      </h2>
       <p class="when" class.danger={day <= notebook.today}>{countdown(day)}</p>
+    } else if notebook.verdict is :needs_no_water {
+      <h2>
+        <Chip term={Term { figure: :unwatered_margin, text: "No water needed" }}/>
+        " before the cutting"
+      </h2>
     } else {
       <h2>"The line can't keep up"</h2>
       <p class="when">
@@ -70,12 +78,33 @@ view Remedies() {
 }
 
 view Summary() {
+  if notebook.verdict is :start(_, bad_days) and not bad_days.is_empty() {
+    <p class="danger">
+      "Don't start on: {bad_days.map(day => calendar.short_day(day)).join("; ")}."
+    </p>
+  }
+  if notebook.cutting is some(cutting) {
+    <p class="cutting">
+      if notebook.start is not none {
+        <span>
+          "The water goes off on {calendar.short_day(cutting.water_off())}, "
+          "for the cutting on {calendar.short_day(cutting.day)}."
+        </span>
+        " "
+      }
+      <span>"Check the soil again once the hay is off."</span>
+    </p>
+  }
   <p>
     "The last strip has water for " <Quoted figure={:hours_of_water}/> ", until "
-    <Quoted figure={:runs_short_at}/> ". The line needs " <Quoted figure={:trip}/> " to get there"
-    if notebook.entered.sundays_off { ", not counting Sundays." } else { "." }
+    <Quoted figure={:runs_short_at}/> "."
+    if notebook.start is not none {
+      " The line needs " <Quoted figure={:trip}/> " to get there"
+      if notebook.entered.sundays_off { ", not counting Sundays." } else { "." }
+    }
     if notebook.sums.term(:start)?.text != notebook.sums.term(:last_day)?.text {
-      " It starts sooner than that calls for, to last through a long round later."
+      " It starts sooner than that calls for, to last "
+      if notebook.cutting is none { "through a long round later." } else { "until the cutting." }
     }
     " " <a href="#step-1">"See the working."</a>
   </p>

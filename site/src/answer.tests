@@ -1,6 +1,6 @@
 import test_tabs { BrowserTab, css, open_blank_tab, role, wait }
 import time
-import ./inputs { enter, open_at }
+import ./inputs { enter, headline, left_out, open_at, open_with_cutting }
 
 with test_tabs
 
@@ -98,4 +98,67 @@ test "with no date, a soil check that's still to come is named until its day" {
   expect verdict(tab) == "The line can't keep up whenever you start, from Tue, Jun 8 on"
   wait(61m)
   expect verdict(tab) == "The line can't keep up whenever you start"
+}
+
+test "with a cutting, the answer says when the water goes off" {
+  tab = open_with_cutting("07-05")
+  expect headline(tab) == "Start by Tuesday, June 15"
+  expect tab.texts(css(".reason p")) == [
+    "The water goes off on Thu, Jul 1, for the cutting on Mon, Jul 5. "
+      + "Check the soil again once the hay is off.",
+    "The last strip has water for 16 days 16 h, until Wed, Jun 23, 10 pm. "
+      + "The line needs 7 days 12 h to get there. "
+      + "It starts sooner than that calls for, to last until the cutting. See the working.",
+  ]
+}
+
+test "the date for a cutting outlasts other units, a reload and the clock" {
+  set_time_limit(120s)
+  tab = open_with_cutting("06-25")
+  expect headline(tab) == "Start by Sunday, June 13"
+  tab.click("Millimeters")
+  expect headline(tab) == "Start by Sunday, June 13"
+  working = tab.texts(css(".working li"))
+  tab.close()
+  later = open_at("2027-06-26T15:00:00")
+  expect headline(later) == "Start by Sunday, June 13"
+    and later.texts(css(".working li")) == working
+  enter(later, "Dry days before it", "0")
+  expect headline(later) == "Start by Wednesday, June 16"
+}
+
+test "soil that lasts unwatered needs no start, even if it ends on the stress line" {
+  tab = open_with_cutting("06-23")
+  for use in ["0.24", "0.25"] {
+    enter(tab, "Daily crop use", use)
+    expect verdict(tab) == "No water needed before the cutting"
+    expect tab.texts(css(".reason .cutting")) == ["Check the soil again once the hay is off."]
+    expect tab.count(css(".failing, .fails")) == 0
+  }
+}
+
+test "a line that loses a little each round can last until a cutting" {
+  tab = open_at("2027-06-07T05:00:00")
+  enter(tab, "Soil moisture", "100")
+  enter(tab, "Daily crop use", "0.34")
+  expect headline(tab) == "The line can't keep up"
+  enter(tab, "Next cutting", "2027-07-05")
+  expect headline(tab) == "Start by Saturday, June 12" and tab.count(css(".fails")) == 0
+}
+
+test "if a sooner start isn't safe, she's told to start on the day, and which days to avoid" {
+  tab = open_with_cutting("07-04")
+  enter(tab, "Hours between moves", "18")
+  enter(tab, "Dry days before it", "6")
+  expect headline(tab) == "Start on Saturday, June 12"
+  expect warnings(tab) == ["Don't start on: Tue, Jun 8; Fri, Jun 11."]
+}
+
+test "a cutting stops counting while the soil check is after it" {
+  tab = open_with_cutting("06-25")
+  enter(tab, "Checked on", "2027-06-28")
+  expect headline(tab) == "Start by Wednesday, July 7" and tab.texts(role(:alert)) == [left_out]
+  expect tab.count(css(".reason .cutting")) == 0
+  enter(tab, "Checked on", "2027-06-07")
+  expect headline(tab) == "Start by Sunday, June 13" and tab.count(role(:alert)) == 0
 }

@@ -32,11 +32,12 @@ pub spec fn longest_wait(model: Model, rounds: Int) -> Int {
 
 // The steps that should be marked as failing, in order, each named by its result. If the soil is
 // already stressed there's no deadline to miss, and the last step is blamed only if no other is.
+// A line that couldn't keep up for ever may still last until a cutting.
 pub spec fn failing_steps(model: Model) -> [Figure] {
   plain = blame(:spare_water, is_already_stressed(model))
     + blame(:leave_by, is_too_late(model) and not is_already_stressed(model))
-    + blame(:surplus, sets_fall_short(model))
-    + blame(:margin, soil_falls_short(model))
+    + blame(:surplus, model.cutting is none and sets_fall_short(model))
+    + blame(:margin, model.cutting is none and soil_falls_short(model))
   plain + blame(:start, plain.is_empty() and not can_keep_up(model))
 }
 
@@ -48,8 +49,8 @@ pub spec fn blame(figure: Figure, is_at_fault: Bool) -> [Figure] {
 pub proof fn each_fault_is_fatal(model: Model) {
   claim if is_already_stressed(model) { not can_keep_up(model) }
   claim if is_too_late(model) { not can_keep_up(model) }
-  claim if sets_fall_short(model) { not can_keep_up(model) }
-  claim if soil_falls_short(model) { not can_keep_up(model) }
+  claim if model.cutting is none and sets_fall_short(model) { not can_keep_up(model) }
+  claim if model.cutting is none and soil_falls_short(model) { not can_keep_up(model) }
 
   prove every day: Int {
     if day >= model.checked_on and is_safe(model, day) {
@@ -62,10 +63,10 @@ pub proof fn each_fault_is_fatal(model: Model) {
   }
 }
 
-// The last step blames "the rounds with an extra Sunday", so it mustn't fail for a line that has
-// none.
+// With no cutting, the last step blames "the rounds with an extra Sunday", so it mustn't fail for a
+// line that has none.
 pub proof fn only_sundays_fail_the_last_step(model: Model) {
-  claim if failing_steps(model).has(:start) { model.line.sundays_off }
+  claim if model.cutting is none and failing_steps(model).has(:start) { model.line.sundays_off }
 
   if not model.line.sundays_off
       and not is_too_late(model)

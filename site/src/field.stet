@@ -156,6 +156,11 @@ pub fn Field.watering_minutes(self) -> Int { @set_hours * 60 - @move_minutes }
 pub fn Field.model(self) -> Model {
   claim result.line.strips == @strips and result.line.set_hours == @set_hours
   claim result.line.sundays_off == @sundays_off and result.checked_on == @checked_on
+  claim if @cutting is some(day) and 1 <= day - @checked_on <= 90 {
+    result.cutting == Cutting { day, dry_days: @dry_days }
+  } else {
+    result.cutting is none
+  }
 
   // Each sum is multiplied out, so a claim would fail if even part of a drop were rounded away.
   claim result.capacity * 6000 == @storage * @root_depth * drops_per_micrometer
@@ -177,5 +182,6 @@ pub fn Field.model(self) -> Model {
     starting_water: one_percent * @fullness,
     hourly_use: @daily_use * (drops_per_micrometer / 24),
     set_water: @rate * @watering_minutes() * @efficiency * (drops_per_micrometer / 60 / 100),
+    cutting: @counted_cutting(),
   }
 }

@@ -46,3 +46,10 @@ pub fn dialed(dials: Dials, sundays_off: Bool) -> Field {
 
   entered
 }
+
+// June 7, 2027.
+pub const june_monday = monday + 14 * 7
+
+pub fn cut(entered: Field, days_after_check: Int) -> Field {
+  entered.changed(:cutting, entered.checked_on + days_after_check)
+}

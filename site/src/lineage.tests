@@ -4,10 +4,18 @@ import ./planner
 import ./readings { Reading }
 import ./working { Working }
 
+fn outlook(plan: Field) -> (Bool, Bool) { (has_date(plan), planner.lasts_unwatered(plan.model())) }
+
 fn expect_causes_lit(entered: Field, input: Input, amount: Int) {
   steps = Working(entered, :metric).steps
   changed = Working(entered.changed(input, amount), :metric)
   for shown in steps {
+    // The steps from here on follow the line from the date if there's one, or else from the check.
+    if shown.outcome.figure is :sets | :driest_water
+        and outlook(entered) != outlook(entered.changed(input, amount)) {
+      break
+    }
+
     if changed.term(shown.outcome.figure) is some(after) and after.text != shown.outcome.text {
       expect glows(steps, Trial {}, false, shown.outcome.figure).has(:input(input))
     }
@@ -29,6 +37,29 @@ test "that holds for the example, checked on any day of the week" {
   input = each(Input.all)
   for amount in [input.least, (input.least + input.most) / 2, input.most] {
     expect_causes_lit(entered, input, amount)
+  }
+}
+
+test "that holds with a cutting, whether there's a date, no date or no need of water" {
+  set_time_limit(120s)
+  plan = Field {
+    ..field.example(field.monday),
+    fullness: each(10, 60, 70, 95),
+    sundays_off: each(false, true),
+  }
+
+  entered = field.cut(plan, each(3, 16, 18, 28))
+  for input in Input.all {
+    (least, most) = entered.reach(input)
+    for amount in [
+      least,
+      (least + most) / 2,
+      most,
+      entered.get(input) - 1,
+      entered.get(input) + 1,
+    ] {
+      expect_causes_lit(entered, input, amount)
+    }
   }
 }
 

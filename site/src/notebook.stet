@@ -18,7 +18,9 @@ pub live today = @now.today
 pub live entered = @saved.value.shown_field(@today)
 pub live is_example = @saved.value.own_field is none
 pub live shown_in = @saved.value.units
-pub live start = planner.latest_start(@entered.model())
+pub live cutting = @entered.counted_cutting()
+pub live verdict = planner.decide(@entered.model())
+pub live start = if @verdict is :start(day, _) { some(day) } else { none }
 pub live sums = Working(@entered, @shown_in)
 
 pub fn set(input: Input, amount: Int) {

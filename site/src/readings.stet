@@ -2,34 +2,64 @@
 import fields
 import ./ledger { Ledger }
 import ./line { morning_of }
-import ./model { Model, drained, visit_hour, water_on_arrival }
+import ./model { Model, drained, end_of_wait, irrigated, is_made, poured, water_on_arrival }
+import ./planner { rounds_to_follow }
 import ./units { Units, last_digit }
 
-// A strip's account as the line reaches it, and again once that set is counted.
-pub data Reading { key strip: Size, arrival: Int, found: Ledger, watered: Ledger }
+// A strip's account as the line reaches it, and again once that set is counted. If it has no
+// set in this round, both are its account at the cutting, and `arrival` is the cutting's hour.
+pub data Reading { key strip: Size, has_set: Bool, arrival: Int, found: Ledger, watered: Ledger }
 
 pub fn Reading.new(soil: Model, start: Int, strip: Size, round: Size) -> Reading {
   require start >= soil.checked_on
-  claim result.strip == strip and result.arrival == visit_hour(soil.line, start, strip, round)
-  claim if soil.line.sundays_off { result.arrival.floor_div(24).floor_mod(7) != 6 }
+  claim result.strip == strip and result.arrival == end_of_wait(soil, start, strip, round)
+  claim result.has_set == is_made(soil, start, strip, round)
+  claim if soil.line.sundays_off and result.has_set {
+    result.arrival.floor_div(24).floor_mod(7) != 6
+  }
 
   spec water = water_on_arrival(soil, start, strip, round)
   claim result.found.starting == soil.starting_water
-  claim result.found.irrigation == round * soil.set_water
+  claim result.found.irrigation == irrigated(soil, start, strip, round)
   claim result.found.drainage == drained(soil, start, strip, round)
   claim result.found.remaining == water
 
-  // The second account has exactly one more set in it, and no more time has passed.
+  // The second account has just this round's set added, and no more time has passed.
   claim result.watered.starting == soil.starting_water
-  claim result.watered.irrigation == (round + 1) * soil.set_water
+  claim result.watered.irrigation == irrigated(soil, start, strip, round + 1)
   claim result.watered.crop_use == result.found.crop_use
   claim result.watered.drainage == drained(soil, start, strip, round + 1)
-  claim result.watered.remaining == min(water + soil.set_water, soil.capacity)
+  claim result.watered.remaining == min(water + poured(soil, start, strip, round), soil.capacity)
 
   found = soil.ledger_on_arrival(start, strip, round)
   var watered = found
-  watered.irrigate(soil.set_water)
-  Reading { strip, arrival: soil.line.arrival(start, strip, round), found, watered }
+  has_set = soil.has_set(start, strip, round)
+  if has_set { watered.irrigate(soil.set_water) }
+  Reading { strip, has_set, arrival: soil.waits_until(start, strip, round), found, watered }
+}
+
+// Of any that tie, this is the last.
+pub fn driest_at_cutting(soil: Model, start: Int) -> Reading {
+  require start >= soil.checked_on and soil.cutting is not none
+  spec last = rounds_to_follow(soil, start) - 1
+  claim result.strip < soil.line.strips and not is_made(soil, start, result.strip, last)
+  claim result.found.remaining == water_on_arrival(soil, start, result.strip, last)
+  claim every other in 0..soil.line.strips {
+    water_on_arrival(soil, start, other, last) >= result.found.remaining
+  }
+
+  claim every later in result.strip + 1..soil.line.strips {
+    water_on_arrival(soil, start, later, last) > result.found.remaining
+  }
+
+  round = rounds_to_follow(soil, start) - 1
+  var driest = Reading(soil, start, 0, round)
+  for strip in 1..soil.line.strips {
+    reading = Reading(soil, start, strip, round)
+    if reading.found.remaining <= driest.found.remaining { driest = reading }
+  }
+
+  driest
 }
 
 pub fn Reading.has_run_dry(self, soil: Model) -> Bool {

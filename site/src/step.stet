@@ -26,7 +26,18 @@ pub type Figure =
   | longest_round
   | longest_use
   | margin
+  | cut_at
+  | water_off
+  | growing_time
+  | needed
   | start
+  | sets
+  | driest
+  | driest_irrigation
+  | driest_use
+  | driest_drainage
+  | driest_water
+  | unwatered_margin
   | arrival
   | irrigation
   | crop_use

@@ -3,10 +3,13 @@ import ./calendar { day_and_time, days_and_hours, short_day }
 import ./faults { blame, failing_steps }
 import ./field { Field, Input }
 import ./line { day_of, morning_of, six_day_week_hours }
-import ./model { Model }
+import ./model { Cutting, Model }
 import ./planner { Countback, can_keep_up }
+import ./readings { Printed, Reading }
 import ./step { Figure, Step, Term, fill }
 import ./units { Units }
+
+part cutting_steps
 
 // The steps before `checks_from` count back to a day, and the rest check that the line keeps up.
 pub data Working { steps: List<Step>, checks_from: Size }
@@ -31,16 +34,19 @@ pub fn Working.new(entered: Field, shown_in: Units) -> Working {
   }
 
   writer.write_soil()
-  if not writer.has_failed() {
-    writer.write_deadline()
-    writer.write_trip()
+  needs_water = not planner.lasts_unwatered(numbers)
+  if not writer.has_failed() { writer.write_deadline(needs_water) }
+  if needs_water and not writer.has_failed() { writer.write_trip() }
+  if needs_water and not writer.has_failed() { writer.write_last_day() }
+  checks_from = writer.steps.size
+  if numbers.cutting is some(cutting) {
+    writer.write_cutting(cutting)
+  } else {
+    writer.write_pace()
+    writer.write_margin()
+    if not writer.has_failed() { writer.write_start() }
   }
 
-  if not writer.has_failed() { writer.write_last_day() }
-  checks_from = writer.steps.size
-  writer.write_pace()
-  writer.write_margin()
-  if not writer.has_failed() { writer.write_start() }
   proof faults.each_fault_is_fatal(numbers)
   Working { steps: writer.steps, checks_from }
 }
@@ -103,19 +109,23 @@ fn Writer.write_soil(edit self) {
   }
 }
 
-fn Writer.write_deadline(edit self) {
+fn Writer.write_deadline(edit self, needs_water: Bool) {
   claim has_marked(self, old self, [])
 
   is_exact = @back.spare_water % @model.hourly_use == 0
   lasts = Term { ..span(:hours_of_water, @back.hours_of_water), is_exact }
   @add("The hay takes this long to use it.", "_ ÷ _", [:spare_water, :input(:daily_use)], lasts)
   @add(
-    "So the last strip needs its water by then.",
+    if needs_water {
+      "So the last strip needs its water by then."
+    } else {
+      "So every strip has water until then."
+    },
     "6 am on _ + _",
     [:input(:checked_on), :hours_of_water],
     moment(:runs_short_at, @back.runs_short_at),
   )
-  if @back.arrive_by != @back.runs_short_at {
+  if needs_water and @back.arrive_by != @back.runs_short_at {
     @add(
       "That's a Sunday, so the line has to be there on Saturday.",
       "last working hour before _",
@@ -180,8 +190,8 @@ fn Writer.write_last_day(edit self) {
   })
 }
 
-fn Writer.write_pace(edit self) {
-  claim has_marked(self, old self, blame(:surplus, faults.sets_fall_short(@model)))
+fn Writer.write_set(edit self) {
+  claim has_marked(self, old self, [])
 
   @add(
     "One set puts this much water in the soil.",
@@ -189,6 +199,12 @@ fn Writer.write_pace(edit self) {
     [:input(:rate), :input(:set_hours), :input(:move_minutes), :input(:efficiency)],
     @water(:set_water, @model.set_water),
   )
+}
+
+fn Writer.write_pace(edit self) {
+  claim has_marked(self, old self, blame(:surplus, faults.sets_fall_short(@model)))
+
+  @write_set()
   @add(
     "A round of the whole field is this much work.",
     "_ × _",

@@ -1,4 +1,5 @@
 import ./field { Dials, foot, inch, monday }
+import ./hourly { Season }
 
 const example = field.example(monday)
 const resting = Field { ..example, sundays_off: true }
@@ -181,13 +182,18 @@ fn expect_agreement(entered: Field) {
   start = planner.latest_start(entered.model())
   for shown_in in Units.all {
     steps = Working(entered, shown_in)
-    expect (steps.failure() is none) == (start is not none)
+    expect (steps.failure() is none)
+      == (start is not none or planner.lasts_unwatered(entered.model()))
     if start is some(day) { expect steps.term(:start)?.text == short_day(day) }
   }
 }
 
 test "in either units, a step fails just when there's no date" (dials: Dials, sundays_off: Bool) {
   expect_agreement(field.dialed(dials, sundays_off))
+}
+
+test "that holds with a cutting" (dials: Dials, sundays_off: Bool, season: Season) {
+  expect_agreement(field.cut(field.dialed(dials, sundays_off), season.days))
 }
 
 test "that holds on both sides of each limit, as one input runs through its range" {
@@ -208,6 +214,101 @@ test "it also holds with the inputs at their limits, in every combination" {
         corner.changed(input, if ((bits >> index) & 1) == 0 { input.least } else { input.most })
     }
 
+    // Neither of a cutting's own limits counts, so they stand for the nearest that do.
     expect_agreement(corner)
+    expect_agreement(field.cut(corner, if corner.cutting == Input.cutting.least { 1 } else { 90 }))
   }
+}
+
+const june = field.example(field.june_monday)
+const cut_july_5 = field.cut(june, 28)
+
+fn sentence(entered: Field, figure: Figure) -> Text? {
+  Working(entered, :us).steps.first_where(it => it.outcome.figure == figure)?.sentence
+}
+
+test "the working for a cutting is as it was done by hand" {
+  expect sums(cut_july_5)[..9] == sums(june)[..9]
+  expect sums(cut_july_5)[9..] == [
+    "6 am on Mon, Jul 5 = Mon, Jul 5, 6 am",
+    "Mon, Jul 5, 6 am − 4 dry days = Thu, Jul 1, 6 am",
+    "Mon, Jul 5, 6 am − 6 am on Mon, Jun 7 = 28 days",
+    "28 days × 0.24 in/day − 4.00 in = 2.72 in",
+    "0.32 in/h × (12 h − 60 min) × 75% = 2.64 in",
+    "Wed, Jun 16, with sets of 2.64 in until Thu, Jul 1, 6 am to make up 2.72 in = Tue, Jun 15",
+    "whole sets of 12 h from Tue, Jun 15 to Thu, Jul 1, 6 am = 32 sets",
+    "driest of 16 strips, after 32 sets of 2.64 in to make up 2.72 in each = strip 1",
+    "2 sets on strip 1 × 2.64 in = 5.28 in",
+    "28 days × 0.24 in/day on strip 1 = 6.72 in",
+    "the part of 5.28 in that finds no room under 8.00 in = 1.04 in",
+    "7.60 in + 5.28 in irrigation − 6.72 in crop use − 1.04 in drainage = 5.12 in",
+  ]
+  expect sentence(cut_july_5, :sets)
+    == "The line has time for this many sets. The last is strip 16's in round 2, from Wed, Jun 30, 6 pm."
+  expect sums(cut_july_5, shown_in: :metric).last()
+    == "193.0 mm + 134.2 mm irrigation − 170.7 mm crop use − 26.5 mm drainage ≈ 130.0 mm"
+}
+
+test "the working says why a cutting brings the date forward" {
+  expect sentence(cut_july_5, :start)
+    == "To last until the cutting, the line has to start sooner. From Wed, Jun 16, the water would "
+      + "go off too soon for strip 15's set in round 2, leaving it 0.08 in short at the cutting."
+  expect sentence(field.cut(june, 90), :start)
+    == "Followed up to the cutting, every strip lasts. So the day stands."
+}
+
+test "it doesn't blame the dry days for a long round" {
+  slow = Field {
+    ..resting,
+    checked_on: monday + 3,
+    rate: inch * 28 / 100,
+    efficiency: 73,
+    dry_days: 0,
+  }
+
+  expect sentence(field.cut(slow, 40), :start)
+    == "To last until the cutting, the line has to start sooner. From Fri, Mar 12, strip 16 would "
+      + "be 0.11 in short when the line reached it in round 2."
+}
+
+test "a set isn't made if a Sunday off would put its move after the water goes off" {
+  cut_june_24 = field.cut(june, 17)
+  expect Working(cut_june_24, :us).term(:start)?.text == "Sat, Jun 12"
+  rested = Field { ..cut_june_24, sundays_off: true }
+  expect [Figure.start, :driest, :driest_water].filter_map(
+    it => Working(rested, :us).term(it)?.text
+  ) == ["Thu, Jun 10", "strip 2", "4.76 in"]
+  expect sentence(rested, :sets)
+    == "The line has time for this many sets. The last is strip 1's in round 2, from Sat, Jun 19, 6 am."
+}
+
+test "of the strips that tie for driest, the working names the last" {
+  thirsty = Field { ..cut_july_5, fullness: 100, daily_use: inch * 34 / 100 }
+  expect sentence(thirsty, :driest_water)
+    == "So strip 16, the driest, holds this much at the cutting."
+  expect sums(thirsty).last()
+    == "8.00 in + 5.28 in irrigation − 9.52 in crop use − 0.00 in drainage = 3.76 in"
+}
+
+test "if no water is needed, the working counts back to no start" {
+  expect sums(field.cut(june, 16))[6..] == [
+    "6 am on Wed, Jun 23 = Wed, Jun 23, 6 am",
+    "Wed, Jun 23, 6 am − 4 dry days = Sat, Jun 19, 6 am",
+    "Wed, Jun 23, 6 am − 6 am on Mon, Jun 7 = 16 days",
+    "7.60 in − 16 days × 0.24 in/day = 3.76 in",
+    "3.76 in − 3.60 in = 0.16 in",
+  ]
+}
+
+test "with a cutting, each way of failing points to its own step" {
+  expect problems(Field { ..cut_july_5, fullness: 40 })
+    == ["4: The soil is already 0.40 in below the stress line."]
+  expect problems(Field { ..cut_july_5, fullness: 60 })
+    == [sets_out(8, "2 days 12 h", first_morning: "Mon, Jun 7")]
+
+  // Strip 1 is last filled on June 23, with 2.75 in to spare, and then uses 2.88 in.
+  expect problems(Field { ..cut_july_5, root_depth: foot * 5 / 2 }) == [
+    "15: No start lasts until the cutting. From Mon, Jun 7, the water would go off too soon for "
+      + "strip 1's set in round 4, leaving it 0.13 in short at the cutting.",
+  ]
 }

@@ -62,7 +62,13 @@ view Remedies() {
 
   <p class="remedies">
     if @found.is_empty() and not @sundays_help {
-      "No one change to the line would be enough. Start as soon as you can."
+      "No one change to the line would be enough. "
+      soil = notebook.entered.model()
+      if soil.has_set(notebook.now.next_start(soil), 0, 0) {
+        "Start as soon as you can."
+      } else {
+        "There's no time for a set before the water goes off."
+      }
     } else {
       "Any one of these would do:"
     }

@@ -1,5 +1,6 @@
-import test_tabs { css, open_tab, role }
-import ./inputs { enter, headline, open_at }
+import test_tabs { css, open_tab, role, wait }
+import ./hourly { Season }
+import ./inputs { enter, headline, open_at, open_with_cutting }
 
 with test_tabs
 
@@ -104,4 +105,89 @@ test "the rate that's offered, or that a key moves to, isn't the one that's alre
   }
 
   expect tab.value("Sprinkler rate") == "6.5" and headline(tab) == "Start by Wednesday, March 10"
+}
+
+test "fewer dry days are offered last, and each offer is safe from her next start" {
+  tab = open_at("2027-06-07T05:00:00")
+  enter(tab, "Root depth", "2.5")
+  expect headline(tab) == "Start by Wednesday, June 9"
+  enter(tab, "Next cutting", "2027-07-05")
+  expect headline(tab) == "The line can't keep up"
+  expect tab.is_visible("See step 15.") and tab.texts(css(".fails .step-number")) == ["15"]
+  expect tab.texts(css(".remedies button"))
+    == ["Move every 10 h", "Water only 14 strips", "Leave only 3 dry days"]
+  if each(true, false) {
+    tab.click("Leave only 3 dry days")
+    expect headline(tab) == "Start by Wednesday, June 9"
+  } else {
+    wait(10h)
+    expect tab.texts(css(".remedies button"))[0] == "Move every 11 h"
+    tab.click("Move every 11 h")
+    expect tab.texts(css(".reason .danger")) == ["Don't start on: Mon, Jun 7."]
+  }
+}
+
+test "the last dry days are offered in their own words" {
+  (allowance, label) =
+    each((49, "Leave only 2 dry days"), (45, "Leave only 1 dry day"), (40, "Leave no dry days"))
+
+  // A full soil has 5 in, and strip 1 goes unwatered for 8 days besides the dry ones.
+  shallow = Field {
+    ..field.example(field.june_monday),
+    root_depth: field.foot * 5 / 2,
+    fullness: 100,
+    allowance,
+  }
+
+  expect find(field.cut(shallow, 28), Now(field.june_monday * 24 * 60), :us).last()?.label == label
+}
+
+test "she isn't told to start once there's no time for a set" {
+  tab = open_with_cutting("06-12")
+  enter(tab, "Soil moisture", "40")
+  expect tab.has_text(css(".remedies"), "Start as soon as you can.")
+  wait(2h)
+  expect tab.texts(css(".remedies")) == [
+    "No one change to the line would be enough. There's no time for a set before the water goes off.",
+  ]
+}
+
+type Allowance = Int where 20 <= it <= 60
+
+test "with a cutting, the offers are the nearest that last hour by hour" (
+  season: Season,
+  allowance: Allowance,
+  sundays_off: Bool,
+  is_late: Bool,
+) {
+  set_time_limit(120s)
+  plan = Field {
+    ..field.example(field.june_monday),
+    allowance,
+    sundays_off,
+    dry_days: season.dry_days,
+  }
+
+  entered = field.cut(plan, season.days)
+  if planner.decide(entered.model()) is not :cannot_keep_up { return }
+  start = if is_late { field.june_monday + 1 } else { field.june_monday }
+  var expected = List<(Input, Int)>()
+  for (input, step) in [
+    (Input.set_hours, -1),
+    (Input.set_hours, 1),
+    (Input.rate, 254),
+    (Input.strips, -1),
+    (Input.dry_days, -1),
+  ] {
+    var amount = entered.get(input) + step
+    while input.allows(amount)
+        and hourly.at_cutting(entered.changed(input, amount).model(), start)
+          .any(it => it.was_short) {
+      amount += step
+    }
+
+    if input.allows(amount) { expected.push((input, amount)) }
+  }
+
+  expect find(entered, Now(start * 24 * 60), :us).map(it => (it.input, it.amount)) == expected
 }

@@ -1,4 +1,5 @@
 import test_tabs { css, open_tab }
+import ./inputs { open_with_cutting }
 
 with test_tabs
 
@@ -49,4 +50,21 @@ test "the digits that are printed add up, in every row and under the gauges" {
 
     tab.click("Later round")
   }
+}
+
+test "a strip with no set has its account at the cutting, as they all do in the last step" {
+  tab = open_with_cutting("07-05")
+  tab.type("Try another start", "1")
+  tab.click("Later round")
+  tab.hover(css(".balance"))
+  expect tab.texts(css(".balance tbody tr:has(td + td)"))[13..15] == [
+    "14 Wed, Jun 30, 6 pm 7.60 in 5.28 in 5.64 in 0.00 in 7.24 in",
+    "15 No set 7.60 in 2.64 in 6.72 in 0.00 in 3.52 in",
+  ]
+  tab.click("Later round")
+  tab.hover(css(".balance"))
+  expect tab.texts(css(".balance tbody tr:has(td + td)"))[13..15] == [
+    "14 Mon, Jul 5, 6 am 7.60 in 5.28 in 6.72 in 0.00 in 6.16 in",
+    "15 Mon, Jul 5, 6 am 7.60 in 2.64 in 6.72 in 0.00 in 3.52 in",
+  ]
 }

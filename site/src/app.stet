@@ -8,6 +8,7 @@ import ./inputs { Inputs, UnitSwitch }
 import ./notebook
 import ./spotlight
 import ./sums { Sums }
+import ./survey
 import ./what_if { WhatIf }
 
 view Page() {
@@ -24,7 +25,9 @@ view Page() {
     <Inputs/>
     <main>
       <Answer/>
-      <Gauges><WhatIf/></Gauges>
+      <Gauges>
+        if survey.has_trials { <WhatIf/> }
+      </Gauges>
       <Sums/>
       <Chart/>
       <Accounts/>

@@ -72,6 +72,9 @@ header { display: flex; flex-wrap: wrap; align-items: center; justify-content: s
 .day { color: var(--muted-foreground) }
 .short { color: var(--stress) }
 
+/* This still shows on a strip that's too narrow to say "No set". */
+.missed .soil { background: repeating-linear-gradient(135deg, var(--earth) 0 4px, #493523 4px 7px) }
+
 /* Narrow strips drop their labels. The readout still gives them for the chosen strip. */
 @container (width < 2.6rem) { .day { font-size: 0 } }
 @container (width < 2rem) { .left { font-size: 0 } }

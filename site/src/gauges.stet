@@ -5,7 +5,6 @@ import ./calendar
 import ./chips { Chip }
 import ./line { day_of }
 import ./notebook
-import ./planner { rounds_to_check }
 import ./readings { Printed, Reading }
 import ./scenery { Hay, WheelLine }
 import ./step { Figure, Term }
@@ -15,8 +14,12 @@ pub view Gauges(children: view()) {
   <section class="field">
     <header>
       <h2>
-        "Each strip, on the day the line reaches it"
-        if notebook.start is none and not survey.is_start_moved {
+        if survey.is_at_cutting {
+          "Each strip, on the day you cut"
+        } else {
+          "Each strip, on the day the line reaches it"
+        }
+        if notebook.verdict is :cannot_keep_up and not survey.is_start_moved {
           ", if you start on {calendar.short_day(survey.start)}"
         }
       </h2>
@@ -53,11 +56,13 @@ view Rounds() {
     >
       <Icon name={icons.chevron_left}/>
     </button>
-    <span>"Round {survey.round + 1}"</span>
+    <span>
+      if survey.is_at_cutting { "At the cutting" } else { "Round {survey.round + 1}" }
+    </span>
     <button
       class="ghost icon small"
       aria-label="Later round"
-      disabled={survey.round + 1 == rounds_to_check}
+      disabled={survey.round == survey.last_round}
       on.click={survey.show_round(survey.round + 1)}
     >
       <Icon name={icons.chevron_right}/>
@@ -67,14 +72,22 @@ view Rounds() {
 
 view Legend() {
   <ul class="legend">
-    <li><span class="water"></span>"Water on arrival"</li>
-    <li><span class="refill"></span>"What the set adds"</li>
+    if survey.is_at_cutting {
+      <li><span class="water"></span>"Water left"</li>
+    } else {
+      <li><span class="water"></span>"Water on arrival"</li>
+      <li><span class="refill"></span>"What the set adds"</li>
+    }
     <li><span class="deficit"></span>"Short of the stress line"</li>
     if survey.is_trying { <li><span class="planned"></span>"As planned"</li> }
     if survey.shortfall is some(first) and first.round > survey.round {
       <li>
         <button class="link" on.click={survey.show_round(first.round)}>
-          "A strip first runs short in round {first.round + 1}"
+          if survey.is_cutting(first.round) {
+            "A strip runs short by the cutting"
+          } else {
+            "A strip first runs short in round {first.round + 1}"
+          }
         </button>
       </li>
     }
@@ -95,19 +108,28 @@ view Gauge(reading: Reading) {
   deficit = max(0, survey.soil.stress_line - left)
   day = day_of(reading.arrival)
   is_chosen = reading.strip == survey.chosen.strip
+  is_missed = not reading.has_set and not survey.is_at_cutting
+  occasion = if reading.has_set {
+    calendar.short_day(day)
+  } else if is_missed {
+    "No set, at the cutting"
+  } else {
+    "at the cutting"
+  }
 
   <button
     id="gauge-{reading.strip + 1}"
     class="plain gauge"
     class.short={deficit > 0}
+    class.missed={is_missed}
     role="radio"
     aria-checked={is_chosen}
     tabindex={if is_chosen { 0 } else { -1 }}
-    aria-label="Strip {reading.strip + 1}, {calendar.short_day(day)}, {standing(left)}"
+    aria-label="Strip {reading.strip + 1}, {occasion}, {standing(left)}"
     on.click={survey.choose(reading.strip)}
   >
     <span class="sky">
-      if is_chosen { <WheelLine/> }
+      if is_chosen and reading.has_set { <WheelLine/> }
       <Hay strip={reading.strip} is_stressed={deficit > 0}/>
     </span>
     <span class="soil">
@@ -123,7 +145,9 @@ view Gauge(reading: Reading) {
     </span>
     <span class="left">{notebook.shown_in.water_scale().number(left)}</span>
     <span class="strip-number">"{reading.strip + 1}"</span>
-    <span class="day">"{calendar.short_weekday(day)} {calendar.to_date(day).day}"</span>
+    <span class="day">
+      if is_missed { "No set" } else { "{calendar.short_weekday(day)} {calendar.to_date(day).day}" }
+    </span>
   </button>
 }
 
@@ -132,9 +156,16 @@ view Readout(reading: Reading) {
 
   <div class="readout">
     <p>
-      "The line reaches " <b>"strip {reading.strip + 1}"</b> " on "
-      <Chip term={Term { figure: :arrival, text: calendar.day_and_time(reading.arrival) }}/>
-      " and finds it "
+      if reading.has_set {
+        "The line reaches " <b>"strip {reading.strip + 1}"</b> " on "
+        <Chip term={Term { figure: :arrival, text: calendar.day_and_time(reading.arrival) }}/>
+        " and finds it "
+      } else {
+        if not survey.is_at_cutting { "No set in this round. " }
+        "The cutting on "
+        <Chip term={Term { figure: :cut_at, text: calendar.day_and_time(reading.arrival) }}/>
+        " finds " <b>"strip {reading.strip + 1}"</b> " "
+      }
       <span class.short={reading.found.remaining < survey.soil.stress_line}>
         "{standing(reading.found.remaining)}."
       </span>

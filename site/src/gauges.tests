@@ -1,5 +1,5 @@
 import test_tabs { BrowserTab, css, open_tab }
-import ./inputs { enter, open_at }
+import ./inputs { enter, headline, open_at, open_with_cutting }
 
 with test_tabs
 
@@ -133,4 +133,77 @@ test "the crop use of a strip that has run dry lights up the water that it had" 
   enter(tab, "Soil moisture", "10")
   tab.hover(css(".account span:nth-child(3) .chip"))
   expect tab.texts(css("#step-3 [data-glow=source]")) == ["8.00 in", "0.80 in"]
+}
+
+pub fn step_name(tab: BrowserTab) -> Text { tab.texts(css(".rounds > span")).join("") }
+
+pub fn missed_strips(tab: BrowserTab) -> List<Int> {
+  days = tab.texts(css(".gauge .day"))
+  List.filled_by(days.size, at => at + 1).filter(strip => days[strip - 1] == "No set")
+}
+
+test "the rounds end with the last that has a set, and then comes the cutting" {
+  tab = open_with_cutting("07-05")
+  tab.click("Later round")
+  expect missed_strips(tab).is_empty()
+  expect tab.texts(css(".readout p:first-child .chip")) == ["Wed, Jun 30, 6 pm"]
+  tab.click("Later round")
+  expect step_name(tab) == "At the cutting" and tab.is_disabled("Later round")
+  tab.click(css("#gauge-1"))
+  expect tab.texts(css(".readout p")) == [
+    "The cutting on Mon, Jul 5, 6 am finds strip 1 1.52 in above the stress line.",
+    "7.60 in at the check + 5.28 in irrigation − 6.72 in crop use − 1.04 in drainage = 5.12 in",
+  ]
+  expect level(tab, "#gauge-1 .water") == 64.0 and level(tab, "#gauge-1 .refill") == 64.0
+  tab.hover(css(".readout .chip", text: "5.28 in"))
+  expect tab.texts(css("#step-11 .outcome [data-glow=source]")) == ["Thu, Jul 1, 6 am"]
+}
+
+test "a strip that the last round doesn't reach is shown as it will be at the cutting" {
+  tab = open_with_cutting("07-05")
+  enter(tab, "Soil moisture", "100")
+  enter(tab, "Daily crop use", "0.34")
+  for _ in 0..2 { tab.click("Later round") }
+  expect step_name(tab) == "Round 3" and missed_strips(tab) == List.filled_by(10, at => at + 7)
+  expect tab.texts(css(".missed .left")) == List.filled(10, "3.76")
+  expect tab.name_of(css("#gauge-7"))
+    == "Strip 7, No set, at the cutting, 0.16 in above the stress line"
+}
+
+test "a cutting 90 days on has ten rounds" {
+  set_time_limit(120s)
+  tab = open_with_cutting("09-05")
+  expect headline(tab) == "Start by Wednesday, June 16"
+  for _ in 0..9 { tab.click("Later round") }
+  expect step_name(tab) == "Round 10" and missed_strips(tab) == [11, 12, 13, 14, 15, 16]
+  enter(tab, "Next cutting", "2027-07-05")
+  expect step_name(tab) == "At the cutting"
+  tab.click("Earlier round")
+  expect step_name(tab) == "Round 2"
+}
+
+test "if no water is needed, the cutting is the only step, even after a trial" {
+  tab = open_at("2027-06-07T05:00:00")
+  tab.type("Try another start", "-9")
+  enter(tab, "Next cutting", "2027-06-23")
+  expect step_name(tab) == "At the cutting" and tab.count(css(".what-if, .planned")) == 0
+  expect tab.is_disabled("Earlier round") and tab.is_disabled("Later round")
+  expect tab.texts(css(".field header h2")) == ["Each strip, on the day you cut"]
+  expect tab.texts(css(".gauge .left")) == List.filled(16, "3.76")
+  expect tab.texts(css(".readout .account"))
+    == ["7.60 in at the check + 0.00 in irrigation − 3.84 in crop use − 0.00 in drainage = 3.76 in"]
+  enter(tab, "Daily crop use", "0.25")
+  expect tab.texts(css(".gauge:not(.short) .left")) == List.filled(16, "3.60")
+  expect tab.name_of(css("#gauge-1")) == "Strip 1, at the cutting, right on the stress line"
+}
+
+test "clearing the cutting brings back the working and the rounds" {
+  tab = open_at("2027-06-07T05:00:00")
+  before = tab.texts(css("main > section"))
+  enter(tab, "Next cutting", "2027-06-25")
+  tab.click("Later round")
+  expect step_name(tab) == "At the cutting"
+  tab.click("Clear the cutting")
+  expect headline(tab) == "Start by Wednesday, June 16"
+    and tab.texts(css("main > section")) == before
 }

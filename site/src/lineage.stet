@@ -8,7 +8,8 @@ pub type Glow = unlit | touched | source | earlier_source
 data Link { outcome: Figure, sources: List<Figure> }
 
 // These are for the figures under the gauges.
-fn strip_links(has_date: Bool, tried: Trial, has_run_dry: Bool) -> List<Link> {
+fn strip_links(steps: [Step], tried: Trial, has_run_dry: Bool, has_set: Bool) -> List<Link> {
+  has_date = steps.all(it => it.problem is none)
   var timetable: List<Figure> = [:input(:set_hours), :input(:strips), :sundays_off]
   timetable.push(if has_date { :start } else { :input(:checked_on) })
   if tried.hours_longer != 0 { timetable.push(:tried_hours) }
@@ -16,14 +17,25 @@ fn strip_links(has_date: Bool, tried: Trial, has_run_dry: Bool) -> List<Link> {
   if tried.sundays_off { timetable.push(:tried_sundays) }
 
   // A longer set isn't the one in the working.
-  set: List<Figure> = if tried.hours_longer == 0 {
+  var set: List<Figure> = if tried.hours_longer == 0 {
     [:set_water]
   } else {
     [:input(:rate), :input(:set_hours), :tried_hours, :input(:move_minutes), :input(:efficiency)]
   }
 
+  // By the cutting, a strip has had the sets that there was time for, or none if it needed none.
+  if steps.any(it => it.outcome.figure == :unwatered_margin) {
+    set = [:unwatered_margin]
+  } else if not has_set {
+    set += timetable + [:water_off]
+  }
+
   // On a strip that has run dry, the hay used only what there was.
-  var use: List<Figure> = [:input(:daily_use), :input(:checked_on), :arrival]
+  var use: List<Figure> = [
+    :input(:daily_use),
+    :input(:checked_on),
+    if has_set { :arrival } else { :cut_at },
+  ]
   if has_run_dry { use.extend([:capacity, :starting_water, :irrigation]) }
 
   [
@@ -36,12 +48,18 @@ fn strip_links(has_date: Bool, tried: Trial, has_run_dry: Bool) -> List<Link> {
 }
 
 // The touched figure, those in its own sum, and all that those came from in turn.
-pub fn glows(steps: [Step], tried: Trial, has_run_dry: Bool, touched: Figure) -> Map<Figure, Glow> {
+pub fn glows(
+  steps: [Step],
+  tried: Trial,
+  has_run_dry: Bool,
+  touched: Figure,
+  has_set: Bool = true,
+) -> Map<Figure, Glow> {
   var lit = Map<Figure, Glow>()
   lit[touched] = :touched
 
   // A sum only uses figures from before it, so one pass backward finds them all.
-  links = steps.map(link_for) + strip_links(steps.all(it => it.problem is none), tried, has_run_dry)
+  links = steps.map(link_for) + strip_links(steps, tried, has_run_dry, has_set)
   for link in reverse links {
     if not lit.has(link.outcome) { continue }
     glow: Glow = if link.outcome == touched { :source } else { :earlier_source }

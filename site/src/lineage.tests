@@ -65,6 +65,10 @@ test "that holds with a cutting, whether there's a date, no date or no need of w
 
 fn third_visit(plan: Field, tried: Trial) -> Reading {
   midnight = Now(plan.checked_on * 24 * 60)
+  if planner.lasts_unwatered(plan.model()) {
+    return Reading(plan.model(), plan.get(:cutting), 1, 2)
+  }
+
   start =
     tried.start(plan, planner.latest_start(plan.model()) else midnight.next_start(plan.model()))
   Reading(tried.applied_to(plan).model(), start, 1, 2)
@@ -77,7 +81,7 @@ fn runs_dry(plan: Field, tried: Trial) -> Bool {
 fn readout(plan: Field, tried: Trial) -> List<(Figure, Int)> {
   reading = third_visit(plan, tried)
   [
-    (:arrival, reading.arrival),
+    (if reading.has_set { :arrival } else { :cut_at }, reading.arrival),
     (:irrigation, reading.found.irrigation),
     (:crop_use, reading.found.crop_use),
     (:drainage, reading.found.drainage),
@@ -88,10 +92,12 @@ fn readout(plan: Field, tried: Trial) -> List<(Figure, Int)> {
 fn has_date(plan: Field) -> Bool { planner.latest_start(plan.model()) is not none }
 
 test "a figure under the gauges lights up whatever can change it, with a date or without" {
+  set_time_limit(120s)
   plan = Field {
     ..field.example(field.monday),
     fullness: each(0, 40, 60, 95),
     efficiency: each(50, 75),
+    cutting: each(none, some(field.monday + 12), some(field.monday + 20), some(field.monday + 60)),
     sundays_off: each(false, true),
   }
 
@@ -103,20 +109,23 @@ test "a figure under the gauges lights up whatever can change it, with a date or
     (:sundays_off, Field { ..plan, sundays_off: not plan.sundays_off }, tried),
   ]
   for input in Input.all {
-    for amount in [input.least, (input.least + input.most) / 2, input.most] {
+    (least, most) = if plan.cutting is none { (input.least, input.most) } else { plan.reach(input) }
+    for amount in [least, (least + most) / 2, most] {
       changes.push((:input(input), plan.changed(input, amount), tried))
     }
   }
 
   (steps, before) = (Working(plan, :us).steps, readout(plan, tried))
-  is_dry = runs_dry(plan, tried)
+  (is_dry, has_set) = (runs_dry(plan, tried), third_visit(plan, tried).has_set)
   for (cause, other_plan, other_trial) in changes {
-    // To gain or lose the date changes where a figure comes from.
-    if has_date(other_plan) != has_date(plan) { continue }
+    // To gain or lose the date, or this set, changes where a figure comes from.
+    if outlook(other_plan) != outlook(plan) { continue }
+    if third_visit(other_plan, other_trial).has_set != has_set { continue }
     for (figure, amount) in readout(other_plan, other_trial) {
       // So does running dry, for the crop's use.
       if figure == :crop_use and not is_dry and runs_dry(other_plan, other_trial) { continue }
-      expect before.has((figure, amount)) or glows(steps, tried, is_dry, figure).has(cause)
+      expect before.has((figure, amount))
+        or glows(steps, tried, is_dry, figure, has_set: has_set).has(cause)
     }
   }
 }

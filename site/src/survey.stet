@@ -1,32 +1,54 @@
 // What the gauges are showing: which round, which strip, and any change that's being tried.
 import ./notebook
-import ./planner { rounds_to_check }
+import ./planner
 import ./readings { Reading }
 import ./trial { Trial }
 
-pub var tried = Trial {}
-pub var round: Size = 0
+var chosen_trial = Trial {}
+
+// This is none at the cutting, so that the gauges stay there when the number of rounds changes.
+var chosen_round: Size? = 0
 
 // This is none for the last strip, so that it stays the last when the number of strips changes.
 var chosen_strip: Size? = none
 
-// If no day will do, the gauges show the line started as soon as it can be.
-pub live planned_start = notebook.start else notebook.now.next_start(notebook.entered.model())
+// If no day will do, the gauges show the line started as soon as it can be. One that isn't needed
+// waits for the cutting, and so makes no set.
+pub live planned_start = match notebook.verdict {
+  :start(day, _) => day
+  :cannot_keep_up => notebook.now.next_start(notebook.entered.model())
+  :needs_no_water => notebook.entered.get(:cutting)
+}
 
+pub live has_trials = notebook.verdict is not :needs_no_water
+pub live tried = if @has_trials { @chosen_trial } else { Trial {} }
 pub live is_trying = @tried != Trial {}
 pub live tried_field = @tried.applied_to(notebook.entered)
 pub live soil = @tried_field.model()
 pub live start = @tried.start(notebook.entered, @planned_start)
 pub live is_start_moved = @start != Trial {}.start(@tried_field, @planned_start)
-pub live shortfall = @soil.first_shortfall(@start, rounds_to_check)
+
+// With a cutting, the last round is the one that has no set, and finds every strip at the cutting.
+pub live last_round = planner.rounds_to_follow(@soil, @start) - 1
+pub live round: Size = match @chosen_round {
+  some(wanted) => min(wanted, @last_round)
+  none => if notebook.cutting is none { 0 } else { @last_round }
+}
+
+pub live is_at_cutting = is_cutting(@round)
+pub live shortfall = @soil.first_shortfall(@start, @last_round + 1)
 
 pub live strips = List.filled_by(@soil.line.strips, strip => Reading(@soil, @start, strip, @round))
 pub live last_strip = @strips.size - 1
 pub live chosen = @strips[min(@chosen_strip else @last_strip, @last_strip)]
 
+pub fn is_cutting(number: Int) -> Bool { notebook.cutting is not none and number == @last_round }
+
 // A strip as it would be without the change that's being tried.
 pub fn as_planned(strip: Size) -> Reading {
-  Reading(notebook.entered.model(), @planned_start, strip, @round)
+  plan = notebook.entered.model()
+  number = if @is_at_cutting { planner.rounds_to_follow(plan, @planned_start) - 1 } else { @round }
+  Reading(plan, @planned_start, strip, number)
 }
 
 // How far up a gauge this much water comes.
@@ -43,13 +65,16 @@ pub fn choose(strip: Size) {
   @chosen_strip = if strip == @last_strip { none } else { strip }
 }
 
-pub fn show_round(wanted: Int) { @round = wanted.clamp(0, rounds_to_check - 1) }
+pub fn show_round(wanted: Int) {
+  number = wanted.clamp(0, @last_round)
+  @chosen_round = if is_cutting(number) { none } else { number }
+}
 
-pub fn try_out(change: Trial) { @tried = change }
+pub fn try_out(change: Trial) { @chosen_trial = change }
 
 pub fn adopt_trial() {
   adopted = @tried_field
-  @tried = Trial {}
+  @chosen_trial = Trial {}
   notebook.set(:set_hours, adopted.set_hours)
   notebook.set_sundays_off(adopted.sundays_off)
 }

@@ -17,6 +17,15 @@ polyline {
   vector-effect: non-scaling-stroke;
 }
 
+.dry-days {
+  position: absolute;
+  inset: 0 0 0 auto;
+  background: repeating-linear-gradient(135deg, var(--track) 0 1px, transparent 1px 6px);
+  color: var(--muted-foreground);
+}
+
+.dry-days span { position: absolute; right: 0; bottom: 100%; white-space: nowrap }
+
 .stress, .marker { position: absolute; bottom: 0 }
 .stress { width: 100%; padding-left: 0.4rem; border-top: 1.5px dashed; color: var(--stress) }
 .marker { border-left: 1px solid var(--track) }

@@ -1,15 +1,14 @@
 // A chart of the chosen strip's water, round after round.
 import ./calendar
 import ./course { Course }
-import ./line { day_of }
+import ./line { day_of, morning_of }
 import ./notebook
 import ./survey { percent }
 
 const rounds_shown = 4
 
 pub view Chart() {
-  live first_round = survey.round - survey.round % rounds_shown
-  live path = Course(survey.soil, survey.start, survey.chosen.strip, @first_round, rounds_shown)
+  live path = Course(survey.soil, survey.start, survey.chosen.strip, survey.round, rounds_shown)
   live corners = @path.points
     .map(
       point => "{(100.0 * @path.share(point.hour)).to_fixed(1)},{(100.0 - percent(point.water)).to_fixed(1)}"
@@ -27,6 +26,12 @@ pub view Chart() {
         <polygon points="0,100 {@corners} 100,100"/>
         <polyline points={@corners}/>
       </svg>
+      if notebook.cutting is some(cutting) {
+        dry = @path.share_after(morning_of(cutting.water_off()))
+        if dry > 0.0 {
+          <p class="dry-days" style.width="{100.0 * dry}%"><span>"Dry days"</span></p>
+        }
+      }
       <p class="stress" style.height="{percent(survey.soil.stress_line)}%">
         "Stress below {notebook.shown_in.water(survey.soil.stress_line)}"
       </p>
@@ -45,7 +50,8 @@ pub view Chart() {
               style.height="{percent(visit.found.remaining)}%"
             ></span>
             <span class="caption">
-              "Round {@first_round + index + 1}" <br/>
+              if visit.has_set { "Round {@path.first_round + index + 1}" } else { "Cutting" }
+              <br/>
               {calendar.month_and_day(day_of(visit.arrival))} <br/>
               <b>{notebook.shown_in.water(visit.found.remaining)}</b>
             </span>

@@ -1,6 +1,6 @@
 import test_tabs { BrowserTab, css, open_tab, role }
 import ./gauges { level }
-import ./inputs { enter, open_at }
+import ./inputs { enter, open_at, open_with_cutting }
 
 with test_tabs
 
@@ -78,4 +78,41 @@ test "the widest labels stay apart and on the page, wherever a Sunday falls" {
 
     for _ in 0..4 { tab.click("Later round") }
   }
+}
+
+fn dry_percent(tab: BrowserTab) -> Text? { level(tab, ".dry-days").map(it => it.to_fixed(1)) }
+
+test "the chart stops at the cutting, and marks the dry days" {
+  tab = open_with_cutting("07-05")
+  tab.click(css("#gauge-1"))
+  expect tab.texts(css(".visit"))
+    == ["Round 1 Jun 15 5.68 in", "Round 2 Jun 23 6.08 in", "Cutting Jul 5 5.12 in"]
+
+  // The sets are on days 8 and 16 of 28, and the last four are dry.
+  expect tab.attribute(css(".plot polyline"), "points")
+    == "0.0,5.0 28.6,29.0 28.6,0.0 57.1,24.0 57.1,0.0 100.0,36.0"
+  expect dry_percent(tab) == "14.3"
+  enter(tab, "Dry days before it", "0")
+  expect tab.count(css(".dry-days")) == 0
+}
+
+test "with no set, the chart runs from the soil check to the cutting" {
+  tab = open_with_cutting("06-23")
+  expect tab.attribute(css(".plot polyline"), "points") == "0.0,5.0 100.0,53.0"
+  expect tab.texts(css(".visit")) == ["Cutting Jun 23 3.76 in"] and dry_percent(tab) == "25.0"
+
+  // The water was already off at the soil check.
+  enter(tab, "Next cutting", "2027-06-09")
+  expect dry_percent(tab) == "100.0"
+}
+
+test "a far cutting comes into the chart with the last rounds, and its label fits a phone" {
+  set_time_limit(120s)
+  tab = open_with_cutting("09-05")
+  tab.resize(340, 800)
+  expect tab.count(css(".dry-days")) == 0
+  for _ in 0..8 { tab.click("Later round") }
+  expect tab.texts(css(".visit"))[2..] == ["Round 9 Aug 26 6.08 in", "Cutting Sep 5 5.72 in"]
+  expect tab.is_visible("Dry days")
+  expect_labels_apart(tab)
 }

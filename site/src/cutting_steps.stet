@@ -157,8 +157,7 @@ fn Writer.write_driest(edit self, cutting: Cutting, start: Int) {
   )
 
   (exact, printed) = (driest.found, Printed(driest.found, @units))
-  sets =
-    (@model.line.sets_by(start, cutting.water_off()) - driest.strip).ceil_div(@model.line.strips)
+  sets = @model.line.sets_on(driest.strip, start, cutting.water_off())
   @add(
     "The line gives it this much.",
     "{sets.with_noun("set", "sets")} on _ × _",

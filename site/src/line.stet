@@ -59,6 +59,13 @@ pub fn Line.sets_by(self, start: Int, day: Int) -> Size {
   max(0, @line_hour_by(morning_of(day)) - @start_hour(start)) / @set_hours
 }
 
+// How many of those sets a strip gets.
+pub fn Line.sets_on(self, strip: Size, start: Int, day: Int) -> Size {
+  require strip < @strips
+
+  (@sets_by(start, day) - strip).ceil_div(@strips)
+}
+
 // How many rounds have one of those sets.
 pub fn Line.rounds_by(self, start: Int, day: Int) -> Size { @sets_by(start, day).ceil_div(@strips) }
 

@@ -19,11 +19,13 @@ pub fn rounds_to_follow(model: Model, start: Int) -> Size {
 
 // No strip is ever below the stress line when the line reaches it, or when it's cut.
 pub spec fn is_safe(model: Model, start: Int) -> Bool {
-  every strip in 0..model.line.strips {
-    every round: Int {
-      if round >= 0 {
-        water_on_arrival(model, start, strip, round) >= model.stress_line
-      }
+  every strip in 0..model.line.strips { strip_is_safe(model, start, strip) }
+}
+
+pub spec fn strip_is_safe(model: Model, start: Int, strip: Int) -> Bool {
+  every round: Int {
+    if round >= 0 {
+      water_on_arrival(model, start, strip, round) >= model.stress_line
     }
   }
 }
@@ -145,6 +147,23 @@ pub fn is_safe_start(model: Model, start: Int) -> Bool {
   if model.first_shortfall(start, rounds_to_follow(model, start)) is not none { return false }
   proof safe_for_ever(model, start)
   true
+}
+
+// The strips that fall below the stress line at any time up to the cutting, in order.
+pub fn short_strips(model: Model, start: Int) -> List<Int> {
+  require start >= model.checked_on and model.cutting is not none
+  claim every strip: Int {
+    result.has(strip) == (0 <= strip < model.line.strips and not strip_is_safe(model, start, strip))
+  }
+
+  var short = List<Int>()
+  for strip in 0..model.line.strips {
+    if model.first_short_round(start, strip, rounds_to_follow(model, start)) is not none {
+      short.push(strip)
+    }
+  }
+
+  short
 }
 
 // Whether a set puts back what the crop uses in an average round.

@@ -163,3 +163,14 @@ test "no water is needed if the soil ends on the stress line, but not a drop bel
   expect decide(cut) == :needs_no_water
   expect decide(Model { ..cut, starting_water: 339 }) == :start(6, [])
 }
+
+test "the strips that are named as short are those that are, in any hour" (
+  sample: Sample,
+  season: Season,
+  delay: u8,
+) {
+  model = season.applied_to(sample.model())
+  start = model.checked_on + delay % 30
+  named = short_strips(model, start)
+  for strip, slow in hourly.at_cutting(model, start) { expect named.has(strip) == slow.was_short }
+}

@@ -31,7 +31,7 @@ pub view WhatIf() {
     <div class="cost">
       <p role="status">
         if survey.is_trying {
-          "{cost_to_last_strip()} {cost_in_days()}"
+          "{cost_to_last_strip()} {cost_by_cutting()}{cost_in_days()}"
         } else {
           <span class="muted">"Try one, and watch the last strip. Your plan stays as it is."</span>
         }
@@ -89,21 +89,45 @@ view OtherStart() {
 
 fn cost_to_last_strip() -> Text {
   last = survey.strips[survey.last_strip]
-  delay = last.arrival - survey.as_planned(last.strip).arrival
+  (planned, found) = (survey.as_planned(last.strip), standing(last.found.remaining))
+  if survey.is_at_cutting { return "The last strip is {found} at the cutting." }
+  if not last.has_set {
+    return "The last strip gets no set in round {survey.round + 1}, and is {found} at the cutting."
+  }
+
+  if not planned.has_set {
+    return "The last strip gains a set in round {survey.round + 1}, and is found {found}."
+  }
+
+  delay = last.arrival - planned.arrival
   wait = match delay {
     0 => "no longer"
     else => "{days_and_hours(delay.abs())} {if delay > 0 { "longer" } else { "less" }}"
   }
 
   turn = if survey.round == 0 { "" } else { " for round {survey.round + 1}" }
-  "The last strip waits {wait}{turn}, and is found {standing(last.found.remaining)}."
+  "The last strip waits {wait}{turn}, and is found {found}."
+}
+
+fn cost_by_cutting() -> Text {
+  if notebook.cutting is none { return "" }
+  short = planner.short_strips(survey.soil, survey.start).map(strip => "{strip + 1}")
+  last = short.last() else return ""
+  named = if short.size == 1 {
+    "Strip {last}"
+  } else {
+    "Strips {short[..short.size - 1].join(", ")} and {last}"
+  }
+
+  "{named} would run short by the cutting. "
 }
 
 fn cost_in_days() -> Text {
-  latest =
-    planner.latest_start(survey.soil) else return "The line couldn't keep up, whenever you started."
+  :start(latest, bad_days) =
+    planner.decide(survey.soil) else return "The line couldn't keep up, whenever you started."
 
   gone = if notebook.now.has_gone(latest) { " That has gone by." } else { "" }
+  if not bad_days.is_empty() { return "You'd have to start on {short_day(latest)}.{gone}" }
   if latest == notebook.start {
     return "The latest start is still {short_day(latest)}.{gone}"
   }

@@ -1,6 +1,6 @@
 import test_tabs { BrowserTab, css, open_tab, role }
-import ./gauges { level }
-import ./inputs { enter, headline, open_at }
+import ./gauges { level, missed_strips, step_name }
+import ./inputs { enter, headline, open_at, open_with_cutting }
 
 with test_tabs
 
@@ -113,4 +113,60 @@ test "a trial says if the latest start that it names has gone" {
   expect cost(tab).ends_with("The latest start is still Tue, Jun 8.")
   enter(tab, "Soil moisture", "68")
   expect cost(tab).ends_with("The latest start is still Mon, Jun 7.{ending}")
+}
+
+test "a trial names the strips that run short by the cutting, whichever round is showing" {
+  tab = open_with_cutting("07-05")
+  tab.type("Try another start", "1")
+  ending =
+    " Strips 15 and 16 would run short by the cutting. The latest start is still Tue, Jun 15."
+  expect short_strips(tab).is_empty()
+  expect cost(tab)
+    == "The last strip waits 1 day longer, and is found 0.04 in above the stress line.{ending}"
+  tab.click("Later round")
+  expect missed_strips(tab) == [15, 16] and tab.texts(css(".gauge.short .left")) == ["3.52", "3.52"]
+  expect cost(tab)
+    == "The last strip gets no set in round 2, and is 0.08 in below the stress line at the cutting.{ending}"
+  tab.click("Later round")
+  expect cost(tab) == "The last strip is 0.08 in below the stress line at the cutting.{ending}"
+  expect level(tab, "#gauge-16 .planned") == 77.0
+
+  // This start has a third round.
+  tab.type("Try another start", "-8")
+  expect step_name(tab) == "At the cutting" and not cost(tab).contains("would run short")
+  tab.click("Earlier round")
+  expect cost(tab).starts_with("The last strip gains a set in round 3, and is found 2.48 in above")
+}
+
+test "a trial says start on, if a sooner day isn't safe" {
+  set_time_limit(120s)
+  tab = open_with_cutting("07-04")
+  enter(tab, "Dry days before it", "6")
+  tab.type("Try longer sets", "18")
+  expect cost(tab).ends_with("You'd have to start on Sat, Jun 12.")
+  tab.click("Make it my plan")
+  expect headline(tab) == "Start on Saturday, June 12"
+  tab.type("Try another start", "-1")
+  expect cost(tab)
+    .ends_with(". Strip 7 would run short by the cutting. You'd have to start on Sat, Jun 12.")
+  for _ in 0..2 { tab.click("Later round") }
+  expect short_strips(tab) == ["7"] and tab.texts(css(".gauge.short .left")) == ["3.56"]
+}
+
+test "a start that's too late for any set has only the cutting to show" {
+  tab = open_with_cutting("06-25")
+  tab.type("Try another start", "3")
+  expect cost(tab).contains("Strips 11, 12, 13, 14, 15 and 16 would run short by the cutting.")
+  tab.type("Try another start", "8")
+  expect step_name(tab) == "At the cutting" and tab.is_disabled("Earlier round")
+  expect short_strips(tab).size == 16 and level(tab, "#gauge-16 .planned") == 74.0
+  tab.click("Put it back")
+  expect step_name(tab) == "Round 1"
+}
+
+test "a shortfall that comes only at the cutting is pointed out" {
+  tab = open_with_cutting("07-05")
+  enter(tab, "Root depth", "2.5")
+  tab.click("A strip runs short by the cutting")
+  expect step_name(tab) == "At the cutting" and short_strips(tab) == ["1", "2"]
 }

@@ -50,7 +50,7 @@ view Assumptions() {
       <li>
         <strong>"The hay drinks steadily, "</strong>
         "day and night, for as long as there's water. It's stressed once it has used more than its "
-        "usable share. There's no rain, and no stop for a cutting, so check again after either."
+        "usable share. There's no rain, so check again after any."
       </li>
       <li>
         <strong>"A set counts as the line arrives. "</strong>
@@ -63,9 +63,20 @@ view Assumptions() {
         "under the line gets only its usual set."
       </li>
       <li>
-        <strong>"Keeping up means for good. "</strong>
+        <strong>"With no cutting, keeping up means for good. "</strong>
         "A date is given only if no strip ever falls below the stress line, in any round. The soil "
         "is checked, and the line is started, at 6 am."
+      </li>
+      <li>
+        <strong>"The water goes off before a cutting. "</strong>
+        "You cut at 6 am, even on a Sunday off, and the dry days count back from then, Sundays too. "
+        "A set is made only if the move that ends it is due by the time the water goes off. There "
+        "are no part sets."
+      </li>
+      <li>
+        <strong>"The plan ends at the cutting. "</strong>
+        "A start is safe if no strip falls below the stress line up to and including the cutting. "
+        "Nothing later counts, so the soil needs a new check after it."
       </li>
       <li>
         <strong>"The example is made up. "</strong>

@@ -1,5 +1,6 @@
 import test_tabs { css, open_tab }
 import ./field { Input }
+import ./inputs { enter, open_with_cutting }
 
 with test_tabs
 
@@ -43,4 +44,37 @@ test "the page copes with every input at either limit" {
 test "the page survives random use" {
   set_time_limit(120s)
   open_tab("/").run_random_steps(60)
+}
+
+test "it survives random use with a cutting" {
+  set_time_limit(120s)
+  open_with_cutting("07-05").run_random_steps(60)
+}
+
+test "it copes with a cutting and every other input at either limit" {
+  set_time_limit(120s)
+  tab = open_with_cutting("09-05")
+  tab.click("Sundays off")
+  for key in each(["home", "end"], ["end", "home"]) {
+    for input in Input.all.filter(it => not it.is_date()) {
+      tab.press_in("{input.label} slider", key)
+      expect tab.count(css(".gauge")) == tab.value("Strips").to_int()
+      expect tab.count(css(".visit")) > 0 and tab.is_visible("You cut in the morning.")
+    }
+  }
+}
+
+test "the most rounds that fit before a cutting can all be seen" {
+  set_time_limit(120s)
+  tab = open_with_cutting("09-05")
+  enter(tab, "Soil moisture", "40")
+  for label in ["Strips", "Hours between moves"] { tab.press_in("{label} slider", "end") }
+  tab.click("Later round")
+  for label in ["Strips", "Hours between moves", "Dry days before it"] {
+    tab.press_in("{label} slider", "home")
+  }
+
+  tab.click("Earlier round")
+  expect tab.texts(css(".rounds > span")) == ["Round 360"]
+  expect tab.texts(css(".readout p:first-child .chip")) == ["Sun, Sep 5, 3 am"]
 }

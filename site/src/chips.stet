@@ -33,7 +33,10 @@ data Grip { pointer: Int, x: F64, amount: Int, was_example: Bool }
 view Handle(input: Input, text: Str) {
   live amount = notebook.entered.get(input)
   live scale = notebook.shown_in.scale(input)
+  live reach = notebook.entered.reach(input)
   var grip: Grip? = none
+
+  fn move_to(wanted: Int) { notebook.set(input, wanted.clamp(@reach.0, @reach.1)) }
 
   fn take_hold(press: PointerEvent) {
     if press.button != 0 or @grip is not none { return }
@@ -52,7 +55,7 @@ view Handle(input: Input, text: Str) {
     if steps == 0 {
       notebook.put_back(input, held.amount, held.was_example)
     } else {
-      notebook.set(input, @scale.nudged(held.amount, steps))
+      move_to(@scale.nudged(held.amount, steps))
     }
   }
 
@@ -70,7 +73,7 @@ view Handle(input: Input, text: Str) {
     }
 
     press.prevent_default()
-    notebook.set(input, wanted)
+    move_to(wanted)
   }
 
   <span
@@ -78,8 +81,8 @@ view Handle(input: Input, text: Str) {
     role="slider"
     tabindex="0"
     aria-label="Drag {input.label.lower_ascii()}"
-    aria-valuemin={@scale.ticks(input.least)}
-    aria-valuemax={@scale.ticks(input.most)}
+    aria-valuemin={@scale.ticks(@reach.0)}
+    aria-valuemax={@scale.ticks(@reach.1)}
     aria-valuenow={@scale.ticks(@amount)}
     aria-valuetext={text}
     data-glow={spotlight.glow(:input(input)).name}

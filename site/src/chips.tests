@@ -1,5 +1,5 @@
 import test_tabs { BrowserTab, css, open_tab }
-import ./inputs { enter, headline }
+import ./inputs { enter, headline, open_with_cutting }
 
 with test_tabs
 
@@ -122,4 +122,27 @@ test "however a drag is called off, the whole page is as it was, even after a re
 
   tab.reload()
   expect tab.screen() == before
+}
+
+test "the date for a cutting lights that up too" {
+  tab = open_with_cutting("07-05")
+  tab.click("Sundays off")
+  tab.hover(css(".verdict .chip"))
+  expect tab.count(css(".entry[data-glow$=source]")) == 14
+}
+
+test "the cutting can be dragged through every answer, and stops while it still counts" {
+  set_time_limit(120s)
+  (tab, cutting) = (open_with_cutting("06-25"), "Drag next cutting")
+  tab.point_at(cutting, 10.0, 10.0)
+  tab.pointer_down()
+  tab.point_at(cutting, -200.0, 10.0)
+  expect tab.value("Next cutting") == "2027-06-08"
+    and headline(tab) == "No water needed before the cutting"
+  tab.point_at(cutting, 90.0, 10.0)
+  expect tab.value("Next cutting") == "2027-07-05" and headline(tab) == "Start by Tuesday, June 15"
+  tab.press("escape")
+  tab.pointer_up()
+  tab.press_in("Drag dry days before it", "left")
+  expect tab.value("Next cutting") == "2027-06-25" and headline(tab) == "Start by Monday, June 14"
 }

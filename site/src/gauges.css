@@ -73,7 +73,7 @@ header { display: flex; flex-wrap: wrap; align-items: center; justify-content: s
 .short { color: var(--stress) }
 
 /* This still shows on a strip that's too narrow to say "No set". */
-.missed .soil { background: repeating-linear-gradient(135deg, var(--earth) 0 4px, #493523 4px 7px) }
+.missed .soil, .unreached { background: repeating-linear-gradient(135deg, #8b6b48 0 4px, #493523 4px 7px) }
 
 /* Narrow strips drop their labels. The readout still gives them for the chosen strip. */
 @container (width < 2.6rem) { .day { font-size: 0 } }

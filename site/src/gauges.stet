@@ -77,6 +77,9 @@ view Legend() {
     } else {
       <li><span class="water"></span>"Water on arrival"</li>
       <li><span class="refill"></span>"What the set adds"</li>
+      if survey.strips.any(it => not it.has_set) {
+        <li><span class="unreached"></span>"Not reached, so shown at the cutting"</li>
+      }
     }
     <li><span class="deficit"></span>"Short of the stress line"</li>
     if survey.is_trying { <li><span class="planned"></span>"As planned"</li> }
@@ -162,9 +165,9 @@ view Readout(reading: Reading) {
         " and finds it "
       } else {
         if not survey.is_at_cutting { "No set in this round. " }
-        "The cutting on "
+        "You cut " <b>"strip {reading.strip + 1}"</b> " on "
         <Chip term={Term { figure: :cut_at, text: calendar.day_and_time(reading.arrival) }}/>
-        " finds " <b>"strip {reading.strip + 1}"</b> " "
+        " and find it "
       }
       <span class.short={reading.found.remaining < survey.soil.stress_line}>
         "{standing(reading.found.remaining)}."

@@ -151,7 +151,7 @@ test "the rounds end with the last that has a set, and then comes the cutting" {
   expect step_name(tab) == "At the cutting" and tab.is_disabled("Later round")
   tab.click(css("#gauge-1"))
   expect tab.texts(css(".readout p")) == [
-    "The cutting on Mon, Jul 5, 6 am finds strip 1 1.52 in above the stress line.",
+    "You cut strip 1 on Mon, Jul 5, 6 am and find it 1.52 in above the stress line.",
     "7.60 in at the check + 5.28 in irrigation − 6.72 in crop use − 1.04 in drainage = 5.12 in",
   ]
   expect level(tab, "#gauge-1 .water") == 64.0 and level(tab, "#gauge-1 .refill") == 64.0

@@ -11,6 +11,7 @@ fn Writer.write_cutting(edit self, cutting: Cutting) {
 
   @write_dry_days(cutting)
   if planner.lasts_unwatered(@model) {
+    proof planner.no_water_is_safe(@model)
     @write_unwatered(cutting)
     return
   }
@@ -76,7 +77,7 @@ fn Writer.write_start_for_cutting(edit self, start: Int?) {
     @reason_for(start),
     "_, with sets of _ until _ to make up _",
     [:last_day, :set_water, :water_off, :needed],
-    Term { figure: :start, text: start.map(day => short_day(day)) else "no day" },
+    start_term(start),
   )
   if start is none {
     @reject("No start lasts until the cutting. {@trouble_from(@first_morning())}")

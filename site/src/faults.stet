@@ -8,9 +8,9 @@ part proofs/faults
 
 pub spec fn is_already_stressed(model: Model) -> Bool { model.starting_water < model.stress_line }
 
-// The last strip is short on its first visit, even if the line starts at once.
+// The last strip needs water, and is short before its first visit even if the line starts at once.
 pub spec fn is_too_late(model: Model) -> Bool {
-  water_on_arrival(model, model.checked_on, model.line.strips - 1, 0) < model.stress_line
+  not planner.lasts_unwatered(model) and not planner.is_in_time(model, model.checked_on)
 }
 
 // A set is less than the crop uses in an average round.
@@ -54,10 +54,17 @@ pub proof fn each_fault_is_fatal(model: Model) {
 
   prove every day: Int {
     if day >= model.checked_on and is_safe(model, day) {
-      not is_too_late(model) and not sets_fall_short(model) and not soil_falls_short(model)
+      not is_too_late(model) and not is_already_stressed(model)
     }
   } by {
     sooner_is_wetter(model, day)
+  }
+
+  prove every day: Int {
+    if model.cutting is none and is_safe(model, day) {
+      not sets_fall_short(model) and not soil_falls_short(model)
+    }
+  } by {
     planner.safe_line_keeps_pace(model, day)
     lasts_longest_wait(model, day, 1)
   }
@@ -68,7 +75,8 @@ pub proof fn each_fault_is_fatal(model: Model) {
 pub proof fn only_sundays_fail_the_last_step(model: Model) {
   claim if model.cutting is none and failing_steps(model).has(:start) { model.line.sundays_off }
 
-  if not model.line.sundays_off
+  if model.cutting is none
+      and not model.line.sundays_off
       and not is_too_late(model)
       and not sets_fall_short(model)
       and not soil_falls_short(model) {

@@ -40,7 +40,13 @@ pub fn visits(model: Model, start: Int, rounds: Int) -> List<Visit> {
   found
 }
 
-pub data Strip { sets: List<Int> = [], crop_use: Int = 0, drainage: Int = 0, water: Int, was_short: Bool = false }
+pub data Strip {
+  sets: List<Int> = [],
+  crop_use: Int = 0,
+  drainage: Int = 0,
+  water: Int,
+  was_short: Bool = false,
+}
 
 // Every strip at the cutting, with the hours at which its sets began.
 pub fn at_cutting(model: Model, start: Int) -> List<Strip> {

@@ -1,8 +1,8 @@
 // Finds the latest day to start, by working backward from the last strip.
 import ./line { morning_of, six_day_week_hours }
-import ./model { Model, end_of_wait, is_made, visit_hour, water_on_arrival }
+import ./model { Cutting, Model, end_of_wait, is_made, visit_hour, water_on_arrival }
 
-part proofs/planner
+part proofs/planner, proofs/cutting
 
 // This many rounds take a whole number of weeks, so the timetable then repeats.
 const cycle = six_day_week_hours
@@ -13,8 +13,21 @@ pub const rounds_to_check = 2 * cycle
 // With a cutting, these are the rounds that have a set, and one more that finds every strip at the
 // cutting.
 pub fn rounds_to_follow(model: Model, start: Int) -> Size {
+  claim if model.cutting is not none {
+    (every strip in 0..model.line.strips { not is_made(model, start, strip, result - 1) })
+      and (result == 1 or is_made(model, start, 0, result - 2))
+  }
+
   cutting = model.cutting else return rounds_to_check
-  model.line.rounds_by(start, cutting.water_off()) + 1
+  rounds = model.line.rounds_by(start, cutting.water_off())
+  spec last_move = model.line.line_hour_by(morning_of(cutting.water_off()))
+  spec sets = model.line.sets_by(start, cutting.water_off())
+  prove every strip in 0..model.line.strips { not is_made(model, start, strip, rounds) } by {
+    sets_are_counted(model, start, last_move, sets, strip, rounds)
+  }
+
+  proof sets_are_counted(model, start, last_move, sets, 0, max(0, rounds - 1))
+  rounds + 1
 }
 
 // No strip is ever below the stress line when the line reaches it, or when it's cut.
@@ -42,6 +55,12 @@ pub spec fn can_still_start(model: Model, earliest: Int) -> Bool {
   }
 }
 
+spec fn is_bad_day(model: Model, day: Int) -> Bool {
+  day >= model.checked_on
+    and not (model.line.sundays_off and day.floor_mod(7) == 6)
+    and not is_safe(model, day)
+}
+
 // `bad_days` are the sooner days that aren't safe to start on.
 pub type Verdict = needs_no_water | start(day: Int, bad_days: List<Int>) | cannot_keep_up
 
@@ -53,10 +72,7 @@ pub fn decide(model: Model) -> Verdict {
   // The days that are named are just the working days that aren't safe, in order.
   claim if result is :start(day, bad_days) and model.cutting is not none {
     every sooner: Int {
-      bad_days.has(sooner)
-        == (model.checked_on <= sooner < day
-          and not (model.line.sundays_off and sooner.floor_mod(7) == 6)
-          and not is_safe(model, sooner))
+      bad_days.has(sooner) == (sooner < day and is_bad_day(model, sooner))
     }
   }
 
@@ -65,6 +81,7 @@ pub fn decide(model: Model) -> Verdict {
     every at in 1..bad_days.size { bad_days[at - 1] < bad_days[at] }
   }
 
+  proof no_water_is_safe(model)
   if lasts_unwatered(model) { return :needs_no_water }
   latest = latest_start(model) else return :cannot_keep_up
 
@@ -72,6 +89,10 @@ pub fn decide(model: Model) -> Verdict {
   if model.cutting is none { return :start(latest, []) }
   var found = List<Int>()
   for sooner in model.checked_on..latest {
+    invariant every day: Int { found.has(day) == (day < sooner and is_bad_day(model, day)) }
+    invariant every day in found { day < sooner }
+    invariant every at in 1..found.size { found[at - 1] < found[at] }
+
     if model.line.works_on(sooner) and not is_safe_start(model, sooner) { found.push(sooner) }
   }
 
@@ -144,8 +165,9 @@ pub fn is_safe_start(model: Model, start: Int) -> Bool {
     return false
   }
 
-  if model.first_shortfall(start, rounds_to_follow(model, start)) is not none { return false }
-  proof safe_for_ever(model, start)
+  rounds = rounds_to_follow(model, start)
+  if model.first_shortfall(start, rounds) is not none { return false }
+  proof followed_far_enough(model, start, rounds)
   true
 }
 
@@ -156,10 +178,17 @@ pub fn short_strips(model: Model, start: Int) -> List<Int> {
     result.has(strip) == (0 <= strip < model.line.strips and not strip_is_safe(model, start, strip))
   }
 
+  rounds = rounds_to_follow(model, start)
   var short = List<Int>()
   for strip in 0..model.line.strips {
-    if model.first_short_round(start, strip, rounds_to_follow(model, start)) is not none {
+    invariant every other: Int {
+      short.has(other) == (0 <= other < strip and not strip_is_safe(model, start, other))
+    }
+
+    if model.first_short_round(start, strip, rounds) is not none {
       short.push(strip)
+    } else {
+      proof lasts_until_cutting(model, start, strip, rounds - 1)
     }
   }
 
@@ -173,6 +202,12 @@ pub fn keeps_pace(model: Model) -> Bool { model.set_water >= average_round_use(m
 pub fn average_round_use(model: Model) -> Int {
   use = model.hourly_use * model.line.round_hours()
   if model.line.sundays_off { (use * 7).ceil_div(6) } else { use }
+}
+
+// The last strip still has water when its first visit is due.
+pub spec fn is_in_time(model: Model, start: Int) -> Bool {
+  waited = visit_hour(model.line, start, model.line.strips - 1, 0) - (model.checked_on * 24 + 6)
+  model.starting_water - model.hourly_use * waited >= model.stress_line
 }
 
 // The steps back from the last strip's water to the last day that gets the line there in time.
@@ -190,8 +225,7 @@ pub fn count_back(model: Model) -> Countback {
 
   // It goes back past the soil check just when starting at once is too late for the last strip.
   claim if result.spare_water >= 0 {
-    (result.last_day < model.checked_on)
-      == (water_on_arrival(model, model.checked_on, model.line.strips - 1, 0) < model.stress_line)
+    (result.last_day < model.checked_on) == not is_in_time(model, model.checked_on)
   }
 
   spare_water = model.starting_water - model.stress_line
@@ -218,7 +252,7 @@ pub fn count_back(model: Model) -> Countback {
 pub proof fn last_day_is_in_time(model: Model) {
   spec day = count_back(model).last_day
   claim if model.starting_water >= model.stress_line and day >= model.checked_on {
-    water_on_arrival(model, day, model.line.strips - 1, 0) >= model.stress_line
+    is_in_time(model, day)
   }
 
   prove visit_hour(model.line, day, 0, 0) <= count_back(model).leave_by

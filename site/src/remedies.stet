@@ -1,12 +1,12 @@
 // Looks for a single change to the line that would let it keep up, from her next start.
 import ./faults { left_after_longest_wait, longest_wait }
 import ./field { Field, Input }
-import ./model { Model, thirst, visit_hour, water_on_arrival }
+import ./model { Model, end_of_wait, is_made, poured, thirst, visit_hour, water_on_arrival }
 import ./now { Now }
 import ./planner { can_keep_up, can_still_start, is_safe, rounds_to_check }
 import ./units { Units }
 
-part proofs/remedies
+part proofs/remedies, proofs/cutting_remedies
 
 pub data Remedy { key label: Text, input: Input, amount: Int }
 
@@ -21,6 +21,12 @@ spec fn is_showing(entered: Field, shown_in: Units, input: Input, amount: Int) -
 // These are the figures in the panel "Sprinkler line".
 pub spec fn is_about_the_line(input: Input) -> Bool {
   input is :rate | :efficiency | :set_hours | :move_minutes | :strips
+}
+
+// A rate within 1% of the top may already show as the top, which then isn't tried. Only before a
+// cutting could that last bit be the one change that would do.
+spec fn is_left_untried(entered: Field, input: Input) -> Bool {
+  input == :rate and is_near_top_rate(entered) and entered.model().cutting is not none
 }
 
 // For each thing about the line that she can change, the nearest setting on each side that works.
@@ -39,7 +45,9 @@ pub fn find(entered: Field, now: Now, shown_in: Units) -> List<Remedy> {
   // If nothing is offered then nothing would do, even of the settings that weren't tried.
   claim if result.is_empty() and not can_keep_up(entered.model()) {
     every input: Input, amount: Int {
-      not (is_about_the_line(input) and would_do(entered, next, input, amount))
+      not (is_about_the_line(input)
+        and not is_left_untried(entered, input)
+        and would_do(entered, next, input, amount))
     }
   }
 
@@ -58,14 +66,26 @@ pub fn find(entered: Field, now: Now, shown_in: Units) -> List<Remedy> {
   found =
     choices.filter_map(((input, direction)) => nearest(entered, start, shown_in, input, direction))
   if not found.is_empty() { return found }
+  prove every at in 0..choices.size {
+    nearest(entered, start, shown_in, choices[at].0, choices[at].1) is none
+  }
+
+  prove nearest(entered, start, shown_in, :set_hours, -1) is none
+  prove nearest(entered, start, shown_in, :set_hours, 1) is none
+  prove nearest(entered, start, shown_in, :rate, 1) is none
+  prove nearest(entered, start, shown_in, :strips, -1) is none
 
   // These are harder for her to change, so they're offered only when none of those would do.
   last_resorts = [(Input.efficiency, 1), (Input.move_minutes, -1)]
   others = last_resorts.filter_map(
     ((input, direction)) => nearest(entered, start, shown_in, input, direction)
   )
+  prove if others.is_empty() { is_searched_in_vain(entered, start) }
   prove every input: Input, amount: Int {
-    if others.is_empty() and not can_keep_up(entered.model()) and is_about_the_line(input) {
+    if others.is_empty()
+        and not can_keep_up(entered.model())
+        and is_about_the_line(input)
+        and not is_left_untried(entered, input) {
       not would_do(entered, start, input, amount)
     }
   } by {
@@ -109,6 +129,24 @@ pub proof fn starting_sooner_is_safe(model: Model, sooner: Int, start: Int) {
   claim is_safe(model, sooner)
 
   easier_line_is_safe(model, model, start, sooner)
+}
+
+// If she's told to start by a day, then no start up to that day can hurt her hay.
+pub proof fn start_by_is_safe(model: Model, sooner: Int) {
+  claim if planner.decide(model) is :start(day, bad_days)
+      and bad_days.is_empty()
+      and model.checked_on <= sooner <= day {
+    is_safe(model, sooner)
+  }
+
+  if planner.decide(model) is :start(day, bad_days)
+      and bad_days.is_empty()
+      and model.checked_on <= sooner <= day {
+    if model.cutting is none { starting_sooner_is_safe(model, sooner, day) }
+    planner.sunday_is_monday(model, sooner)
+    prove not bad_days.has(sooner)
+    prove if sooner < day { not bad_days.has(sooner + 1) }
+  }
 }
 
 fn nearest(entered: Field, start: Int, shown_in: Units, input: Input, direction: Int) -> Remedy? {

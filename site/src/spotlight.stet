@@ -10,7 +10,13 @@ pub var pinned: Figure? = none
 live touched = if @pointed is none { @pinned } else { @pointed }
 
 live lit = if @touched is some(figure) {
-  lineage.glows(notebook.sums.steps, survey.tried, survey.chosen.has_run_dry(survey.soil), figure, has_set: survey.chosen.has_set)
+  lineage.glows(
+    notebook.sums.steps,
+    survey.tried,
+    survey.chosen.has_run_dry(survey.soil),
+    figure,
+    has_set: survey.chosen.has_set,
+  )
 } else {
   Map<Figure, Glow>()
 }

@@ -30,6 +30,7 @@ pub live is_start_moved = @start != Trial {}.start(@tried_field, @planned_start)
 
 // With a cutting, the last round is the one that has no set, and finds every strip at the cutting.
 pub live last_round = planner.rounds_to_follow(@soil, @start) - 1
+
 pub live round: Size = match @chosen_round {
   some(wanted) => min(wanted, @last_round)
   none => if notebook.cutting is none { 0 } else { @last_round }

@@ -44,7 +44,7 @@ pub fn Working.new(entered: Field, shown_in: Units) -> Working {
   } else {
     writer.write_pace()
     writer.write_margin()
-    if not writer.has_failed() { writer.write_start() }
+    if not writer.has_failed() { writer.write_start(planner.latest_start(numbers)) }
   }
 
   proof faults.each_fault_is_fatal(numbers)
@@ -277,25 +277,25 @@ fn Writer.write_margin(edit self) {
   }
 }
 
-fn Writer.write_start(edit self) {
-  claim has_marked(self, old self, blame(:start, not can_keep_up(@model)))
+fn Writer.write_start(edit self, start: Int?) {
+  claim has_marked(self, old self, blame(:start, start is none))
 
-  start = planner.latest_start(@model)
   sentence = if start == @back.last_day {
     "Followed round after round, every strip lasts. So the day stands."
   } else {
     "From that day, a long round would leave a strip short. So try each day before it."
   }
 
-  text = start.map(day => short_day(day)) else "no day"
-  @add(sentence, "_, with _ and _ left over", [:last_day, :surplus, :margin], Term {
-    figure: :start,
-    text,
-  })
-
+  @add(sentence, "_, with _ and _ left over", [:last_day, :surplus, :margin], start_term(start))
   if start is none {
     @reject("The rounds with an extra Sunday leave a strip short before the others make it up.")
   }
+}
+
+fn start_term(start: Int?) -> Term {
+  claim result.figure == :start
+
+  Term { figure: :start, text: start.map(day => short_day(day)) else "no day" }
 }
 
 fn Writer.add(edit self, sentence: Str, pattern: Str, figures: [Figure], outcome: Term) {

@@ -2,7 +2,9 @@ part of faults
 
 proof fn sooner_is_wetter(model: Model, day: Int) {
   require day >= model.checked_on and is_safe(model, day)
-  claim not is_too_late(model)
+  claim not is_too_late(model) and not is_already_stressed(model)
+
+  prove water_on_arrival(model, day, model.line.strips - 1, 0) >= model.stress_line
 }
 
 // What a strip that begins full would have left, if none of its later sets drained.
@@ -12,6 +14,7 @@ pub spec fn left_after_longest_wait(model: Model, rounds: Int) -> Int {
 
 // Sooner or later the first strip has the longest wait, and it begins that no better than full.
 pub proof fn lasts_longest_wait(model: Model, start: Int, rounds: Int) {
+  require model.cutting is none
   require 1 <= rounds <= rounds_to_check and is_safe(model, start)
   claim left_after_longest_wait(model, rounds) >= model.stress_line
 
@@ -22,6 +25,7 @@ pub proof fn lasts_longest_wait(model: Model, start: Int, rounds: Int) {
 
 // If each wait were a Sunday short of the longest, 144 of them would have too few Sundays in all.
 proof fn waits_are_shorter(model: Model, start: Int, rounds: Int, waits: Int) {
+  require model.cutting is none
   require 1 <= rounds <= rounds_to_check and 0 <= waits <= 144 and is_safe(model, start)
   require left_after_longest_wait(model, rounds) < model.stress_line
   claim visit_hour(model.line, start, 0, waits * rounds) - visit_hour(model.line, start, 0, 0)
@@ -34,6 +38,7 @@ proof fn waits_are_shorter(model: Model, start: Int, rounds: Int, waits: Int) {
 }
 
 proof fn wait_is_shorter(model: Model, start: Int, from: Int, rounds: Int) {
+  require model.cutting is none
   require 1 <= rounds <= rounds_to_check
     and 0 <= from <= 144 * rounds_to_check
     and is_safe(model, start)
@@ -50,6 +55,7 @@ proof fn wait_is_shorter(model: Model, start: Int, from: Int, rounds: Int) {
 }
 
 proof fn no_better_than_full(model: Model, start: Int, from: Int, rounds: Int) {
+  require model.cutting is none
   require from >= 0 and 1 <= rounds <= Int.max_value() - from and is_safe(model, start)
 
   spec waited =
@@ -61,6 +67,7 @@ proof fn no_better_than_full(model: Model, start: Int, from: Int, rounds: Int) {
 }
 
 proof fn even_rounds_last(model: Model, strip: Int, round: Int) {
+  require model.cutting is none
   require not model.line.sundays_off and 0 <= strip < model.line.strips and round >= 0
   require not is_too_late(model) and not sets_fall_short(model) and not soil_falls_short(model)
   claim water_on_arrival(model, model.checked_on, strip, round) >= model.stress_line

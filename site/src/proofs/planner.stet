@@ -11,6 +11,7 @@ spec fn use_until(model: Model, start: Int, strip: Int, round: Int) -> Int {
 }
 
 pub proof fn next_round(model: Model, start: Int, strip: Int, round: Int) {
+  require model.cutting is none
   require round >= 0
 
   spec watered = min(water_on_arrival(model, start, strip, round) + model.set_water, model.capacity)
@@ -25,7 +26,9 @@ proof fn timetable_repeats(model: Model, start: Int, strip: Int, round: Int) {
 
 // A start after the day that the countback gives is too late for the last strip's first visit.
 proof fn too_late(model: Model, day: Int) {
-  require day > count_back(model).last_day and day >= model.checked_on
+  require day > count_back(model).last_day
+    and day >= model.checked_on
+    and not lasts_unwatered(model)
   claim not is_safe(model, day)
 
   // The line sets out too late, and so it arrives too late.
@@ -33,7 +36,7 @@ proof fn too_late(model: Model, day: Int) {
   prove visit_hour(model.line, day, model.line.strips - 1, 0) > count_back(model).runs_short_at
 }
 
-proof fn sunday_is_monday(model: Model, day: Int) {
+pub proof fn sunday_is_monday(model: Model, day: Int) {
   claim if model.line.sundays_off and day.floor_mod(7) == 6 {
     is_safe(model, day) == is_safe(model, day + 1)
   }
@@ -56,6 +59,7 @@ proof fn same_water(model: Model, sunday: Int, strip: Int, round: Int) {
 }
 
 pub proof fn safe_line_keeps_pace(model: Model, start: Int) {
+  require model.cutting is none
   require is_safe(model, start)
   claim cycle * model.set_water >= model.hourly_use * cycle_hours(model)
 
@@ -64,6 +68,7 @@ pub proof fn safe_line_keeps_pace(model: Model, start: Int) {
 
 // If the sets don't keep pace, the first strip loses at least a drop in each cycle.
 proof fn falls_behind(model: Model, start: Int) {
+  require model.cutting is none
   require cycle * model.set_water < model.hourly_use * cycle_hours(model)
   claim not is_safe(model, start)
 
@@ -71,6 +76,7 @@ proof fn falls_behind(model: Model, start: Int) {
 }
 
 proof fn loses_each_cycle(model: Model, start: Int, cycles: Int) {
+  require model.cutting is none
   require cycle * model.set_water < model.hourly_use * cycle_hours(model)
   require 0 <= cycles <= model.capacity + 1 and is_safe(model, start)
   claim water_on_arrival(model, start, 0, cycles * cycle) <= model.capacity - cycles
@@ -84,6 +90,7 @@ proof fn loses_each_cycle(model: Model, start: Int, cycles: Int) {
 
 // A strip that never dries out gains no more than its sets less the crop's use.
 proof fn gains_at_most(model: Model, start: Int, from: Int, rounds: Int) {
+  require model.cutting is none
   require from >= 0 and 0 <= rounds <= Int.max_value() - from and is_safe(model, start)
 
   spec used = use_until(model, start, 0, from + rounds) - use_until(model, start, 0, from)
@@ -94,6 +101,7 @@ proof fn gains_at_most(model: Model, start: Int, from: Int, rounds: Int) {
 }
 
 pub proof fn safe_for_ever(model: Model, start: Int) {
+  require model.cutting is none
   require cycle * model.set_water >= model.hourly_use * cycle_hours(model)
   require every strip in 0..model.line.strips {
     every round in 0..rounds_to_check {
@@ -113,6 +121,7 @@ pub proof fn safe_for_ever(model: Model, start: Int) {
 }
 
 proof fn strip_lasts(model: Model, start: Int, strip: Int, round: Int) {
+  require model.cutting is none
   require round >= 0 and cycle * model.set_water >= model.hourly_use * cycle_hours(model)
   require every early in 0..rounds_to_check {
     water_on_arrival(model, start, strip, early) >= model.stress_line
@@ -128,6 +137,7 @@ proof fn strip_lasts(model: Model, start: Int, strip: Int, round: Int) {
 
 // After the first cycle, a strip is never drier than it was a cycle before.
 proof fn no_drier_next_cycle(model: Model, start: Int, strip: Int, round: Int) {
+  require model.cutting is none
   require round >= cycle and cycle * model.set_water >= model.hourly_use * cycle_hours(model)
   claim water_on_arrival(model, start, strip, round + cycle)
     >= water_on_arrival(model, start, strip, round)
@@ -144,6 +154,7 @@ proof fn no_drier_next_cycle(model: Model, start: Int, strip: Int, round: Int) {
 // In the second cycle, a strip keeps all its water until it's filled to the brim, and from then on
 // it's as wet as it was in the first.
 proof fn second_cycle(model: Model, start: Int, strip: Int, round: Int) {
+  require model.cutting is none
   require round >= 0
 
   spec used = use_until(model, start, strip, round + cycle) - use_until(model, start, strip, cycle)

@@ -22,7 +22,7 @@ The brief leaves the model open, so these are choices that the owner may want to
 
 - **With no cutting, keeping up means for good.** A date is given only if no strip ever falls below the stress line, so a line that loses a little each round gets no date.
 - Each strip is a bucket that holds water storage × root depth. All start equally full, at 6 am on the day when the soil was checked. The line starts at 6 am, on that day or a later one.
-- The soil check may be in the future, for planning ahead. No start before it is tried, so if it's after today and there's no date, the page names it: "whenever you start, from Tue, Jun 15 on".
+- The soil check may be in the future, for planning ahead. No start before it is tried, so if it's after today and the line can't keep up, the page names it: "whenever you start, from Tue, Jun 15 on".
 - The hay uses water steadily while there is any. It's stressed once it has used *more* than its usable share. There's no rain.
 - A set is rate × (hours between moves − time for the move) × the share that reaches the soil. It all counts as the line arrives, and what doesn't fit drains at once. The move after the last strip is to the first, and takes no extra time. Moves can fall at night. Every day has 24 hours, even when the clocks change.
 - A Sunday off runs from midnight to midnight. It puts every later move back a day, and adds no water.
@@ -45,7 +45,7 @@ The example field is made up. The model hasn't been compared with a real field.
 ## The clock
 
 - **A day's 6 am start has gone from 6:01 am,** by the device's clock. A page that's left open catches up within a minute.
-- **Her next start** is the first 6 am that hasn't gone, isn't before the soil check, and isn't on a Sunday off. With no date, the gauges begin then, and their heading names it unless she's trying another start.
+- **Her next start** is the first 6 am that hasn't gone, isn't before the soil check, and isn't on a Sunday off. If the line can't keep up, the gauges begin then, and their heading names it unless she's trying another start.
 - Each change that's offered is safe from her next start, and is the nearest that is.
 - The date and the working follow from her figures alone. If the date's start has gone, the headline stays and the page says so. On that day it tells her to start now, and after it to check the soil again. A trial also says if its latest start has gone.
 
@@ -62,21 +62,24 @@ The example field is made up. The model hasn't been compared with a real field.
 
 | The rule | Where the proof stops |
 |-|-|
-| **Her figures make the model exactly,** with nothing rounded, whatever she enters (`field.stet`). Setting a figure changes it just if it then looks different, and changes no other (`settings.stet`). | The size of each input's units, the sliders, and calling off a drag are only tested. |
+| **Her figures make the model exactly,** with nothing rounded, whatever she enters. A cutting is in it just if it's 1 to 90 days after the soil check (`field.stet`). Setting a figure changes it just if it then looks different, and changes no other (`settings.stet`). | The size of each input's units, the sliders, the date boxes, clearing the cutting and calling off a drag are only tested. |
 | **A typed figure is accepted just if it's in the range and needs no more places than its box shows.** It's then held at exactly that value, unless it's how a limit or her present figure is shown, when it may stand for that (`units.stet`). | Reading a comma as a point, printing the figure in its box, and what a refusal says are only tested. |
-| **The date is the latest that's safe.** Starting on it, the line never finds any strip below the stress line, in any round. That's true of no later day. If there's no date, it's true of no day from the soil check on (`planner.stet`). Any day from the soil check up to the date is safe too (`remedies.stet`). The day that's counted back to is in time for the last strip's first visit (`planner.stet`). | The date is a day's number. Naming that day is only tested. |
-| **For every strip, starting water plus irrigation, less crop use and drainage, equals what remains.** A strip never holds less than nothing or more than its capacity (`ledger.stet`). What drains is just the part of each set that found no room. The hay uses its full rate unless the strip has dried out, and never more (`model.stet`). Every entry is the model's, both as the line arrives and once that set is counted (`readings.stet`). | That the gauges, chart and table ask for the right start, strip and round is only tested. |
+| **The date is the latest that's safe.** Starting on it, the line never finds any strip below the stress line, in any round, and nor does the cutting. That's true of no later day. The line can't keep up just if it's true of no day from the soil check on, and no water is needed just if the soil lasts unwatered until the cutting (`planner.stet`). The day that's counted back to is in time for the last strip's first visit (`planner.stet`). | The date is a day's number. Naming that day is only tested. |
+| **"Start by" means that any day from the soil check up to the date is safe too** (`remedies.stet`). The days to avoid are just the sooner ones that aren't safe, in order, without Sundays off (`planner.stet`). | That the page says "on" when there are such days, and naming them, are only tested. |
+| **No set runs into the dry days.** One is made just if the move that ends it is due by the time that the water goes off (`model.stet`). The rounds end with the last that has a set (`planner.stet`). | The working's count of sets and its last set, "No set", and where the chart stops are only tested. |
+| **The driest strip at the cutting is the last of any that tie** (`readings.stet`). The strips that are found short for a trial are just those that fall below the stress line by the cutting (`planner.stet`). | That they're asked of the right start, and the sentences that name them, are only tested. |
+| **For every strip, starting water plus irrigation, less crop use and drainage, equals what remains.** A strip never holds less than nothing or more than its capacity (`ledger.stet`). What drains is just the part of each set that found no room. The hay uses its full rate unless the strip has dried out, and never more (`model.stet`). Every entry is the model's, as the line arrives, once that set is counted, and at the cutting (`readings.stet`). | That the gauges, chart and table ask for the right start, strip and round is only tested. |
 | **A printed account adds up in the digits that are shown.** No entry is negative, or out by as much as one in its last digit, and the two balances are the nearest figures (`readings.stet`). Each is written with exactly those digits (`units.stet`). | Putting each entry in its column is only tested. |
-| **The working marks a step as failing just when there's no date.** It marks just the steps that `faults.stet` blames, any one of which rules out every day, and the first of them is the one to point to (`working.stet`). The step that blames Sundays fails only if she takes them off. | The sentences, the figures in the sums, "≈" and the link to the step are only tested. |
+| **The working marks a step as failing just when the line can't keep up.** It marks just the steps that `faults.stet` blames, any one of which rules out every day, and the first of them is the one to point to (`working.stet`). The step that blames Sundays fails only if she takes them off. | The sentences, the figures in the sums, "≈" and the link to the step are only tested. |
 | **A start has gone just from 6:01 am on its day,** and her next start is the first that hasn't gone, isn't before the soil check and isn't on a Sunday off (`now.stet`). | Reading the device's clock and time zone, catching up while the page is open, and what the page says of a start that has gone are only tested. |
-| **Each change that's offered gives a date whose start hasn't gone,** and with it no strip is ever stressed if she begins at her next start. It isn't the figure that's already showing. If none is offered, then no setting within the limits of the rate, the share that reaches the soil, the hours between moves, the time for a move or the number of strips would do by itself, and nor would switching Sundays (`remedies.stet`). | The buttons, the sentence that goes before them, and which changes are listed when several would do are only tested. |
+| **Each change that's offered is safe from her next start,** and no nearer round figure on that side is. It isn't the figure that's already showing. If none is offered, then no setting within the limits of the rate, the share that reaches the soil, the hours between moves, the time for a move or the number of strips would by itself be safe from that start, and nor would fewer dry days or working on Sundays. With no cutting, nor would taking Sundays off, and a later start wouldn't help (`remedies.stet`). | With a cutting, that leaves out changing a rate that's within 1% of the top. The buttons, the sentence that goes before them, and which changes are listed when several would do are only tested. |
 | **Neither a start nor a move falls on a Sunday off** (`planner.stet`, `trial.stet`, `readings.stet`). A trial changes only the hours, the Sundays and the start (`trial.stet`). | The trial's controls and its sentences are only tested. |
 | **Switching units leaves the field exactly as it was** (`settings.stet`). The date is worked out from the field alone, in whole numbers, so it can't change. | The units buttons and saving are only tested, and so is that the page's date and working stay put as the clock moves. |
 
 **Only tested,** besides those:
 
-- That the proved model is the one that's described above. The accounts and the date are compared with a separate field that's followed hour by hour, with 2 to 48 strips (`hourly.tests`).
-- That a result in the working or under the gauges lights up every figure that can change it, including those of a trial (`lineage.tests`). That leaves out a figure that would matter only by gaining or losing the date, or by drying a strip out. The working lights the Sundays switch only while it's on.
+- That the proved model is the one that's described above. The accounts and the date are compared with a separate field that's followed hour by hour, with 2 to 48 strips, with a cutting and without (`hourly.tests`).
+- That a result in the working or under the gauges lights up every figure that can change it, including those of a trial (`lineage.tests`). That leaves out a figure that would matter only by gaining or losing the date, the need for water, the cutting or that round's set, or by drying a strip out. The working lights the Sundays switch only while it's on.
 - That a field which is cleared or replaced can be had back, with two tabs open (`notebook.tests`).
 - All that the page draws and does. Page tests compare the figures with ones that were worked out by hand.
 - That nothing panics, with the inputs at their limits and under random use. That's proved only of making the model.
@@ -88,11 +91,14 @@ The example field is made up. The model hasn't been compared with a real field.
 - A sum in the working has "≈" in place of "=" if any of its figures was rounded to be shown.
 - An account may differ from the working by one in its last digit, since its row must add up.
 - "Make it my plan" keeps the hours and Sundays that she tried, and goes back to the latest start.
-- Getting more of the water to the soil, or making a quicker move, is offered only if no change to the hours, the rate or the strips would do.
+- Getting more of the water to the soil, or making a quicker move, is offered only if no change to the hours, the rate, the strips or the dry days would do.
+- Before a cutting, a change may work from a later start though not from her next one, and taking Sundays off can help by moving the last sets. Neither is offered, or counted when the page says that no one change would be enough.
+- If nothing would do, and no set fits between her next start and the dry days, the page says so in place of "Start as soon as you can".
+- A cutting's slider and its drag stop at 1 and 90 days after the soil check. A half-typed cutting is no cutting.
 - The example is checked today. Once you change it, its date stays put, and the page says if the start has gone by.
 - "Back to the example" can be undone for ten seconds. If that replaces figures that were entered since, in any tab, it can be undone in its turn. Undo doesn't outlast a reload.
 - Saved figures that can't be read give way to the example, with no notice.
-- The date's slider reaches 30 days on each side of today, so one step brings any other date within that.
+- The soil check's slider reaches 30 days on each side of today, so one step brings any other date within that.
 - Escape cancels a drag in the working, and turns the lights off. A trial isn't saved.
 
 ## The code
@@ -103,7 +109,7 @@ It's in site/src.
 |-|-|
 | The model | `line`, `ledger`, `model`, `planner` |
 | Figures in and out | `field`, `units`, `calendar`, `settings` |
-| Other rules | `step`, `working`, `lineage`, `readings`, `course`, `trial`, `now`, `remedies` |
+| Other rules | `step`, `working`, `cutting_steps`, `lineage`, `readings`, `course`, `trial`, `now`, `remedies` |
 | Only for proofs | `faults`, and the lemmas in `proofs/` |
 | State | `notebook` (her figures, and the clock), `survey` (what the gauges show), `spotlight` (what's lit) |
 | Views | `app`, `answer`, `inputs`, `sums`, `chips`, `gauges`, `scenery`, `what_if`, `chart`, `accounts` |

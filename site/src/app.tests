@@ -33,7 +33,8 @@ test "the page copes with every input at either limit" {
   tab = open_tab("/")
   tab.click("Sundays off")
   for key in each(["home", "end"], ["end", "home"]) {
-    for input in Input.all {
+    // A cutting shortens the chart, so it has a test of its own below.
+    for input in Input.all.filter(it => it != :cutting) {
       tab.press_in("{input.label} slider", key)
       expect tab.count(css(".gauge")) == tab.value("Strips").to_int()
       expect tab.count(css(".visit")) == 4
@@ -53,7 +54,7 @@ test "it survives random use with a cutting" {
 
 test "it copes with a cutting and every other input at either limit" {
   set_time_limit(120s)
-  tab = open_with_cutting("09-05")
+  tab = open_with_cutting(each("06-08", "09-05"))
   tab.click("Sundays off")
   for key in each(["home", "end"], ["end", "home"]) {
     for input in Input.all.filter(it => not it.is_date()) {

@@ -144,8 +144,6 @@ pub fn Model.ledger_on_arrival(self, start: Int, strip: Size, round: Size) -> Le
   for done in 0..round {
     invariant ledger.remaining == water_on_arrival(self, start, strip, done)
 
-    invariant ledger.irrigation == irrigated(self, start, strip, done)
-
     // What has drained is the overflow of the sets so far.
     invariant ledger.drainage == drained(self, start, strip, done)
 

@@ -89,10 +89,6 @@ pub fn decide(model: Model) -> Verdict {
   if model.cutting is none { return :start(latest, []) }
   var found = List<Int>()
   for sooner in model.checked_on..latest {
-    invariant every day: Int { found.has(day) == (day < sooner and is_bad_day(model, day)) }
-    invariant every day in found { day < sooner }
-    invariant every at in 1..found.size { found[at - 1] < found[at] }
-
     if model.line.works_on(sooner) and not is_safe_start(model, sooner) { found.push(sooner) }
   }
 
@@ -181,10 +177,6 @@ pub fn short_strips(model: Model, start: Int) -> List<Int> {
   rounds = rounds_to_follow(model, start)
   var short = List<Int>()
   for strip in 0..model.line.strips {
-    invariant every other: Int {
-      short.has(other) == (0 <= other < strip and not strip_is_safe(model, start, other))
-    }
-
     if model.first_short_round(start, strip, rounds) is not none {
       short.push(strip)
     } else {

@@ -55,16 +55,6 @@ pub fn driest_at_cutting(soil: Model, start: Int) -> Reading {
   round = rounds_to_follow(soil, start) - 1
   var driest = Reading(soil, start, 0, round)
   for strip in 1..soil.line.strips {
-    invariant driest.strip < strip
-      and driest.found.remaining == water_on_arrival(soil, start, driest.strip, round)
-    invariant every other in 0..strip {
-      water_on_arrival(soil, start, other, round) >= driest.found.remaining
-    }
-
-    invariant every later in driest.strip + 1..strip {
-      water_on_arrival(soil, start, later, round) > driest.found.remaining
-    }
-
     reading = Reading(soil, start, strip, round)
     if reading.found.remaining <= driest.found.remaining { driest = reading }
   }

@@ -144,8 +144,6 @@ pub proof fn start_by_is_safe(model: Model, sooner: Int) {
       and model.checked_on <= sooner <= day {
     if model.cutting is none { starting_sooner_is_safe(model, sooner, day) }
     planner.sunday_is_monday(model, sooner)
-    prove not bad_days.has(sooner)
-    prove if sooner < day { not bad_days.has(sooner + 1) }
   }
 }
 

@@ -92,7 +92,5 @@ pub proof fn no_water_is_safe(model: Model) {
     prove every strip in 0..model.line.strips { strip_is_safe(model, cutting.day, strip) } by {
       lasts_until_cutting(model, cutting.day, strip, 0)
     }
-
-    prove is_safe(model, cutting.day)
   }
 }

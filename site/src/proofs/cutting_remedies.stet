@@ -21,7 +21,6 @@ proof fn easier_line_lasts_until_cutting(hard: Model, easy: Model, start: Int) {
   }
 
   prove every strip in 0..easy.line.strips { planner.strip_is_safe(easy, start, strip) } by {
-    waits_run_forward(easy, start, strip, too_many_sets)
     planner.lasts_until_cutting(easy, start, strip, too_many_sets)
   }
 }
@@ -45,8 +44,6 @@ proof fn has_enough_until_cutting(
   if round == 0 {
     gains_at_most_its_sets(hard, start, strip, 0, ahead)
     waits_no_longer(hard, easy, start, strip, 0, strip, 0, ahead)
-    waits_run_forward(hard, start, strip, 0)
-    waits_run_forward(easy, start, strip, 0)
     prove ahead * easy.set_water >= ahead * hard.set_water
   } else {
     waits_run_forward(easy, start, strip, round - 1)
@@ -99,10 +96,6 @@ proof fn waits_no_longer(
   claim thirst(easy, start, strip, from) == thirst(hard, start, other, other_from)
   claim thirst(easy, start, strip, from + rounds) <= thirst(hard, start, other, other_from + rounds)
 
-  prove rounds * easy.line.strips <= rounds * hard.line.strips
-
-  sets_come_in_order(easy, hard, start, strip, from, other, other_from)
-  sets_come_in_order(hard, easy, start, other, other_from, strip, from)
   sets_come_in_order(easy, hard, start, strip, from + rounds, other, other_from + rounds)
 }
 
@@ -122,13 +115,10 @@ proof fn sets_come_in_order(
   require strip + round * one.line.strips <= later_strip + later_round * two.line.strips
   claim thirst(one, start, strip, round) <= thirst(two, start, later_strip, later_round)
 
-  prove (strip + round * one.line.strips) * one.line.set_hours
-    <= (later_strip + later_round * two.line.strips) * one.line.set_hours
   prove visit_hour(one.line, start, strip, round)
     <= visit_hour(two.line, start, later_strip, later_round)
   prove visit_hour(one.line, start, strip + 1, round)
     <= visit_hour(two.line, start, later_strip + 1, later_round)
-  prove end_of_wait(one, start, strip, round) <= end_of_wait(two, start, later_strip, later_round)
 }
 
 proof fn gains_at_most_its_sets(model: Model, start: Int, strip: Int, from: Int, rounds: Int) {
@@ -146,8 +136,6 @@ proof fn gains_at_most_its_sets(model: Model, start: Int, strip: Int, from: Int,
     left <= model.capacity + (rounds - 1) * model.set_water - used
   }
 
-  prove planner.strip_is_safe(model, start, strip)
-  prove left >= model.stress_line
   if rounds > 0 {
     gains_at_most_its_sets(model, start, strip, from, rounds - 1)
     waits_run_forward(model, start, strip, from + rounds - 1)
@@ -167,6 +155,5 @@ proof fn waits_run_forward(model: Model, start: Int, strip: Int, round: Int) {
   claim water_on_arrival(model, start, strip, round + 1) == max(0, watered - used)
   claim if is_made(model, start, strip, round) { strip + round * model.line.strips < too_many_sets }
 
-  prove end_of_wait(model, start, strip, 0) >= model.checked_on * 24 + 6
   prove end_of_wait(model, start, strip, round + 1) >= end_of_wait(model, start, strip, round)
 }

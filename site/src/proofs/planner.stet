@@ -33,6 +33,11 @@ proof fn too_late(model: Model, day: Int) {
 
   // The line sets out too late, and so it arrives too late.
   prove visit_hour(model.line, day, 0, 0) > count_back(model).leave_by
+
+  spec last_move = model.line.line_hour_by(count_back(model).runs_short_at)
+  spec arrives = first_move(model, day) + model.line.trip_hours()
+  prove arrives > last_move
+  prove on_calendar(model, arrives) >= on_calendar(model, last_move + 1)
   prove visit_hour(model.line, day, model.line.strips - 1, 0) > count_back(model).runs_short_at
 }
 

@@ -8,6 +8,7 @@ A web page for a hay grower who moves one sprinkler line across her field, a str
 - Under "What if…", try longer sets, Sundays off or another start, while your plan stays as it is.
 - Enter your next cutting, and it plans only up to that, with the water off for your dry days.
 - If no day works, the page points to the step that fails, and offers single changes that would do.
+- "Copy a link" sends your plan to whoever moves the line.
 
 It's written in Stet, whose pages are experimental, and it has only been tried in Chromium. It has no server.
 
@@ -55,6 +56,19 @@ The example field is made up. The model hasn't been compared with a real field.
 - One that needs more decimal places than its box shows is refused, with the figures on either side. Trailing zeros don't count. One that's outside the range, however slightly, is refused with the range. A refusal goes when she types in that box again.
 - Retyping the figure that's showing changes nothing.
 - The range is the one that its message shows. The limits are in inches, so five metric figures stand for the limit that shows as them: 33 mm/m (33⅓), 0.15 m (0.1524), 3.05 m (3.048), and 0.5 mm a day or an hour (0.508).
+
+## Links
+
+A link is the page's address, then "#" and her plan, without any trial. It gives the figures as their boxes show them, in the units showing:
+
+    units=in&storage=2.00&moisture=95&checked=2027-06-07&roots=4.00&use=0.24&usable=55&cutting=none&dry=4&rate=0.32&reaches=75&hours=12&move=60&strips=16&sundays=work
+
+- Units are "in" or "mm", and Sundays are "work" or "off". The cutting is "none" or the date in its box, even one that's left out. If the browser won't copy the link, it's shown to copy by hand.
+- **A link gives the date that she saw.** A figure that was entered in the other units may be rounded in its box, which could move the date. So its exact amount follows the plan, as in `&exact_roots=914400` after `roots=0.91`. That's in micrometers, or for storage in 6,000ths. It counts only if it's given once, is in range and shows as the figure, so a figure that's altered is taken as it's written.
+- **A link is taken whole or not at all, whatever figures the browser held before.** Order doesn't matter, and unknown names are ignored. If a name above is missing, is repeated, or has a value that couldn't be entered on the page, nothing changes, and the page names the first such in the order above. That notice stays until it's dismissed or the address changes, and the link stays in the address to be mended.
+- A figure is read as a typed one is. A date is written as above, and a cutting's year is in full, from 1000 on.
+- Opening a link, even in a tab that's already on the page, replaces her figures and units, and saves them. The plan then leaves the address. A trial that's under way stays, as it does for "Back to the example". An address with no "=" after its "#" isn't a plan.
+- **Opening one never replaces her own figures without a way back.** If they differed from the link's, Undo restores them and her units. As with "Back to the example", it's offered for ten seconds, and can be undone in its turn if it replaces figures that were entered since. A link in a background tab waits until she looks at it, so that she sees the offer.
 
 ## The rules, and how they're checked
 

@@ -6,10 +6,13 @@ import ./chart { Chart }
 import ./gauges { Gauges }
 import ./inputs { Inputs, UnitSwitch }
 import ./notebook
+import ./sharing { BrowserCopier, Copier, CopyLink }
 import ./spotlight
 import ./sums { Sums }
 import ./survey
 import ./what_if { WhatIf }
+
+with Copier = BrowserCopier {}
 
 view Page() {
   // A figure that's removed from under the pointer never hears it leave, so the page listens too.
@@ -20,6 +23,7 @@ view Page() {
       <button class="ghost small" disabled={notebook.is_example} on.click={notebook.show_example()}>
         "Back to the example"
       </button>
+      <CopyLink/>
       <UnitSwitch/>
     </header>
     <Inputs/>

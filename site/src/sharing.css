@@ -1,0 +1,1 @@
+textarea { word-break: break-all }

@@ -1,10 +1,17 @@
 // A plan as it's written after the "#" of a link, for people to read and alter.
+import time
 import url { Param }
 import ./calendar
 import ./field { Field, Input }
 import ./units { Units }
 
 pub data Plan { entered: Field, shown_in: Units }
+
+// The first name that's missing, is repeated, or has a value that couldn't be entered.
+pub data BadLink { name: Text }
+
+// The cutting's box takes any sooner year to be half typed.
+const first_full_year = 1000
 
 // Links that have been sent rely on these names, so they're kept apart from the code's own.
 table name_of(input: Input) -> Str {
@@ -35,4 +42,82 @@ fn Plan.figure(self, input: Input) -> Text {
   amount = @entered.get(input)
   if not input.is_date() { return @shown_in.scale(input).number(amount) }
   if amount == field.no_date { "none" } else { calendar.to_date(amount).text() }
+}
+
+pub fn is_plan(fragment: Str) -> Bool { fragment.has('=') }
+
+// It isn't given her present figures, so a link means the same in every browser.
+pub fn read(fragment: Str) -> Plan {
+  // A "+" is a figure's sign here, and not a space.
+  from_params(url.parse_query(fragment.replace("+", "%2B")))
+}
+
+fn from_params(params: [Param]) -> Plan {
+  shown_in = read_units(params) else fail BadLink { name: "units" }
+
+  // These are read in the link's own order, so the first that's wrong is the one that's named.
+  entered = Field {
+    storage: needed(params, shown_in, :storage),
+    fullness: needed(params, shown_in, :fullness),
+    checked_on: needed(params, shown_in, :checked_on),
+    root_depth: needed(params, shown_in, :root_depth),
+    daily_use: needed(params, shown_in, :daily_use),
+    allowance: needed(params, shown_in, :allowance),
+    cutting: unless_empty(needed(params, shown_in, :cutting)),
+    dry_days: needed(params, shown_in, :dry_days),
+    rate: needed(params, shown_in, :rate),
+    efficiency: needed(params, shown_in, :efficiency),
+    set_hours: needed(params, shown_in, :set_hours),
+    move_minutes: needed(params, shown_in, :move_minutes),
+    strips: needed(params, shown_in, :strips),
+    sundays_off: read_sundays_off(params) else fail BadLink { name: "sundays" },
+  }
+
+  Plan { entered, shown_in }
+}
+
+fn needed(params: [Param], shown_in: Units, input: Input) -> Int {
+  read_amount(params, shown_in, input) else fail BadLink { name: name_of(input) }
+}
+
+fn unless_empty(day: Int) -> Int? {
+  if day == field.no_date { none } else { day }
+}
+
+// Returns none if the name is missing or repeated.
+fn only_value(params: [Param], name: Str) -> Text? {
+  if params.count(param => param.name == name) != 1 { return none }
+  params.first_where(param => param.name == name)?.value
+}
+
+fn read_units(params: [Param]) -> Units? {
+  match try only_value(params, "units") {
+    "in" => :us
+    "mm" => :metric
+    else => none
+  }
+}
+
+fn read_sundays_off(params: [Param]) -> Bool? {
+  match try only_value(params, "sundays") {
+    "work" => false
+    "off" => true
+    else => none
+  }
+}
+
+fn read_amount(params: [Param], shown_in: Units, input: Input) -> Int? {
+  written = try only_value(params, name_of(input))
+  if input.is_date() {
+    read_day(input, written)
+  } else {
+    shown_in.read(input, written, input.least)
+  }
+}
+
+fn read_day(input: Input, written: Str) -> Int? {
+  if input == :cutting and written == "none" { return field.no_date }
+  date = try time.Date.parse(written)
+  day = calendar.from_date(date)
+  if date.year >= first_full_year and input.allows(day) { day } else { none }
 }

@@ -30,3 +30,86 @@ test "a plan is written as its boxes show it" {
   expect example.text() == first_plan
   expect metric.text() == metric_plan
 }
+
+test "a plan is read exactly" {
+  expect read(first_plan) == example
+  expect read(metric_plan) == metric
+}
+
+// The same plan with one name's value changed, by a part such as "strips=12".
+pub fn altered(plan: Str, part: Str) -> Text {
+  plan.split('&')
+    .list()
+    .map(it => Text(if it.cut('=').0 == part.cut('=').0 { part } else { it }))
+    .join("&")
+}
+
+test "order doesn't matter, and unknown names are ignored" {
+  backward = first_plan.split('&').list().reversed().join("&")
+  extra = each("", "&from=barn", "&from=a&from=b", "&&=&Roots=1&%", "&note=a%26roots%3D3")
+  expect read("{backward}{extra}") == example
+}
+
+test "a figure can be written in any way that it could be typed" {
+  part = each("use=0.240", "use=0,24", "use=0%2C24", "use=+.24", "use=%200.24", "use=0.0024e+2")
+  expect read(altered(first_plan, part)) == example
+}
+
+test "a name that's missing, repeated or empty is named, ahead of any later one" {
+  parts = first_plan.split('&').list()
+  at = each(0..15)
+  (before, part, after) = (parts[..at].join("&"), parts[at], parts[at + 1..].join("&"))
+  wanted = part.cut('=').0
+  for wrong in ["", "{part}&{part}", "{part}&{wanted}", "{wanted}=", "{wanted}=x"] {
+    for plan in ["{before}&{wrong}&{after}", "{wrong}&{before}"] {
+      expect read(plan) fails BadLink { name } and name == wanted
+    }
+  }
+}
+
+test "a value that couldn't be entered on the page is refused" {
+  part = each(
+    "units=cm",
+    "units=IN",
+    "storage=150",
+    "moisture=101",
+    "checked=2027-02-30",
+    "checked=1999-12-31",
+    "checked=2100-01-01",
+    "checked=none",
+    "checked=20979",
+    "roots=11.00",
+    "roots=0.49",
+    "use=0.244",
+    "cutting=0027-07-05",
+    "cutting=0999-12-31",
+    "cutting=10000-01-01",
+    "cutting=2027-7-5",
+    "dry=15",
+    "dry=-1",
+    "hours=12.5",
+    "strips=1",
+    "strips=16+",
+    "strips=99999999999999999999",
+    "sundays=on",
+  )
+  expect read(altered(first_plan, part)) fails BadLink { name } and name == part.cut('=').0
+}
+
+test "a value at a limit is taken, and written as it was given" {
+  part = each(
+    "storage=33",
+    "storage=333",
+    "checked=2000-01-01",
+    "checked=2099-12-31",
+    "roots=0.15",
+    "roots=3.05",
+    "use=0.5",
+    "use=15.2",
+    "cutting=1000-01-01",
+    "cutting=9999-12-31",
+    "rate=0.5",
+    "rate=25.4",
+  )
+  expect read(altered(metric_plan, part)).text() == altered(metric_plan, part)
+}

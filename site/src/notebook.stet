@@ -4,11 +4,14 @@ import storage
 import widgets/toasts
 import ./calendar
 import ./field { Field, Input }
+import ./link { Plan }
 import ./now { Now }
 import ./planner
 import ./settings { Settings }
 import ./units { Units }
 import ./working { Working }
+
+const undo_replaced = "That replaced the figures you had."
 
 live saved = storage.slot("settings", Settings {})
 
@@ -59,7 +62,22 @@ pub action show_example() {
   var removed = @saved.change(it => it.own_field.take()), notice = "Your figures were cleared."
   while removed is not none and await toasts.show_with_button(notice, "Undo") {
     removed = @saved.change(it => replace(edit it.own_field, removed))
-    notice = "That replaced the figures you had."
+    notice = undo_replaced
+  }
+}
+
+pub action open(plan: Plan) {
+  overlap if running
+
+  opened = Settings { own_field: plan.entered, units: plan.shown_in }
+  var removed = @saved.change(it => it.replace_with(opened)), notice = "Opened a plan from a link."
+  if removed is none { toasts.show(notice) }
+  while removed is some(hers) and await toasts.show_with_button(notice, "Undo") {
+    removed = @saved.change(it => it.replace_with(hers))
+
+    // Undo can be undone in its turn, unless all that it replaced was the link's own figures.
+    if removed?.own_field == opened.own_field { return }
+    notice = undo_replaced
   }
 }
 

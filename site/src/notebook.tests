@@ -1,10 +1,14 @@
 import random
 import test_tabs { BrowserTab, open_tab, role }
 import ./inputs { enter }
+import ./link { altered, first_plan }
 
 with test_tabs
 
-type Act = enter | clear | undo
+type Act = enter | clear | undo | open
+
+// A field that a tab has taken away, and the link's field that took its place, if one did.
+data Owed { strips: Text, for_link: Text? = none }
 
 // F8 goes to the newest notice's button.
 fn undo(tab: BrowserTab) {
@@ -19,23 +23,34 @@ test "a field that's taken away can always be had back" {
   tabs[0].click("Back to the example")
 
   // Each field is known by its number of strips. These are the ones that each tab has taken away.
-  var owed: List<List<Text>> = [["10"], []]
+  var owed: List<List<Owed>> = [[Owed { strips: "10" }], []]
   var chance = random.new(each(1, 2))
+  kinds = each(3, 4)  // That is without links, and with them.
   for number in 0..30 {
-    (at, act) = (chance.below(2), Act.all[chance.below(3)])
+    (at, act) = (chance.below(2), Act.all[chance.below(kinds)])
     (tab, before) = (tabs[at], tabs[at].value("Strips"))
-    is_hers = before != "16"
+    var is_hers = before != "16"
+    fresh = "{number + 17}"
     match act {
-      :enter => enter(tab, "Strips", "{number + 17}")
+      :enter => enter(tab, "Strips", fresh)
+      :open => {
+        tab.visit("/#{altered(first_plan, "strips={fresh}")}")
+        expect tab.value("Strips") == fresh
+      }
       :clear if is_hers => tab.click("Back to the example")
       :undo if not owed[at].is_empty() => {
         undo(tab)
-        expect tab.value("Strips") == owed[at].pop()
+        newest = owed[at].pop() else panic("one is owed")
+        expect tab.value("Strips") == newest.strips
+        if newest.for_link == before { is_hers = false }
       }
       else => continue
     }
 
-    if is_hers and act != :enter { owed[at].push(before) }
+    if is_hers and act != :enter {
+      owed[at].push(Owed { strips: before, for_link: if act == :open { fresh } else { none } })
+    }
+
     expect tab.count(role(:button, "Undo")) == owed[at].size
   }
 }

@@ -37,3 +37,9 @@ pub fn Settings.switch_units(edit self, chosen: Units) {
 
   @units = chosen
 }
+
+// Returns the way back to her own figures, if that lost them.
+pub fn Settings.replace_with(edit self, wanted: Settings) -> Settings? {
+  before = replace(edit self, wanted)
+  if before.own_field is none or before.own_field == wanted.own_field { none } else { before }
+}

@@ -1,5 +1,6 @@
-// Copies a link to her plan.
+// Copies a link to her plan, and opens one that's in the address.
 import browser
+import router
 import widgets/dialog
 import widgets/toasts
 import ./link { Plan }
@@ -16,6 +17,29 @@ pub BrowserCopier is Copier {
   fn write(self, text: Str) -> Copier.write {
     if await Clipboard.write(text) { :copied } else { :refused }
   }
+}
+
+task open_link {
+  restart on router.url
+
+  // router.fragment() is already decoded, so a "%26" in a value would split it.
+  (address, some(fragment)) = router.url.cut('#') else return
+  if not link.is_plan(fragment) { return }
+
+  // In a background tab, the offer of Undo would run out before she saw it.
+  while not Window.is_visible() { await Window.wait_for(["visibilitychange"]) }
+
+  plan = link.read(fragment) catch bad {
+    // A notice that's awaited goes when this task starts over, as it does if she mends the link.
+    notice = "This link can't be opened: check {bad.name}."
+    _ = await toasts.show_with_button(notice, "OK", kind: :error, duration: 0s)
+    return
+  }
+
+  notebook.open(plan)
+
+  // The router won't take an address that has a backslash, say, so that one keeps a bare "#".
+  router.replace(Href.on_this_site(address) else "#")
 }
 
 pub view CopyLink() {

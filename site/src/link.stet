@@ -30,18 +30,29 @@ table name_of(input: Input) -> Str {
   :strips       => "strips"
 }
 
+// A figure that was entered in the other units may be rounded in its box, by enough to move the
+// date. So its exact amount follows the plan, under this name.
+fn exact_name_of(input: Input) -> Text { "exact_{name_of(input)}" }
+
 pub fn Plan.text(self) -> Text { url.build_query(@params()) }
 
 fn Plan.params(self) -> List<Param> {
   [Param { name: "units", value: if @shown_in == :us { "in" } else { "mm" } }]
     + Input.all.map(input => Param { name: name_of(input), value: @figure(input) })
     + [Param { name: "sundays", value: if @entered.sundays_off { "off" } else { "work" } }]
+    + Input.all
+      .filter(input => @is_rounded(input))
+      .map(input => Param { name: exact_name_of(input), value: "{@entered.get(input)}" })
 }
 
 fn Plan.figure(self, input: Input) -> Text {
   amount = @entered.get(input)
   if not input.is_date() { return @shown_in.scale(input).number(amount) }
   if amount == field.no_date { "none" } else { calendar.to_date(amount).text() }
+}
+
+fn Plan.is_rounded(self, input: Input) -> Bool {
+  not input.is_date() and @shown_in.read(input, @figure(input), input.least) != @entered.get(input)
 }
 
 pub fn is_plan(fragment: Str) -> Bool { fragment.has('=') }
@@ -108,11 +119,15 @@ fn read_sundays_off(params: [Param]) -> Bool? {
 
 fn read_amount(params: [Param], shown_in: Units, input: Input) -> Int? {
   written = try only_value(params, name_of(input))
-  if input.is_date() {
-    read_day(input, written)
-  } else {
-    shown_in.read(input, written, input.least)
-  }
+  if input.is_date() { return read_day(input, written) }
+
+  // It's as if the figure were typed over its exact amount, which stays only if it looks the same.
+  shown_in.read(input, written, exact_amount(params, input) else input.least)
+}
+
+fn exact_amount(params: [Param], input: Input) -> Int? {
+  amount = try (try only_value(params, exact_name_of(input))).to_int()
+  if input.allows(amount) { amount } else { none }
 }
 
 fn read_day(input: Input, written: Str) -> Int? {

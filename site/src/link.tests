@@ -113,3 +113,54 @@ test "a value at a limit is taken, and written as it was given" {
   )
   expect read(altered(metric_plan, part)).text() == altered(metric_plan, part)
 }
+
+// The example with 3 ft roots, as it shows in millimeters.
+pub const rounded_plan = "units=mm&storage=167&moisture=95&checked=2027-06-07&roots=0.91&use=6.1"
+  + "&usable=55&cutting=none&dry=4&rate=8.1&reaches=75&hours=12&move=60&strips=16&sundays=work"
+
+pub const exact_amounts = "exact_storage=1000&exact_roots=914400&exact_use=6096&exact_rate=8128"
+
+test "any plan is read back exactly, in either units" (
+  dials: field.Dials,
+  sundays_off: Bool,
+  shown_in: Units,
+  days_to_cutting: u8?,
+) {
+  dialed = field.dialed(dials, sundays_off)
+  cutting = days_to_cutting.map(days => dialed.checked_on + days - 100)
+  plan = Plan { entered: Field { ..dialed, cutting }, shown_in }
+  expect read(plan.text()) == plan
+}
+
+test "every figure that can be typed in one system is read back from a link in the other" {
+  (typed_in, shown_in) = each((Units.us, Units.metric), (Units.metric, Units.us))
+  input = each(Input.storage, :root_depth, :daily_use, :rate)
+  scale = typed_in.scale(input)
+  for ticks in scale.ticks(input.least)..=scale.ticks(input.most) {
+    plan = Plan { entered: example.entered.changed(input, ticks * scale.tick), shown_in }
+    expect read(plan.text()) == plan
+  }
+}
+
+test "a figure that's altered is taken as it's written, and the others stay exact" {
+  plan = read(altered("{rounded_plan}&{exact_amounts}", "roots=0.92"))
+  expect plan.entered == example.entered.changed(:root_depth, 920_000)
+}
+
+test "an exact amount that's repeated, isn't a number or doesn't show as its figure is ignored" {
+  extra = each(
+    "exact_roots=914400&exact_roots=912000",
+    "exact_roots=deep",
+    "exact_roots=915000",
+    "exact_roots=9223372036854775807",
+    "exact_strips=12",
+    "exact_checked=20000",
+  )
+  expect read("{rounded_plan}&{extra}") == read(rounded_plan)
+  expect read(rounded_plan).entered.root_depth == 910_000
+}
+
+test "an exact amount can't take a figure past its limit" {
+  expect read("{altered(rounded_plan, "roots=3.05")}&exact_roots=3049000").entered.root_depth
+    == 3_048_000
+}

@@ -1,6 +1,6 @@
 import test_tabs { BrowserTab, css, open_blank_tab, open_tab, role, wait }
 import ./inputs { enter, headline, left_out, open_at }
-import ./link { altered, first_plan, metric_plan }
+import ./link { altered, exact_amounts, first_plan, metric_plan, rounded_plan }
 
 with test_tabs
 
@@ -192,9 +192,7 @@ test "a link's figure replaces one of hers that only looks the same" {
   enter(tab, "Root depth", "3")
   tab.click("Millimeters")
   expect headline(tab) == "Start by Saturday, June 12"
-  plan = "units=mm&storage=167&moisture=95&checked=2027-06-07&roots=0.91&use=6.1&usable=55"
-    + "&cutting=none&dry=4&rate=8.1&reaches=75&hours=12&move=60&strips=16&sundays=work"
-  tab.visit("/#{plan}")
+  tab.visit("/#{rounded_plan}")
   expect headline(tab) == "Start by Friday, June 11"
   tab.click("Undo")
   expect headline(tab) == "Start by Saturday, June 12"
@@ -232,4 +230,18 @@ test "a link's Undo doesn't lose figures that were entered since, here or in ano
   expect copy_link(other) == "{site}#{altered(metric_plan, "strips=9")}"
   tab.click("Undo")
   expect has_14_strips(other)
+}
+
+test "a link gives the date that she saw, even if her boxes round her figures" {
+  set_time_limit(120s)
+  (laptop, phone) = (open_at(monday_morning), open_tab("/", browser: "phone"))
+  enter(laptop, "Root depth", "3")
+  laptop.click("Millimeters")
+  sent = "{rounded_plan}&{exact_amounts}"
+  expect copy_link(laptop) == "{site}#{sent}"
+  for tab in [phone, laptop] {
+    tab.visit("/#{sent}")
+    expect headline(tab) == "Start by Saturday, June 12" and copy_link(tab).cut('#').1 == sent
+    expect tab.is_visible(opened) and undo_count(tab) == 0
+  }
 }

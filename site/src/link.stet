@@ -5,6 +5,8 @@ import ./calendar
 import ./field { Field, Input }
 import ./units { Units }
 
+part proofs/link
+
 pub data Plan { entered: Field, shown_in: Units }
 
 // The first name that's missing, is repeated, or has a value that couldn't be entered.
@@ -63,7 +65,29 @@ pub fn read(fragment: Str) -> Plan {
   from_params(url.parse_query(fragment.replace("+", "%2B")))
 }
 
+spec fn first_wrong(params: [Param]) -> Str? {
+  shown_in = read_units(params) else return "units"
+  if Input.all.first_where(it => read_amount(params, shown_in, it) is none) is some(input) {
+    return name_of(input)
+  }
+
+  if read_sundays_off(params) is none { "sundays" } else { none }
+}
+
 fn from_params(params: [Param]) -> Plan {
+  // It's taken whole: every figure is the link's, and none is left to a default.
+  claim if succeeds {
+    read_units(params) == result.shown_in
+      and read_sundays_off(params) == result.entered.sundays_off
+      and every input: Input {
+        read_amount(params, result.shown_in, input) == result.entered.get(input)
+      }
+  }
+
+  // Or else it's refused, by the first name that's wrong.
+  claim succeeds == (first_wrong(params) is none)
+  claim if fails BadLink { name } { first_wrong(params) == name }
+
   shown_in = read_units(params) else fail BadLink { name: "units" }
 
   // These are read in the link's own order, so the first that's wrong is the one that's named.
@@ -97,6 +121,11 @@ fn unless_empty(day: Int) -> Int? {
 
 // Returns none if the name is missing or repeated.
 fn only_value(params: [Param], name: Str) -> Text? {
+  claim (result is not none) == (params.count(param => param.name == name) == 1)
+  claim if result is some(value) {
+    every param in params { param.name != name or param.value == value }
+  }
+
   if params.count(param => param.name == name) != 1 { return none }
   params.first_where(param => param.name == name)?.value
 }
@@ -118,6 +147,20 @@ fn read_sundays_off(params: [Param]) -> Bool? {
 }
 
 fn read_amount(params: [Param], shown_in: Units, input: Input) -> Int? {
+  // A figure is taken just if it could be typed, and its box then shows what the link says.
+  spec box = shown_in.scale(input)
+  claim if not input.is_date() and only_value(params, name_of(input)) is some(given) {
+    match shown_in.read(input, given, input.least) {
+      some(typed) => result is some(amount) and box.ticks(amount) == box.ticks(typed)
+      none => result is none
+    }
+  }
+
+  claim if only_value(params, name_of(input)) is none { result is none }
+  claim if result is some(amount) {
+    input.allows(amount) or (input == :cutting and amount == field.no_date)
+  }
+
   written = try only_value(params, name_of(input))
   if input.is_date() { return read_day(input, written) }
 
@@ -135,4 +178,18 @@ fn read_day(input: Input, written: Str) -> Int? {
   date = try time.Date.parse(written)
   day = calendar.from_date(date)
   if date.year >= first_full_year and input.allows(day) { day } else { none }
+}
+
+// The link that she copies opens as exactly her field, and so gives her date.
+pub proof fn opens_as_copied(plan: Plan) {
+  require if plan.entered.cutting is some(day) { calendar.to_date(day).year >= first_full_year }
+  claim from_params(plan.params()) == plan
+
+  spec params = plan.params()
+  proof words_read_back(plan)
+  prove every input: Input {
+    read_amount(params, plan.shown_in, input) == plan.entered.get(input)
+  } by {
+    amount_reads_back(plan, input)
+  }
 }

@@ -40,6 +40,13 @@ pub fn Settings.switch_units(edit self, chosen: Units) {
 
 // Returns the way back to her own figures, if that lost them.
 pub fn Settings.replace_with(edit self, wanted: Settings) -> Settings? {
+  // Nothing is left of what was there, however alike the two look.
+  claim self == wanted
+
+  // Her own figures are either still there, or in the way back, along with her units.
+  claim if (old self).own_field is some(hers) { @own_field == hers or result == old self }
+  claim if (old self).own_field is none or (old self).own_field == @own_field { result is none }
+
   before = replace(edit self, wanted)
   if before.own_field is none or before.own_field == wanted.own_field { none } else { before }
 }

@@ -144,6 +144,20 @@ pub fn Units.read(self, input: Input, typed: Str, current: Int) -> Int? {
   (ticks * scale.tick).clamp(input.least, input.most)
 }
 
+// Any figure can be typed as its box shows it.
+pub proof fn retyping_keeps(shown_in: Units, input: Input, amount: Int, shown: Str) {
+  require not input.is_date() and input.allows(amount)
+  require shown == shown_in.scale(input).number(amount)
+  claim shown_in.read(input, shown, amount) == amount
+
+  spec box = shown_in.scale(input)
+  prove box.tick > 0 and 0 <= box.places <= 2 and amount >= 0
+  prove shown == fixed_point_text(box.ticks(amount), box.places)
+  prove every byte in shown.bytes { byte == '.' or '0' <= byte <= '9' }
+  prove tidied(shown) == shown
+  prove decimal.read(tidied(shown), box.places) == box.ticks(amount)
+}
+
 // What she's told when `read` refuses what she typed.
 pub fn Units.refusal(self, input: Input, typed: Str) -> Text {
   scale = @scale(input)

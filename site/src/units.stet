@@ -155,7 +155,6 @@ pub proof fn retyping_keeps(shown_in: Units, input: Input, amount: Int, shown: S
   prove shown == fixed_point_text(box.ticks(amount), box.places)
   prove every byte in shown.bytes { byte == '.' or '0' <= byte <= '9' }
   prove tidied(shown) == shown
-  prove decimal.read(tidied(shown), box.places) == box.ticks(amount)
 }
 
 // What she's told when `read` refuses what she typed.

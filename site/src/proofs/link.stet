@@ -4,13 +4,9 @@ proof fn found_once(params: [Param], at: Int) {
   require 0 <= at < params.size
   require every other in 0..params.size { other == at or params[other].name != params[at].name }
   claim only_value(params, params[at].name) == params[at].value
-
-  spec name = params[at].name
-  prove params == params[..at] + [params[at]] + params[at + 1..]
-  prove params[..at].count(param => param.name == name) == 0
-  prove params[at + 1..].count(param => param.name == name) == 0
 }
 
+// The units come first, then the 13 inputs and Sundays, and then any exact amounts.
 proof fn layout(plan: Plan) {
   spec params = plan.params()
   claim params.size >= 15
@@ -49,6 +45,7 @@ proof fn exact_is_found(plan: Plan, input: Input) {
 
   claim if not plan.is_rounded(input) { exact_amount(plan.params(), input) is none }
 
+  // The exact amounts' names differ from each other and from the plan's, so none is repeated.
   spec params = plan.params()
   spec wanted = exact_name_of(input)
   spec rounded = Input.all.filter(it => plan.is_rounded(it))

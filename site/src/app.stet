@@ -20,11 +20,17 @@ view Page() {
     <header class="masthead">
       <h1>"Water for the Last Strip"</h1>
       <p>"One sprinkler line, moved a strip at a time. How late can you start it?"</p>
-      <button class="ghost small" disabled={notebook.is_example} on.click={notebook.show_example()}>
-        "Back to the example"
-      </button>
-      <CopyLink/>
-      <UnitSwitch/>
+      <div class="row">
+        <button
+          class="ghost small"
+          disabled={notebook.is_example}
+          on.click={notebook.show_example()}
+        >
+          "Back to the example"
+        </button>
+        <CopyLink/>
+        <UnitSwitch/>
+      </div>
     </header>
     <Inputs/>
     <main>

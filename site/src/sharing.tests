@@ -208,7 +208,8 @@ test "a link opens whole over saved figures that can't be read" {
 
 test "a link in a background tab waits, so that she sees its Undo" {
   set_time_limit(120s)
-  (tab, background) = (with_14_strips(), open_tab("/"))
+  tab = with_14_strips()
+  background = if each(true, false) { open_blank_tab() } else { open_tab("/") }
   background.hide()
   background.visit("/#{metric_plan}")
   wait(5m)
@@ -244,4 +245,18 @@ test "a link gives the date that she saw, even if her boxes round her figures" {
     expect headline(tab) == "Start by Saturday, June 12" and copy_link(tab).cut('#').1 == sent
     expect tab.is_visible(opened) and undo_count(tab) == 0
   }
+}
+
+test "a link with thousands of unknown names opens" {
+  set_time_limit(120s)
+  tab = open_at(monday_morning)
+  tab.visit("/#{"a=1&".repeat(20_000)}{metric_plan}")
+  expect headline(tab) == "Start by Saturday, June 12"
+}
+
+test "a trial stays when a link is opened, and doesn't get into the plan" {
+  tab = open_at(monday_morning)
+  tab.type("Try longer sets", "14")
+  tab.visit("/#{metric_plan}")
+  expect tab.value("Try longer sets") == "14" and copy_link(tab) == "{site}#{metric_plan}"
 }

@@ -89,12 +89,15 @@ A link is the page's address, then "#" and her plan, without any trial. It gives
 | **Each change that's offered is safe from her next start,** and no nearer round figure on that side is. It isn't the figure that's already showing. If none is offered, then no setting within the limits of the rate, the share that reaches the soil, the hours between moves, the time for a move or the number of strips would by itself be safe from that start, and nor would fewer dry days or working on Sundays. With no cutting, nor would taking Sundays off, and a later start wouldn't help (`remedies.stet`). | With a cutting, that leaves out changing a rate that's within 1% of the top. The buttons, the sentence that goes before them, and which changes are listed when several would do are only tested. |
 | **Neither a start nor a move falls on a Sunday off** (`planner.stet`, `trial.stet`, `readings.stet`). A trial changes only the hours, the Sundays and the start (`trial.stet`). | The trial's controls and its sentences are only tested. |
 | **Switching units leaves the field exactly as it was** (`settings.stet`). The date is worked out from the field alone, in whole numbers, so it can't change. | The units buttons and saving are only tested, and so is that the page's date and working stay put as the clock moves. |
+| **A link's names and values are taken whole, or refused by the first that's wrong.** Each is needed exactly once. A figure is taken just if it could be typed, and its box then shows it. Nothing that the browser held goes into the result (`link.stet`). | Splitting the address into names and values, their spelling and order, and which dates and words are refused are only tested. |
+| **The names and values that she copies open as exactly her field and units,** and so give her date, even where a box rounds a figure (`link.stet`). | That's for a cutting from the year 1000 on, as its box requires. Joining them into an address, and the clipboard, are only tested. |
+| **Opening a link, or undoing that, replaces all of her figures and units.** It keeps a way back to both just if she had different figures of her own (`settings.stet`). | Saving, offering that as Undo, the notices and clearing the address are only tested. |
 
 **Only tested,** besides those:
 
 - That the proved model is the one that's described above. The accounts and the date are compared with a separate field that's followed hour by hour, with 2 to 48 strips, with a cutting and without (`hourly.tests`).
 - That a result in the working or under the gauges lights up every figure that can change it, including those of a trial (`lineage.tests`). That leaves out a figure that would matter only by gaining or losing the date, the need for water, the cutting or that round's set, or by drying a strip out. The working lights the Sundays switch only while it's on.
-- That a field which is cleared or replaced can be had back, with two tabs open (`notebook.tests`).
+- That a field which is cleared, or replaced by a link or by Undo, can be had back, with two tabs open (`notebook.tests`).
 - All that the page draws and does. Page tests compare the figures with ones that were worked out by hand.
 - That nothing panics, with the inputs at their limits and under random use. That's proved only of making the model.
 
@@ -122,10 +125,10 @@ It's in site/src.
 | | Files |
 |-|-|
 | The model | `line`, `ledger`, `model`, `planner` |
-| Figures in and out | `field`, `units`, `calendar`, `settings` |
+| Figures in and out | `field`, `units`, `calendar`, `settings`, `link` |
 | Other rules | `step`, `working`, `cutting_steps`, `lineage`, `readings`, `course`, `trial`, `now`, `remedies` |
 | Only for proofs | `faults`, and the lemmas in `proofs/` |
 | State | `notebook` (her figures, and the clock), `survey` (what the gauges show), `spotlight` (what's lit) |
-| Views | `app`, `answer`, `inputs`, `sums`, `chips`, `gauges`, `scenery`, `what_if`, `chart`, `accounts` |
+| Views | `app`, `answer`, `inputs`, `sums`, `chips`, `gauges`, `scenery`, `what_if`, `chart`, `accounts`, `sharing` (which also opens links) |
 
-Of Stet's parts, it uses the look, data_table, icons, toasts, tooltips and list_keys. It leaves out tabs, since a result and its sources have to show together, and shortcuts, since Escape is the only page-wide key. It also leaves out extra/gestures, which pans and zooms where a drag here moves one number, and extra/undo, since only clearing the field loses work, and that has its own Undo.
+Of Stet's parts, it uses the look, data_table, dialog, icons, toasts, tooltips and list_keys. It leaves out tabs, since a result and its sources have to show together, and shortcuts, since Escape is the only page-wide key. It also leaves out extra/gestures, which pans and zooms where a drag here moves one number, and extra/undo, since only clearing the field or opening a link loses work, and each has its own Undo.

@@ -72,26 +72,30 @@ A link is the page's address, then "#" and her plan, without any trial. It gives
 
 ## The rules, and how they're checked
 
-**Proved,** for every call that returns, against the soil model and timetable that are stated in `model.stet`:
+**The proofs cover the calculations, and not the page around them.** Passing her figures to a calculation, saving them, and all that the page draws and says are only tested. REVIEWS.md lists the bugs that have been found there. The proofs use the soil model and timetable in `model.stet`, and don't rule out a calculation stopping with an error.
 
-| The rule | Where the proof stops |
+Below, a start is *safe* if no strip ever falls below the stress line, or with a cutting, if none does by then.
+
+| Proved | Only tested |
 |-|-|
-| **Her figures make the model exactly,** with nothing rounded, whatever she enters. A cutting is in it just if it's 1 to 90 days after the soil check (`field.stet`). Setting a figure changes it just if it then looks different, and changes no other (`settings.stet`). | The size of each input's units, the sliders, the date boxes, clearing the cutting and calling off a drag are only tested. |
-| **A typed figure is accepted just if it's in the range and needs no more places than its box shows.** It's then held at exactly that value, unless it's how a limit or her present figure is shown, when it may stand for that (`units.stet`). | Reading a comma as a point, printing the figure in its box, and what a refusal says are only tested. |
-| **The date is the latest that's safe.** Starting on it, the line never finds any strip below the stress line, in any round, and nor does the cutting. That's true of no later day. The line can't keep up just if it's true of no day from the soil check on, and no water is needed just if the soil lasts unwatered until the cutting (`planner.stet`). The day that's counted back to is in time for the last strip's first visit (`planner.stet`). | The date is a day's number. Naming that day is only tested. |
-| **"Start by" means that any day from the soil check up to the date is safe too** (`remedies.stet`). The days to avoid are just the sooner ones that aren't safe, in order, without Sundays off (`planner.stet`). | That the page says "on" when there are such days, and naming them, are only tested. |
-| **No set runs into the dry days.** One is made just if the move that ends it is due by the time that the water goes off (`model.stet`). The rounds end with the last that has a set (`planner.stet`). | The working's count of sets and its last set, "No set", and where the chart stops are only tested. |
-| **The driest strip at the cutting is the last of any that tie** (`readings.stet`). The strips that are found short for a trial are just those that fall below the stress line by the cutting (`planner.stet`). | That they're asked of the right start, and the sentences that name them, are only tested. |
-| **For every strip, starting water plus irrigation, less crop use and drainage, equals what remains.** A strip never holds less than nothing or more than its capacity (`ledger.stet`). What drains is just the part of each set that found no room. The hay uses its full rate unless the strip has dried out, and never more (`model.stet`). Every entry is the model's, as the line arrives, once that set is counted, and at the cutting (`readings.stet`). | That the gauges, chart and table ask for the right start, strip and round is only tested. |
-| **A printed account adds up in the digits that are shown.** No entry is negative, or out by as much as one in its last digit, and the two balances are the nearest figures (`readings.stet`). Each is written with exactly those digits (`units.stet`). | Putting each entry in its column is only tested. |
-| **The working marks a step as failing just when the line can't keep up.** It marks just the steps that `faults.stet` blames, any one of which rules out every day, and the first of them is the one to point to (`working.stet`). The step that blames Sundays fails only if she takes them off. | The sentences, the figures in the sums, "≈" and the link to the step are only tested. |
-| **A start has gone just from 6:01 am on its day,** and her next start is the first that hasn't gone, isn't before the soil check and isn't on a Sunday off (`now.stet`). | Reading the device's clock and time zone, catching up while the page is open, and what the page says of a start that has gone are only tested. |
-| **Each change that's offered is safe from her next start,** and no nearer round figure on that side is. It isn't the figure that's already showing. If none is offered, then no setting within the limits of the rate, the share that reaches the soil, the hours between moves, the time for a move or the number of strips would by itself be safe from that start, and nor would fewer dry days or working on Sundays. With no cutting, nor would taking Sundays off, and a later start wouldn't help (`remedies.stet`). | With a cutting, that leaves out changing a rate that's within 1% of the top. The buttons, the sentence that goes before them, and which changes are listed when several would do are only tested. |
-| **Neither a start nor a move falls on a Sunday off** (`planner.stet`, `trial.stet`, `readings.stet`). A trial changes only the hours, the Sundays and the start (`trial.stet`). | The trial's controls and its sentences are only tested. |
-| **Switching units leaves the field exactly as it was** (`settings.stet`). The date is worked out from the field alone, in whole numbers, so it can't change. | The units buttons and saving are only tested, and so is that the page's date and working stay put as the clock moves. |
-| **A link's names and values are taken whole, or refused by the first that's wrong.** Each is needed exactly once. A figure is taken just if it could be typed, and its box then shows it. Nothing that the browser held goes into the result (`link.stet`). | Splitting the address into names and values, their spelling and order, and which dates and words are refused are only tested. |
-| **The names and values that she copies open as exactly her field and units,** and so give her date, even where a box rounds a figure (`link.stet`). | That's for a cutting from the year 1000 on, as its box requires. Joining them into an address, and the clipboard, are only tested. |
-| **Opening a link, or undoing that, replaces all of her figures and units.** It keeps a way back to both just if she had different figures of her own (`settings.stet`). | Saving, offering that as Undo, the notices and clearing the address are only tested. |
+| **Her figures go into the model with nothing rounded.** A cutting counts exactly when it's 1 to 90 days after the soil check (`field.stet`). | The size of each unit, such as an inch or a foot. |
+| **Setting one figure changes no other.** If the new value would look the same as the old, nothing changes (`settings.stet`). | The sliders, the date boxes, clearing the cutting and canceling a drag. |
+| **A typed number is never rounded.** It's accepted exactly when it's in range and needs no more decimal places than its box shows. If it's how her present figure or a limit is shown, it may stand for that (`units.stet`). | Typed dates, reading a comma as a point, and printing the number in its box. |
+| **The date is the latest safe start.** "The line can't keep up" means that no day from the soil check on is safe. "No water needed" means that the soil lasts unwatered until the cutting. The day that the working counts back to is in time for the last strip's first set (`planner.stet`). | Turning a day's number into its weekday, month and day. |
+| **"Start by" means that every sooner day is safe too,** from the soil check on (`remedies.stet`). The days to avoid are all the sooner ones that aren't safe, in order, apart from Sundays off (`planner.stet`). | Saying "Start on" when there are days to avoid. |
+| **No set runs into the dry days.** A set is made exactly when the move that ends it is due by the time that the water goes off (`model.stet`). The rounds end with the last that has a set (`planner.stet`). | The working's count of sets and its last set, and where the chart stops. |
+| **No strip holds less at the cutting than the one that's called driest.** In a tie, it's the last of them (`readings.stet`). A trial finds every strip that runs short by the cutting, and no other (`planner.stet`). | That both use the right start. |
+| **For every strip, starting water plus irrigation, less crop use and drainage, equals what remains.** A strip never holds less than nothing or more than its capacity (`ledger.stet`). Only water that doesn't fit drains. The hay uses its daily amount, or less if the strip has dried out (`model.stet`). This holds as the line arrives, once its set is counted, and at the cutting (`readings.stet`). | That the gauges, chart and table show the right start, strip and round. |
+| **A printed account adds up in the digits that are shown.** The starting and remaining water are rounded to the nearest digit. The other entries are out by less than one in the last digit, and none is negative (`readings.stet`, `units.stet`). | Putting each entry in its column. |
+| **The working marks a step as failing exactly when the line can't keep up** (`working.stet`). Any one marked step rules out every start, and the first is the one to point to. Sundays are blamed only if she takes them off (`faults.stet`). | The figures in the sums, "≈" and the link to the step. |
+| **A start has gone from 6:01 am on its day, and no sooner.** Her next start is the first that hasn't gone, isn't before the soil check and isn't on a Sunday off (`now.stet`). | Reading the device's clock and time zone, and catching up while the page is open. |
+| **Each change that's offered makes her next start safe.** It differs from the figure that's showing, and no nearer round figure on that side would do (`remedies.stet`). | Which changes are listed when several would do, and that each button makes the change that it names. |
+| **If no change is offered, no single change would make her next start safe.** That covers every allowed rate, share that reaches the soil, time between moves, time for a move and number of strips, as well as fewer dry days and working on Sundays. With no cutting, it also covers a later start and taking Sundays off. With a cutting it covers neither, nor changing a rate that's already within 1% of the top (`remedies.stet`). | |
+| **Neither a start nor a move falls on a Sunday off** (`planner.stet`, `trial.stet`, `readings.stet`). A trial changes only the hours, the Sundays and the start (`trial.stet`). | |
+| **Switching units leaves her field exactly as it was** (`settings.stet`). The date is worked out from the field alone, so it can't change. | That the date and the working stay put as the clock moves. |
+| **A link is taken whole, or refused by the first name that's wrong.** Nothing that the browser held goes into it. Each number and date is needed exactly once. A number is taken exactly when it could be typed, and its box then shows it (`link.stet`). | That `units` and `sundays` are each needed exactly once. Which dates and words are refused. Splitting up the address, and the names' spelling and order. That a number which someone has altered is held exactly as it's written. |
+| **A link that she copies opens as exactly her field and units,** and so gives her date, even where a box rounds a figure. That's for any cutting from the year 1000 on, as its box requires (`link.stet`). | Joining the names and values into an address, leaving out a trial, and the clipboard. |
+| **Opening a link, or undoing that, replaces all of her figures and units.** If she had different figures of her own, they're kept for Undo, with her units (`settings.stet`). | The Undo button, which lasts only ten seconds, and clearing the address. |
 
 **Only tested,** besides those:
 

@@ -1,27 +1,41 @@
-import test_tabs { BrowserTab, css }
-import ./inputs { headline, left_out, open_with_cutting }
+import test_tabs { BrowserTab, css, wait }
+import ./calendar
+import ./field { Field, Input }
+import ./inputs { headline, left_out, open_at, open_with_cutting }
+import ./link { Plan }
+import ./units { Units }
+import ./working { Working }
 
 with test_tabs
 
-// A place in the window. What was pressed there may go, so moves are measured from the headline,
-// which is always in sight.
-pub data Spot { x: F64, y: F64 }
+pub type Hand = mouse | finger
 
-fn point_beside(tab: BrowserTab, spot: Spot, right: F64) {
-  origin = tab.bounding_box(css(".verdict"))
-  tab.point_at(css(".verdict"), spot.x + right - origin.x, spot.y - origin.y)
+// Where she pressed, in the window.
+pub data Press { hand: Hand, x: F64, y: F64 }
+
+pub fn press(tab: BrowserTab, hand: Hand, target: Str, x: F64 = 10.0) -> Press {
+  tab.point_at(target, x, 10.0)
+  box = tab.bounding_box(target)
+  if hand == :mouse { tab.pointer_down() } else { tab.finger_down(target, x, 10.0) }
+  Press { hand, x: box.x + x, y: box.y + 10.0 }
 }
 
-pub fn press_mouse(tab: BrowserTab, target: Str) -> Spot {
-  tab.point_at(target, 10.0, 10.0)
-  box = tab.bounding_box(target)
-  tab.pointer_down()
-  Spot { x: box.x + 10.0, y: box.y + 10.0 }
+// What was pressed may have gone, so this goes by the headline, which is always in sight.
+pub fn Press.move(self, tab: BrowserTab, right: F64, down: F64 = 0.0) {
+  (verdict, origin) = (css(".verdict"), tab.bounding_box(css(".verdict")))
+  (x, y) = (@x + right - origin.x, @y + down - origin.y)
+  if @hand == :mouse { tab.point_at(verdict, x, y) } else { tab.finger_move(verdict, x, y) }
+}
+
+pub fn Press.let_go(self, tab: BrowserTab) {
+  if @hand == :mouse { tab.pointer_up() } else { tab.finger_up() }
 }
 
 // It goes by way of the points in between, as a hand does.
-pub fn drag_mouse(tab: BrowserTab, spot: Spot, right: F64) {
-  for part in [0.5, 0.8, 1.0] { point_beside(tab, spot, right * part) }
+fn drag(tab: BrowserTab, sentence: Str, label: Str, right: F64) -> Press {
+  held = press(tab, :mouse, figure_in(tab, sentence, label))
+  for part in [0.5, 0.8, 1.0] { held.move(tab, right * part) }
+  held
 }
 
 pub fn figure_in(tab: BrowserTab, sentence: Str, label: Str) -> Text {
@@ -35,10 +49,9 @@ const no_water = "No water needed before the cutting"
 test "a drag goes on when no water is needed any more, and can be called off" {
   set_time_limit(120s)
   tab = open_with_cutting("06-25")
-  spot = press_mouse(tab, figure_in(tab, "Each strip needs at least", "daily crop use"))
-  drag_mouse(tab, spot, -40.0)
+  held = drag(tab, "Each strip needs at least", "daily crop use", -40.0)
   expect tab.value("Daily crop use") == "0.19" and headline(tab) == no_water
-  if each(true, false) { tab.press("escape") } else { drag_mouse(tab, spot, 0.0) }
+  if each(true, false) { tab.press("escape") } else { held.move(tab, 0.0) }
   tab.pointer_up()
   expect tab.value("Daily crop use") == "0.24" and headline(tab) == "Start by Sunday, June 13"
 }
@@ -46,7 +59,7 @@ test "a drag goes on when no water is needed any more, and can be called off" {
 test "the soil check can be dragged past the cutting, and called off" {
   set_time_limit(120s)
   tab = open_with_cutting("06-25")
-  drag_mouse(tab, press_mouse(tab, figure_in(tab, "The hay has to last", "checked on")), 200.0)
+  _ = drag(tab, "The hay has to last", "checked on", 200.0)
   expect tab.value("Checked on") == "2027-07-02" and tab.is_visible(left_out)
   expect headline(tab) == "Start by Sunday, July 11"
   tab.press("escape")
@@ -57,8 +70,54 @@ test "a drag goes on when water comes to be needed, and can be called off" {
   set_time_limit(120s)
   tab = open_with_cutting("06-20")
   expect headline(tab) == no_water
-  drag_mouse(tab, press_mouse(tab, figure_in(tab, "With no water", "daily crop use")), 80.0)
+  _ = drag(tab, "With no water", "daily crop use", 80.0)
   expect tab.value("Daily crop use") == "0.34" and headline(tab) == "Start by Tuesday, June 8"
   tab.press("escape")
   expect tab.value("Daily crop use") == "0.24" and headline(tab) == no_water
+}
+
+pub fn box_of(tab: BrowserTab, input: Input) -> Text { tab.value(css("#entry-{input.name}")) }
+
+// What an input's box shows once it's been dragged this many steps of 8 px.
+fn dragged(plan: Field, input: Input, steps: Int) -> Text {
+  (scale, (least, most)) = (Units.us.scale(input), plan.reach(input))
+  amount = (plan.get(input) + steps * scale.step()).clamp(least, most)
+  if input.is_date() { calendar.to_date(amount).text() } else { scale.number(amount) }
+}
+
+test "every blue figure follows the pointer through any verdict, until it's called off" {
+  set_time_limit(5m)
+  tab = open_at("2027-06-07T05:00:00")
+  tab.resize(2000, 900)
+  example = field.example(20_979)
+
+  // These have a start for good, a start before a cutting, no need for water, and no start.
+  plan = each(
+    Field { ..example, sundays_off: true },
+    Field { ..example, cutting: example.checked_on + 18 },
+    Field { ..example, cutting: example.checked_on + 13 },
+    Field { ..example, cutting: example.checked_on + 28, fullness: 50 },
+  )
+  tab.visit("/#{Plan { entered: plan, shown_in: :us }.text()}")
+  wait(20s)
+  (saved, screen) = (tab.stored(:local, "settings"), tab.screen())
+  var turn = 0
+  for index, shown in Working(plan, :us).steps {
+    for term in shown.terms() {
+      :input(input) = term.figure else continue
+      turn += 1
+      handle = css("#step-{index + 1} [aria-label='Drag {input.label.lower_ascii()}']")
+      held = press(tab, Hand.all[turn % 2], handle)
+      for steps in [30, -15] {
+        held.move(tab, 8.0 * F64(steps))
+        expect box_of(tab, input) == dragged(plan, input, steps)
+      }
+
+      if turn % 3 == 0 { held.move(tab, 0.0) } else { tab.press("escape") }
+      held.let_go(tab)
+      expect tab.stored(:local, "settings") == saved and tab.screen() == screen
+    }
+  }
+
+  expect turn >= 10
 }

@@ -57,6 +57,10 @@ The example field is made up. The model hasn't been compared with a real field.
 - Retyping the figure that's showing changes nothing.
 - The range is the one that its message shows. The limits are in inches, so five metric figures stand for the limit that shows as them: 33 mm/m (33⅓), 0.15 m (0.1524), 3.05 m (3.048), and 0.5 mm a day or an hour (0.508).
 
+## Sliders and drags
+
+- **A drag in the working follows the pointer until she lets go,** even if the verdict changes or its step disappears. Until then, Escape or dragging back restores her field.
+
 ## Links
 
 A link is the page's address, then "#" and her plan, without any trial. It gives the figures as their boxes show them, in the units showing:
@@ -120,7 +124,7 @@ Below, a start is *safe* if no strip ever falls below the stress line, or with a
 - "Back to the example" can be undone for ten seconds. If that replaces figures that were entered since, in any tab, it can be undone in its turn. Undo doesn't outlast a reload.
 - Saved figures that can't be read give way to the example, with no notice.
 - The soil check's slider reaches 30 days on each side of today, so one step brings any other date within that.
-- Escape cancels a drag in the working, and turns the lights off. A trial isn't saved.
+- Escape turns the lights off. A trial isn't saved.
 
 ## The code
 
@@ -132,7 +136,7 @@ It's in site/src.
 | Figures in and out | `field`, `units`, `calendar`, `settings`, `link` |
 | Other rules | `step`, `working`, `cutting_steps`, `lineage`, `readings`, `course`, `trial`, `now`, `remedies` |
 | Only for proofs | `faults`, and the lemmas in `proofs/` |
-| State | `notebook` (her figures, and the clock), `survey` (what the gauges show), `spotlight` (what's lit) |
+| State | `notebook` (her figures, and the clock), `survey` (what the gauges show), `spotlight` (what's lit), `drag` (what she has hold of) |
 | Views | `app`, `answer`, `inputs`, `sums`, `chips`, `gauges`, `scenery`, `what_if`, `chart`, `accounts`, `sharing` (which also opens links) |
 
 Of Stet's parts, it uses the look, data_table, dialog, icons, toasts, tooltips and list_keys. It leaves out tabs, since a result and its sources have to show together, and shortcuts, since Escape is the only page-wide key. It also leaves out extra/gestures, which pans and zooms where a drag here moves one number, and extra/undo, since only clearing the field or opening a link loses work, and each has its own Undo.

@@ -1,10 +1,9 @@
 // A figure in the working. A result lights up its sources, and an input can be dragged.
+import ./drag
 import ./field { Input }
 import ./notebook
 import ./spotlight
 import ./step { Term }
-
-const pixels_per_step = 8.0
 
 pub view Chip(term: Term) {
   if term.figure is :input(input) {
@@ -27,55 +26,23 @@ view Outcome(term: Term) {
   </button>
 }
 
-// Where a drag began, and what the input was then.
-data Grip { pointer: Int, x: F64, amount: Int, was_example: Bool }
-
 view Handle(input: Input, text: Str) {
   live amount = notebook.entered.get(input)
   live scale = notebook.shown_in.scale(input)
   live reach = notebook.entered.reach(input)
-  var grip: Grip? = none
-
-  fn move_to(wanted: Int) { notebook.set(input, wanted.clamp(@reach.0, @reach.1)) }
-
-  fn take_hold(press: PointerEvent) {
-    if press.button != 0 or @grip is not none { return }
-    @grip = Grip {
-      pointer: press.id,
-      x: press.client_x,
-      amount: @amount,
-      was_example: notebook.is_example,
-    }
-  }
-
-  fn follow(move: PointerEvent) {
-    held = @grip else return
-    if move.id != held.pointer { return }
-    steps = ((move.client_x - held.x) / pixels_per_step).round().to_int() else return
-    if steps == 0 {
-      notebook.put_back(input, held.amount, held.was_example)
-    } else {
-      move_to(@scale.nudged(held.amount, steps))
-    }
-  }
-
-  fn cancel() {
-    held = @grip else return
-    @grip = none
-    notebook.put_back(input, held.amount, held.was_example)
-  }
 
   fn step_by_key(press: KeyEvent) {
-    wanted = match press.key {
-      "ArrowRight" | "ArrowUp" => @scale.nudged(@amount, 1)
-      "ArrowLeft" | "ArrowDown" => @scale.nudged(@amount, -1)
+    steps = match press.key {
+      "ArrowRight" | "ArrowUp" => 1
+      "ArrowLeft" | "ArrowDown" => -1
       else => return
     }
 
     press.prevent_default()
-    move_to(wanted)
+    drag.nudge(input, @amount, steps)
   }
 
+  // Having `on.pointermove` keeps the pointer here, so that it lights nothing that it passes over.
   <span
     class="chip handle"
     role="slider"
@@ -86,11 +53,9 @@ view Handle(input: Input, text: Str) {
     aria-valuenow={@scale.ticks(@amount)}
     aria-valuetext={text}
     data-glow={spotlight.glow(:input(input)).name}
-    on.pointerdown={take_hold(event)}
-    on.pointermove={follow(event)}
-    on.pointerup={if @grip?.pointer == event.id { @grip = none }}
-    on.pointercancel={cancel()}
-    on.keydown={if event.key == "Escape" { cancel() } else { step_by_key(event) }}
+    on.pointerdown={drag.take_hold(input, event)}
+    on.pointermove={}
+    on.keydown={step_by_key(event)}
   >
     {text}
   </span>

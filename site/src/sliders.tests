@@ -1,0 +1,55 @@
+import test_tabs { BrowserTab, css, open_blank_tab, wait }
+import time
+import ./drag { Press, press }
+import ./inputs { headline }
+
+with test_tabs
+
+// The example on a phone, at 5 am on Monday, June 7, 2027.
+pub fn open_phone() -> BrowserTab {
+  tab = open_blank_tab()
+  tab.add_touch_screen()
+  tab.resize(390, 800)
+  wait((time.parse("2027-06-07T05:00:00Z") else panic("that isn't a time")) - Clock.now())
+  tab.visit("/")
+  tab
+}
+
+// Puts a finger on a slider, this share of the way along, with room above it for a swipe.
+pub fn touch(tab: BrowserTab, slider: Str, along: F64) -> Press {
+  tab.scroll_by(css(".verdict"), 0.0, tab.bounding_box(slider).y - 450.0)
+  press(tab, :finger, slider, x: tab.bounding_box(slider).width * along)
+}
+
+fn swipe_up(tab: BrowserTab, slider: Str, along: F64) {
+  held = touch(tab, slider, along)
+  top = tab.bounding_box(css("h1")).y
+  held.move(tab, 0.0, down: -200.0)
+  held.let_go(tab)
+  expect tab.bounding_box(css("h1")).y < top - 100.0
+}
+
+test "a swipe that scrolls from a slider leaves the example, with no cutting and no trial" {
+  set_time_limit(120s)
+  tab = open_phone()
+  swipe_up(tab, each("Root depth slider", "Next cutting slider", "Try longer sets"), 0.75)
+  for _ in 0..2 {
+    expect tab.value("Root depth") == "4.00" and tab.value("Next cutting") == ""
+    expect headline(tab) == "Start by Wednesday, June 16"
+    expect tab.is_disabled("Back to the example") and tab.is_disabled("Put it back")
+    tab.reload()
+  }
+}
+
+test "a slider is moved by a sideways drag, or by a tap" {
+  set_time_limit(120s)
+  tab = open_phone()
+  (from, width) = (each(0.4, 0.75), tab.bounding_box("Root depth slider").width)
+  held = touch(tab, "Root depth slider", from)
+  if from != 0.75 { held.move(tab, (0.75 - from) * width) }
+  held.let_go(tab)
+  for _ in 0..2 {
+    expect tab.value("Root depth") == "7.70" and headline(tab) == "Start by Thursday, July 1"
+    tab.reload()
+  }
+}

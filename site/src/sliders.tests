@@ -1,7 +1,8 @@
 import test_tabs { BrowserTab, css, open_blank_tab, wait }
 import time
 import ./drag { Press, press }
-import ./inputs { headline }
+import ./field { Input }
+import ./inputs { enter, headline }
 
 with test_tabs
 
@@ -51,5 +52,63 @@ test "a slider is moved by a sideways drag, or by a tap" {
   for _ in 0..2 {
     expect tab.value("Root depth") == "7.70" and headline(tab) == "Start by Thursday, July 1"
     tab.reload()
+  }
+}
+
+pub fn every_slider(tab: BrowserTab) -> List<Text> {
+  sliders = Input.all.map(it => "{it.label} slider") + ["Try longer sets", "Try another start"]
+  expect tab.count(css("input[type=range]")) == sliders.size
+  sliders
+}
+
+// The ways in which a touch can begin on a slider, and not be meant for it.
+type Stray = up | down | slanted | wobble_then_up | interrupted | escaped
+
+fn stray(tab: BrowserTab, held: Press, way: Stray) {
+  match way {
+    :up => held.move(tab, 0.0, down: -200.0)
+    :down => held.move(tab, 0.0, down: 200.0)
+    :slanted => held.move(tab, -120.0, down: -120.0)
+    :wobble_then_up => {
+      held.move(tab, -11.0)
+      held.move(tab, -11.0, down: -200.0)
+    }
+    :interrupted => {
+      held.move(tab, -90.0)
+      held.move(tab, -130.0)
+      return tab.cancel_touch()
+    }
+    :escaped => {
+      held.move(tab, -90.0)
+      tab.press("escape")
+      held.move(tab, -130.0)
+    }
+  }
+
+  held.let_go(tab)
+}
+
+test "no touch that scrolls or is called off changes anything, whichever slider it began on" {
+  set_time_limit(5m)
+  tab = open_phone()
+  tab.click("Millimeters")
+
+  // Her own figures fall between the sliders' steps, and she has a trial under way.
+  is_hers = each(false, true)
+  if is_hers {
+    enter(tab, "Next cutting", "2027-07-05")
+    tab.type("Try longer sets", "13")
+    tab.type("Try another start", "-2")
+  }
+
+  (saved, screen) = (tab.stored(:local, "settings"), tab.screen())
+  for index, slider in every_slider(tab) {
+    thumb = tab.value(slider)
+    for way in Stray.all.filter(it => (Int(it) + index) % 2 == (if is_hers { 1 } else { 0 })) {
+      stray(tab, touch(tab, slider, 0.75), way)
+      expect tab.stored(:local, "settings") == saved and tab.value(slider) == thumb
+    }
+
+    expect tab.screen() == screen
   }
 }

@@ -59,7 +59,9 @@ The example field is made up. The model hasn't been compared with a real field.
 
 ## Sliders and drags
 
-- **A drag in the working follows the pointer until she lets go,** even if the verdict changes or its step disappears. Until then, Escape or dragging back restores her field.
+- **A touch that scrolls the page leaves her field and any trial exactly as they were,** wherever it began.
+- **A finger takes hold of a slider or a blue figure once it has gone 8 px sideways, and further sideways than up or down.** Until then nothing changes. If the browser scrolls after all, or the touch is interrupted, what it changed is put back. A tap doesn't move a slider, since that's also how she stops a page that's still gliding.
+- **A drag in the working follows the pointer until she lets go,** even if the verdict changes or its step disappears. Until then, Escape or dragging back restores her field. Escape calls off a slider's drag too.
 
 ## Links
 
@@ -137,6 +139,6 @@ It's in site/src.
 | Other rules | `step`, `working`, `cutting_steps`, `lineage`, `readings`, `course`, `trial`, `now`, `remedies` |
 | Only for proofs | `faults`, and the lemmas in `proofs/` |
 | State | `notebook` (her figures, and the clock), `survey` (what the gauges show), `spotlight` (what's lit), `drag` (what she has hold of) |
-| Views | `app`, `answer`, `inputs`, `sums`, `chips`, `gauges`, `scenery`, `what_if`, `chart`, `accounts`, `sharing` (which also opens links) |
+| Views | `app`, `answer`, `inputs`, `sliders`, `sums`, `chips`, `gauges`, `scenery`, `what_if`, `chart`, `accounts`, `sharing` (which also opens links) |
 
 Of Stet's parts, it uses the look, data_table, dialog, icons, toasts, tooltips and list_keys. It leaves out tabs, since a result and its sources have to show together, and shortcuts, since Escape is the only page-wide key. It also leaves out extra/gestures, which pans and zooms where a drag here moves one number, and extra/undo, since only clearing the field or opening a link loses work, and each has its own Undo.

@@ -29,6 +29,7 @@ h2 { font-size: 1.35rem; font-weight: 600 }
 [data-glow="earlier_source"] { background: var(--lamp-dim) }
 
 input[type="range"] {
+  grid-column: 1 / -1;
   width: 100%;
   height: 1.55rem;
   min-height: 0;

@@ -53,7 +53,7 @@ view Handle(input: Input, text: Str) {
     aria-valuenow={@scale.ticks(@amount)}
     aria-valuetext={text}
     data-glow={spotlight.glow(:input(input)).name}
-    on.pointerdown={drag.take_hold(input, event)}
+    on.pointerdown={drag.begin(:figure(input), event)}
     on.pointermove={}
     on.keydown={step_by_key(event)}
   >

@@ -1,31 +1,64 @@
 // The drag that's under way. It's the page's and not the figure's, since a new verdict can take
 // away the step that she took hold of.
 import browser
-import ./field { Input }
+import ./field { Field, Input }
 import ./notebook
+import ./survey
+import ./trial { Trial }
 
 const pixels_per_step = 8.0
 
-// Where a drag began, and what the input was then.
-data Grip { pointer: Int, x: F64, input: Input, amount: Int, was_example: Bool }
+// Until a finger has gone this far sideways, it may be about to scroll.
+const pixels_to_take_hold = 8.0
+
+pub type Target = figure(Input) | slider(Input) | trial_slider
+
+// What there was when she took hold.
+data Before { own_field: Field?, entered: Field, trial: Trial }
+
+type Stage = may_scroll | moving(Before) | called_off
+
+// `x` and `y` are where she pressed.
+data Grip { target: Target, pointer: Int, x: F64, y: F64, stage: Stage }
 
 var grip: Grip? = none
 
-pub fn take_hold(input: Input, press: PointerEvent) {
-  if press.button != 0 or @grip is not none { return }
+pub live is_under_way = @grip is not none
+
+pub fn is_moving(target: Target) -> Bool {
+  @grip is some(held) and held.target == target and held.stage is :moving(_)
+}
+
+pub fn begin(target: Target, press: PointerEvent) {
+  if press.button != 0 or @is_under_way { return }
   @grip = Grip {
+    target,
     pointer: press.id,
     x: press.client_x,
-    input,
-    amount: notebook.entered.get(input),
-    was_example: notebook.is_example,
+    y: press.client_y,
+    stage: :may_scroll,
   }
+
+  if not press.touch { take_hold() }
 }
 
 pub fn listen() {
-  document.on_pointermove(move => follow(move.pointer_id, move.client_x))
+  document.on_pointermove(move => {
+    if @grip?.pointer != move.pointer_id { return }
+
+    // The page doesn't hear her let go if a menu of the browser's has opened meanwhile.
+    if move.buttons == 0 { @grip = none } else { follow(move.client_x, move.client_y) }
+  })
+
   document.on_pointerup(lift => if @grip?.pointer == lift.pointer_id { @grip = none })
-  document.on_pointercancel(lost => if @grip?.pointer == lost.pointer_id { call_off() })
+
+  // The browser sends this when it takes a touch over, to scroll.
+  document.on_pointercancel(lost => {
+    if @grip?.pointer != lost.pointer_id { return }
+    call_off()
+    @grip = none
+  })
+
   document.on_keydown(press => if press.key == "Escape" { call_off() }, capture: true)
 }
 
@@ -35,19 +68,33 @@ pub fn nudge(input: Input, from: Int, steps: Int) {
   notebook.set(input, notebook.shown_in.scale(input).nudged(from, steps).clamp(least, most))
 }
 
-fn follow(pointer: Int, x: F64) {
-  held = @grip else return
-  if pointer != held.pointer { return }
-  steps = ((x - held.x) / pixels_per_step).round().to_int() else return
+fn take_hold() {
+  before = Before { own_field: notebook.own_field, entered: notebook.entered, trial: survey.tried }
+  if edit @grip is some(held) { held.stage = :moving(before) }
+}
+
+fn follow(x: F64, y: F64) {
+  if @grip is some(Grip { stage: :may_scroll, x: from_x, y: from_y, .. }) {
+    sideways = (x - from_x).abs()
+    if sideways >= pixels_to_take_hold and sideways > (y - from_y).abs() { take_hold() }
+  }
+
+  // The browser moves a slider itself.
+  some(Grip { target: :figure(input), stage: :moving(before), x: start, .. }) = @grip else return
+  steps = ((x - start) / pixels_per_step).round().to_int() else return
   if steps == 0 {
-    notebook.put_back(held.input, held.amount, held.was_example)
+    notebook.put_back(input, before.own_field)
   } else {
-    nudge(held.input, held.amount, steps)
+    nudge(input, before.entered.get(input), steps)
   }
 }
 
 fn call_off() {
   held = @grip else return
-  @grip = none
-  notebook.put_back(held.input, held.amount, held.was_example)
+  @grip = Grip { ..held, stage: :called_off }
+  :moving(before) = held.stage else return
+  match held.target {
+    :figure(input) | :slider(input) => notebook.put_back(input, before.own_field)
+    :trial_slider => survey.try_out(before.trial)
+  }
 }

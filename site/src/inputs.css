@@ -48,7 +48,6 @@ label { font-weight: 400 }
 
 .amount input { width: 3.3rem; text-align: right }
 [type="date"] { width: 8.75rem }
-[type="range"] { grid-column: 1 / -1 }
 [role="alert"] { grid-column: 1 / -1; color: var(--stress); font-size: 0.8rem }
 
 @media screen and (width >= 60rem) {

@@ -5,6 +5,7 @@ import ./calendar
 import ./field { Input }
 import ./model { most_days_to_cutting }
 import ./notebook
+import ./sliders { Slider }
 import ./spotlight
 import ./units { Units }
 
@@ -104,7 +105,7 @@ view Entry(input: Input) {
         <span class="unit">{@scale.unit}</span>
       </span>
     }
-    <Slider input={input}/>
+    <InputSlider input={input}/>
     if @refusal is some(refusal) { <p role="alert">{refusal}</p> }
     if input == :cutting
         and @amount != field.no_date
@@ -162,7 +163,7 @@ fn clear_cutting() {
   Window.focus("entry-cutting")
 }
 
-view Slider(input: Input) {
+view InputSlider(input: Input) {
   scale = notebook.shown_in.scale(input)
   amount = notebook.entered.get(input)
   (lowest, highest) = notebook.entered.reach(input)
@@ -172,13 +173,13 @@ view Slider(input: Input) {
     (lowest.floor_div(scale.step()), highest.ceil_div(scale.step()))
   }
 
-  <input
-    type="range"
+  <Slider
+    target={:slider(input)}
     aria-label="{input.label} slider"
     aria-valuetext={notebook.shown_in.input_text(input, amount)}
     min={least}
     max={most}
-    value={scale.steps(amount)}
-    on.input={notebook.set(input, value * scale.step())}
+    at={scale.steps(amount)}
+    on.slide={notebook.set(input, value * scale.step())}
   />
 }

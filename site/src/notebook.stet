@@ -19,7 +19,8 @@ pub var now = read_clock()
 
 pub live today = @now.today
 pub live entered = @saved.value.shown_field(@today)
-pub live is_example = @saved.value.own_field is none
+pub live own_field = @saved.value.own_field
+pub live is_example = @own_field is none
 pub live shown_in = @saved.value.units
 pub live cutting = @entered.counted_cutting()
 pub live verdict = planner.decide(@entered.model())
@@ -32,14 +33,11 @@ pub fn set(input: Input, amount: Int) {
   @saved.change(it => it.set(day, input, amount))
 }
 
-// Calls off a drag. If that was her only change to the example, then it's the example again.
-pub fn put_back(input: Input, amount: Int, was_example: Bool) {
-  if amount == @entered.get(input) { return }
+// Takes back what she has done to one input since her own field was `earlier`.
+pub fn put_back(input: Input, earlier: Field?) {
+  if earlier == @own_field { return }
   day = @today
-  @saved.change(it => {
-    restored = it.shown_field(day).changed(input, amount)
-    it.own_field = if was_example and restored == field.example(day) { none } else { restored }
-  })
+  @saved.change(it => it.put_back(day, input, earlier))
 }
 
 pub fn clear_cutting() {

@@ -27,6 +27,33 @@ pub fn Settings.set(edit self, today: Int, input: Input, amount: Int) {
   @own_field = changed
 }
 
+// Gives one input what it had when her own field was `earlier`.
+pub fn Settings.put_back(edit self, today: Int, input: Input, earlier: Field?) {
+  spec wanted = earlier else field.example(today)
+  claim @shown_field(today).get(input) == wanted.get(input)
+
+  // Whatever else has changed meanwhile, as in another tab, is kept.
+  claim agree_apart_from(input, @shown_field(today), (old self).shown_field(today))
+  claim @units == old @units
+
+  // If nothing else has, her field is exactly as it was, and the example is the example again.
+  claim if agree_apart_from(input, (old self).shown_field(today), wanted) { @own_field == earlier }
+
+  (current, before) = (@shown_field(today), earlier else field.example(today))
+  restored = if input == :cutting {
+    Field { ..current, cutting: before.cutting }
+  } else {
+    current.changed(input, before.get(input))
+  }
+
+  @own_field = if restored == before { earlier } else { restored }
+}
+
+spec fn agree_apart_from(input: Input, one: Field, another: Field) -> Bool {
+  one.sundays_off == another.sundays_off
+    and every other: Input { other == input or one.get(other) == another.get(other) }
+}
+
 pub fn Settings.switch_units(edit self, chosen: Units) {
   // The date is worked out from the field alone, so this leaves it as it was.
   claim every today: Int {

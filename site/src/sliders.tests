@@ -2,7 +2,7 @@ import test_tabs { BrowserTab, css, open_blank_tab, wait }
 import time
 import ./drag { Press, press }
 import ./field { Input }
-import ./inputs { enter, headline }
+import ./inputs { enter, headline, open_at }
 
 with test_tabs
 
@@ -42,17 +42,27 @@ test "a swipe that scrolls from a slider leaves the example, with no cutting and
   }
 }
 
-test "a slider is moved by a sideways drag, or by a tap" {
+test "a sideways drag moves a slider, whose thumb stays put until then" {
   set_time_limit(120s)
   tab = open_phone()
-  (from, width) = (each(0.4, 0.75), tab.bounding_box("Root depth slider").width)
-  held = touch(tab, "Root depth slider", from)
-  if from != 0.75 { held.move(tab, (0.75 - from) * width) }
+  held = touch(tab, "Root depth slider", 0.5)
+  expect tab.value("Root depth slider") == "40"
+  held.move(tab, tab.bounding_box("Root depth slider").width / 4.0)
   held.let_go(tab)
   for _ in 0..2 {
     expect tab.value("Root depth") == "7.70" and headline(tab) == "Start by Thursday, July 1"
     tab.reload()
   }
+}
+
+test "a slider still follows its box and its keys after a swipe" {
+  set_time_limit(120s)
+  tab = open_phone()
+  swipe_up(tab, "Root depth slider", 0.75)
+  enter(tab, "Root depth", "3")
+  expect tab.value("Root depth slider") == "30"
+  tab.press_in("Root depth slider", "right")
+  expect tab.value("Root depth") == "3.10"
 }
 
 pub fn every_slider(tab: BrowserTab) -> List<Text> {
@@ -62,7 +72,7 @@ pub fn every_slider(tab: BrowserTab) -> List<Text> {
 }
 
 // The ways in which a touch can begin on a slider, and not be meant for it.
-type Stray = up | down | slanted | wobble_then_up | interrupted | escaped
+type Stray = up | down | slanted | wobble_then_up | tap | interrupted | escaped
 
 fn stray(tab: BrowserTab, held: Press, way: Stray) {
   match way {
@@ -73,6 +83,7 @@ fn stray(tab: BrowserTab, held: Press, way: Stray) {
       held.move(tab, -11.0)
       held.move(tab, -11.0, down: -200.0)
     }
+    :tap => {}
     :interrupted => {
       held.move(tab, -90.0)
       held.move(tab, -130.0)
@@ -111,4 +122,30 @@ test "no touch that scrolls or is called off changes anything, whichever slider 
 
     expect tab.screen() == screen
   }
+}
+
+test "Escape calls off a mouse's drag of a slider, which then moves again" {
+  set_time_limit(120s)
+  tab = open_at("2027-06-07T05:00:00")
+  (slider, screen) = (each("Next cutting slider", "Try another start"), tab.screen())
+  held = press(tab, :mouse, slider, x: 40.0)
+  held.move(tab, 20.0)
+  expect tab.screen() != screen
+  tab.press("escape")
+  held.move(tab, 40.0)
+  held.let_go(tab)
+  expect tab.screen() == screen
+  tab.press("right")
+  expect tab.screen() != screen
+}
+
+test "a second finger that lands on a slider during a scroll doesn't move it" {
+  set_time_limit(120s)
+  tab = open_phone()
+  held = touch(tab, "Root depth slider", 0.75)
+  held.move(tab, 0.0, down: -60.0)
+  tab.finger_down("Daily crop use slider", 300.0, 10.0, finger: 2)
+  tab.finger_up(finger: 2)
+  held.let_go(tab)
+  expect tab.is_disabled("Back to the example")
 }

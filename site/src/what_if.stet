@@ -3,6 +3,7 @@ import ./calendar { days_and_hours, short_day }
 import ./field { Input }
 import ./notebook
 import ./planner
+import ./sliders { Slider }
 import ./spotlight
 import ./survey { standing }
 import ./trial { Trial }
@@ -59,13 +60,13 @@ view LongerSets() {
 
   <label data-glow={spotlight.glow(:tried_hours).name}>
     <span>"I move the line every " <b>"{survey.tried_field.set_hours} h"</b></span>
-    <input
-      type="range"
+    <Slider
+      target={:trial_slider}
       aria-label="Try longer sets"
       min={planned}
       max={min(planned + most_hours_longer, Input.set_hours.most)}
-      value={survey.tried_field.set_hours}
-      on.input={survey.try_out(Trial { ..survey.tried, hours_longer: value - planned })}
+      at={survey.tried_field.set_hours}
+      on.slide={survey.try_out(Trial { ..survey.tried, hours_longer: value - planned })}
     />
   </label>
 }
@@ -75,14 +76,14 @@ view OtherStart() {
 
   <label data-glow={spotlight.glow(:tried_start).name}>
     <span>"I start on " <b>{short_day(survey.start)}</b></span>
-    <input
-      type="range"
+    <Slider
+      target={:trial_slider}
       aria-label="Try another start"
       aria-valuetext={short_day(survey.start)}
       min={earliest}
       max={most_days_moved}
-      value={max(earliest, survey.tried.days_later)}
-      on.input={survey.try_out(Trial { ..survey.tried, days_later: value })}
+      at={max(earliest, survey.tried.days_later)}
+      on.slide={survey.try_out(Trial { ..survey.tried, days_later: value })}
     />
   </label>
 }

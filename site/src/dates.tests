@@ -1,5 +1,7 @@
 import test_tabs { BrowserTab, css, role }
-import ./inputs { enter, headline, open_at, open_with_cutting }
+import time
+import ./calendar
+import ./inputs { enter, headline, left_out, open_at, open_with_cutting }
 import ./link { first_plan }
 
 with test_tabs
@@ -93,4 +95,39 @@ test "a mistyped first cutting leaves the box empty, and a link ends the refusal
   tab.visit("/#{first_plan}")
   expect messages(tab).is_empty() and is_blank(tab)
   expect headline(tab) == "Start by Wednesday, June 16"
+}
+
+// Each has one odd part, so that no other mistake hides it.
+fn odd_dates() -> List<(Text, Text, Text)> {
+  months: List<Text> = ["00", "01", "12", "13", "19", "25"]
+  days: List<Text> = ["00", "01", "31", "32", "39", "45"]
+  years: List<Text> = ["2", "27", "202", "0999", "1000", "1999", "2000", "2099", "2100", "20277"]
+  months.map(month => (month, "15", "2027"))
+    + days.map(day => ("07", day, "2027"))
+    + years.map(year => ("07", "15", year))
+    + [("02", "29", "2027"), ("02", "29", "2028"), ("09", "31", "2027"), ("12", "13", "2027")]
+}
+
+test "a typed date is taken just as it was typed, or else she's told why and nothing changes" {
+  set_time_limit(5m)
+  (label, first_year, last_year, has_cutting) =
+    each((checked_on, 2000, 2099, false), (cutting, 1000, 9999, false), (cutting, 1000, 9999, true))
+  tab = if has_cutting { open_with_cutting("06-25") } else { open_example() }
+  for units in ["Millimeters", "Inches"] { tab.click(units) }
+  (saved, shown) = (tab.stored(:local, "settings"), tab.value(label))
+  for turn, (month, day, year) in odd_dates() {
+    type_date(tab, label, "{month}{day}{year}")
+    if turn % 2 == 0 { tab.press("enter") } else { click_away(tab) }
+    (typed, refusals) = ("{year}-{month}-{day}", messages(tab).filter(it => it != left_out))
+    if time.Date.parse(typed) is some(date) and first_year <= date.year <= last_year {
+      expect tab.value(label) == typed and refusals.is_empty()
+      expect (tab.stored(:local, "settings") else "").contains(":{calendar.from_date(date)},")
+      tab.store(:local, "settings", saved)
+    } else {
+      expect (typed, tab.value(label), tab.stored(:local, "settings")) == (typed, shown, saved)
+      expect refusals.size == 1 and tab.count(css("input:invalid")) == 0
+    }
+
+    tab.focus("Strips")
+  }
 }

@@ -56,6 +56,11 @@ The example field is made up. The model hasn't been compared with a real field.
 - One that needs more decimal places than its box shows is refused, with the figures on either side. Trailing zeros don't count. One that's outside the range, however slightly, is refused with the range. A refusal goes when she types in that box again.
 - Retyping the figure that's showing changes nothing.
 - The range is the one that its message shows. The limits are in inches, so five metric figures stand for the limit that shows as them: 33 mm/m (33⅓), 0.15 m (0.1524), 3.05 m (3.048), and 0.5 mm a day or an hour (0.508).
+- **A date that's impossible, half typed or out of range, or whose year isn't in full, is refused** when she presses Enter or leaves its box. Her field and the box are then as they were before she began typing, and the page says why. The soil check's years are 2000 to 2099, and the cutting's are 1000 to 9999.
+- Until then, the page follows the box while it has a good date, and otherwise uses the date that she had. One that's picked from the calendar counts at once.
+- Chromium's box turns a month of 13 into 12, and a day of 32 into 31. So a date is also refused unless it has the last digits that she typed in a row. If she goes on to change another part of it, it's taken as the box shows it.
+- A date's refusal goes when she types there again, or when a link, Undo or "Back to the example" sets her figures in that tab.
+- Emptying the cutting's whole box, or pressing its button, clears the cutting.
 
 ## Sliders and drags
 
@@ -121,7 +126,7 @@ Below, a start is *safe* if no strip ever falls below the stress line, or with a
 - Getting more of the water to the soil, or making a quicker move, is offered only if no change to the hours, the rate, the strips or the dry days would do.
 - Before a cutting, a change may work from a later start though not from her next one, and taking Sundays off can help by moving the last sets. Neither is offered, or counted when the page says that no one change would be enough.
 - If nothing would do, and no set fits between her next start and the dry days, the page says so in place of "Start as soon as you can".
-- A cutting's slider and its drag stop at 1 and 90 days after the soil check. A half-typed cutting is no cutting.
+- A cutting's slider and its drag stop at 1 and 90 days after the soil check.
 - The example is checked today. Once you change it, its date stays put, and the page says if the start has gone by.
 - "Back to the example" can be undone for ten seconds. If that replaces figures that were entered since, in any tab, it can be undone in its turn. Undo doesn't outlast a reload.
 - Saved figures that can't be read give way to the example, with no notice.
@@ -135,7 +140,7 @@ It's in site/src.
 | | Files |
 |-|-|
 | The model | `line`, `ledger`, `model`, `planner` |
-| Figures in and out | `field`, `units`, `calendar`, `settings`, `link` |
+| Figures in and out | `field`, `units`, `calendar`, `dates`, `settings`, `link` |
 | Other rules | `step`, `working`, `cutting_steps`, `lineage`, `readings`, `course`, `trial`, `now`, `remedies` |
 | Only for proofs | `faults`, and the lemmas in `proofs/` |
 | State | `notebook` (her figures, and the clock), `survey` (what the gauges show), `spotlight` (what's lit), `drag` (what she has hold of) |

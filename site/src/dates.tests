@@ -1,4 +1,4 @@
-import test_tabs { BrowserTab, css, role }
+import test_tabs { BrowserTab, css, open_tab, role }
 import time
 import ./calendar
 import ./inputs { enter, headline, left_out, open_at, open_with_cutting }
@@ -16,7 +16,12 @@ const checked_range = "Enter a year from 2000 to 2099."
 pub fn type_date(tab: BrowserTab, label: Str, keys: Str) {
   // This moves the test to Chromium, whose box holds other dates along the way.
   _ = tab.bounding_box(label)
-  tab.focus(label)
+  if tab.is_focused(label) {
+    for _ in 0..2 { tab.press("left") }
+  } else {
+    tab.focus(label)
+  }
+
   for key in keys.chars { tab.press("{key}") }
 }
 
@@ -89,12 +94,80 @@ fn is_blank(tab: BrowserTab) -> Bool {
 test "a mistyped first cutting leaves the box empty, and a link ends the refusal" {
   set_time_limit(120s)
   tab = open_example()
-  type_date(tab, cutting, each("06/31/2027", "07/05"))
+  type_date(tab, cutting, each("06/31/2027", "07/05", "0"))
   click_away(tab)
   expect messages(tab) == [no_such_day] and is_blank(tab)
   tab.visit("/#{first_plan}")
   expect messages(tab).is_empty() and is_blank(tab)
   expect headline(tab) == "Start by Wednesday, June 16"
+}
+
+test "a refusal goes when she types there again, or when her figures are set for her" {
+  set_time_limit(120s)
+  tab = open_with_cutting("06-25")
+  for button in ["Back to the example", "Undo", "Clear the cutting"] {
+    type_date(tab, cutting, "0631")
+    tab.press("enter")
+    tab.press_in("Next cutting slider", "left")
+    expect messages(tab).has(no_such_day)
+    tab.click(button)
+    expect messages(tab).is_empty()
+  }
+
+  type_date(tab, cutting, "07")
+  click_away(tab)
+  expect messages(tab) == [no_such_day]
+  type_date(tab, cutting, "0")
+  expect messages(tab).is_empty()
+}
+
+test "a link replaces a date that she's in the middle of typing" {
+  set_time_limit(120s)
+  tab = open_with_cutting("06-25")
+  type_date(tab, cutting, "0631")
+  tab.visit("/#{first_plan}")
+  click_away(tab)
+  expect messages(tab).is_empty() and is_blank(tab)
+  expect headline(tab) == "Start by Wednesday, June 16"
+}
+
+test "a date that was passed on the way to a bad one doesn't outlast a reload" {
+  set_time_limit(120s)
+  tab = open_example()
+  type_date(tab, checked_on, "0631")
+  tab.reload()
+  expect tab.value(checked_on) == "2027-06-07" and tab.is_disabled("Back to the example")
+}
+
+test "a refusal keeps a date that she picked before typing, and another tab's change" {
+  set_time_limit(120s)
+  (tab, other) = (open_tab("/"), open_tab("/"))
+  _ = tab.bounding_box(checked_on)
+  tab.focus(checked_on)
+  for key in ["space", "right", "right", "enter"] { tab.press(key) }
+  expect headline(tab) == "Start by Friday, March 12"
+  type_date(tab, checked_on, "0431")
+  enter(other, "Strips", "10")
+  click_away(tab)
+  expect messages(tab) == [no_such_day]
+  expect tab.value(checked_on) == "2027-03-03" and tab.value("Strips") == "10"
+}
+
+test "a slip can be mended before she leaves the box" {
+  set_time_limit(120s)
+  tab = open_example()
+  type_date(tab, checked_on, "13")
+  for key in ["left", "6", "1", "up", "tab"] { tab.press(key) }
+  click_away(tab)
+  expect messages(tab).is_empty() and tab.value(checked_on) == "2027-06-02"
+}
+
+test read {
+  :checked_on, Typed { written: "2027-06-07", is_blank: false, digits: "672027" }   => 20_979
+  :checked_on, Typed { written: "2027-06-07", is_blank: false, digits: "07062027" } => 20_979
+  :checked_on, Typed { written: "2027-06-07", is_blank: false, digits: "20270607" } => 20_979
+  :checked_on, Typed { written: "2027-12-12", is_blank: false, digits: "13122027" } => none
+  :checked_on, Typed { written: "", is_blank: true, digits: "" }                    => none
 }
 
 // Each has one odd part, so that no other mistake hides it.

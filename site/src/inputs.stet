@@ -1,8 +1,9 @@
 // The panel of inputs. Each one can be typed, or dragged by its slider.
+import browser
 import icons { Icon }
-import time
 import ./calendar
-import ./field { Input }
+import ./dates { Typed }
+import ./field { Field, Input }
 import ./model { most_days_to_cutting }
 import ./notebook
 import ./sliders { Slider }
@@ -76,7 +77,7 @@ view Entry(input: Input) {
   task forget_refusal {
     restart on @amount, @scale
 
-    @refusal = none
+    if not input.is_date() { @refusal = none }
   }
 
   fn enter(typed: Str) {
@@ -88,7 +89,7 @@ view Entry(input: Input) {
   <div class="entry" data-glow={spotlight.glow(:input(input)).name}>
     <label for="entry-{input.name}" data-tip={hint(input)} data-tip-side="top">{input.label}</label>
     if input.is_date() {
-      <DateField input={input}/>
+      <DateField input={input} refusal={edit @refusal}/>
     } else {
       // Retyping the figure that's showing sends no change, so typing is what clears a refusal. A
       // handler on the field itself would put its text back at each key.
@@ -117,28 +118,83 @@ view Entry(input: Input) {
   </div>
 }
 
-// A half-typed year such as 0020 is a real date, so the field has a draft of its own, which is
-// saved once it's in range.
-view DateField(input: Input) {
+// `earlier` is her own field as it was before she began. `digits` are the last that she typed in a
+// row, and `has_moved` is true once anything else has followed them.
+data Typing { earlier: Field?, digits: Text = "", has_moved: Bool = false }
+
+// The browser's box passes through other dates as she types, and has no value while it's half
+// typed. So it's left to her until she has finished, and isn't tied to a var.
+view DateField(input: Input, edit refusal: Text?) {
   live amount = notebook.entered.get(input)
-  live saved = if @amount == field.no_date { none } else { some(calendar.to_date(@amount)) }
-  var draft: time.Date? = none
+  var box: HTMLInputElement? = none
+  var typing: Typing? = none
 
   task follow_notebook {
-    restart on @saved
+    run while @typing is none
+    restart on @amount, @box is none
 
-    @draft = @saved
+    element = @box else return
+    element.value = if @amount == field.no_date { "" } else { calendar.to_date(@amount).text() }
   }
 
-  fn save() {
-    if @draft is some(date) {
-      day = calendar.from_date(date)
-      if input.allows(day) { notebook.set(input, day) }
-    } else if input == :cutting {
-      notebook.clear_cutting()
+  task start_afresh {
+    restart on notebook.times_replaced
+
+    (@typing, @refusal) = (none, none)
+  }
+
+  // Her field has the date in the box if that's a good one, and is otherwise as it was. This
+  // returns the reason in that case.
+  fn follow_box() -> Text? {
+    (element, so_far) = (try @box, try @typing)
+
+    // A lone 0 isn't yet in the box, as the browser tells it.
+    is_blank = element.value == "" and not element.validity.bad_input and so_far.digits == ""
+    typed = Typed { written: element.value, is_blank, digits: so_far.digits }
+    wanted = dates.read(input, typed)
+    notebook.retype_date(input, wanted, so_far.earlier)
+    if wanted is none { dates.refusal(input, typed) } else { none }
+  }
+
+  fn finish() {
+    if follow_box() is some(reason) { @refusal = reason }
+    @typing = none
+  }
+
+  fn note_move() {
+    if edit @typing is some(so_far) { so_far.has_moved = true }
+  }
+
+  fn note_key(press: KeyEvent) {
+    if press.key == "Enter" { return finish() }
+    if not is_typing(press) { return note_move() }
+    so_far = @typing else Typing { earlier: notebook.own_field }
+
+    // The box passes over a "/", and an erasure or an arrow ends the row of digits.
+    var digits: Text = if so_far.has_moved or press.key.size > 1 { "" } else { so_far.digits }
+    if press.key[0].is_digit() { digits += press.key }
+    (@typing, @refusal) = (Typing { earlier: so_far.earlier, digits }, none)
+  }
+
+  fn note_change() {
+    @refusal = none
+    if edit @typing is some(typing) {
+      if typing.has_moved { typing.digits = "" }
+      _ = follow_box()
+    } else {
+      // She has picked it from the calendar.
+      @typing = Typing { earlier: notebook.own_field }
+      finish()
     }
   }
 
+  fn clear() {
+    (@typing, @refusal) = (none, none)
+    notebook.clear_cutting()
+    Window.focus("entry-cutting")
+  }
+
+  // A box sends no input as it goes from half typed to blank, so it's looked at after each key too.
   <span class="date">
     <input
       id="entry-{input.name}"
@@ -146,21 +202,24 @@ view DateField(input: Input) {
       data-tip={hint(input)}
       data-tip-side="top"
       aria-label={input.label}
-      value={edit @draft}
-      on.change={save()}
-      on.blur={@draft = @saved}
+      on.mount={@box = element}
+      on.keydown={note_key(event)}
+      on.pointerdown={note_move()}
+      on.input={note_change()}
+      on.keyup={_ = follow_box()}
+      on.blur={finish()}
     />
-    if input == :cutting and @saved is not none {
-      <button class="ghost icon small" aria-label="Clear the cutting" on.click={clear_cutting()}>
+    if input == :cutting and @amount != field.no_date {
+      <button class="ghost icon small" aria-label="Clear the cutting" on.click={clear()}>
         <Icon name={icons.x}/>
       </button>
     }
   </span>
 }
 
-fn clear_cutting() {
-  notebook.clear_cutting()
-  Window.focus("entry-cutting")
+fn is_typing(press: KeyEvent) -> Bool {
+  if press.ctrl or press.meta or press.alt or press.key == " " { return false }
+  press.key.char_count() == 1 or press.key is "Backspace" | "Delete" | "ArrowUp" | "ArrowDown"
 }
 
 view InputSlider(input: Input) {

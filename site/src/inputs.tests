@@ -340,12 +340,12 @@ test "a cutting that doesn't count stays in its box, and changes no answer" {
   }
 }
 
-test "a cutting with half a year is no date, and she's told so" {
+test "a cutting with half a year is refused, and she's told so" {
   tab = open_with_cutting("06-25")
   tab.type("Next cutting", "0027-07-05")
   tab.focus("Strips")
-  expect tab.is_visible("Next cutting: Enter the year in full.")
-  expect cutting(tab) == ("", "4") and headline(tab) == "Start by Wednesday, June 16"
+  expect tab.texts(role(:alert)) == ["Enter the year in full."]
+  expect cutting(tab) == ("2027-06-25", "4") and headline(tab) == "Start by Sunday, June 13"
 }
 
 test "a cutting can be typed a key at a time, into an empty box or over another" {

@@ -1,7 +1,7 @@
 // A plan as it's written after the "#" of a link, for people to read and alter.
-import time
 import url { Param }
 import ./calendar
+import ./dates { first_full_year }
 import ./field { Field, Input }
 import ./units { Units }
 
@@ -11,9 +11,6 @@ pub data Plan { entered: Field, shown_in: Units }
 
 // The first name that's missing, is repeated, or has a value that couldn't be entered.
 pub data BadLink { name: Text }
-
-// The cutting's box takes any sooner year to be half typed.
-const first_full_year = 1000
 
 // Links that have been sent rely on these names, so they're kept apart from the code's own.
 table name_of(input: Input) -> Str {
@@ -175,9 +172,7 @@ fn exact_amount(params: [Param], input: Input) -> Int? {
 
 fn read_day(input: Input, written: Str) -> Int? {
   if input == :cutting and written == "none" { return field.no_date }
-  date = try time.Date.parse(written)
-  day = calendar.from_date(date)
-  if date.year >= first_full_year and input.allows(day) { day } else { none }
+  dates.read_day(input, written)
 }
 
 // The link that she copies opens as exactly her field, and so gives her date.

@@ -17,6 +17,9 @@ live saved = storage.slot("settings", Settings {})
 
 pub var now = read_clock()
 
+// How often a link, Undo or "Back to the example" has set her figures.
+pub var times_replaced = 0
+
 pub live today = @now.today
 pub live entered = @saved.value.shown_field(@today)
 pub live own_field = @saved.value.own_field
@@ -40,6 +43,19 @@ pub fn put_back(input: Input, earlier: Field?) {
   @saved.change(it => it.put_back(day, input, earlier))
 }
 
+// `wanted` is what a date's box now gives, and `earlier` is her own field before she began typing.
+pub fn retype_date(input: Input, wanted: Int?, earlier: Field?) {
+  before = (earlier else field.example(@today)).get(input)
+  day = wanted else before
+  if day == before {
+    put_back(input, earlier)
+  } else if day == field.no_date {
+    clear_cutting()
+  } else {
+    set(input, day)
+  }
+}
+
 pub fn clear_cutting() {
   @saved.change(it => {
     if edit it.own_field is some(own) { own.cutting = none }
@@ -58,8 +74,10 @@ pub action show_example() {
 
   // She may enter other figures before she presses Undo, so that can be undone in its turn.
   var removed = @saved.change(it => it.own_field.take()), notice = "Your figures were cleared."
+  @times_replaced += 1
   while removed is not none and await toasts.show_with_button(notice, "Undo") {
     removed = @saved.change(it => replace(edit it.own_field, removed))
+    @times_replaced += 1
     notice = undo_replaced
   }
 }
@@ -69,9 +87,11 @@ pub action open(plan: Plan) {
 
   opened = Settings { own_field: plan.entered, units: plan.shown_in }
   var removed = @saved.change(it => it.replace_with(opened)), notice = "Opened a plan from a link."
+  @times_replaced += 1
   if removed is none { toasts.show(notice) }
   while removed is some(hers) and await toasts.show_with_button(notice, "Undo") {
     removed = @saved.change(it => it.replace_with(hers))
+    @times_replaced += 1
 
     // Undo can be undone in its turn, unless all that it replaced was the link's own figures.
     if removed?.own_field == opened.own_field { return }

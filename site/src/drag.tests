@@ -121,3 +121,17 @@ test "every blue figure follows the pointer through any verdict, until it's call
 
   expect turn >= 10
 }
+
+test "a drag begins from a figure that she has just typed, and Escape goes back to it" {
+  set_time_limit(120s)
+  (right, is_escaped, wanted) =
+    each((2.0, false, "0.30"), (8.0, false, "0.31"), (8.0, true, "0.30"))
+  tab = open_at("2027-06-07T05:00:00")
+  tab.type("Daily crop use", "0.30")
+  held = press(tab, :mouse, css("#step-5 .handle"))
+  held.move(tab, right)
+  if is_escaped { tab.press("escape") }
+  held.let_go(tab)
+  expect tab.value("Daily crop use") == wanted
+  if wanted == "0.30" { expect headline(tab) == "Start by Saturday, June 12" }
+}

@@ -149,3 +149,18 @@ test "a second finger that lands on a slider during a scroll doesn't move it" {
   held.let_go(tab)
   expect tab.is_disabled("Back to the example")
 }
+
+test "a figure that she has typed is taken before a finger moves a slider" {
+  set_time_limit(120s)
+  tab = open_phone()
+  tab.type("Daily crop use", "0.30")
+  width = tab.bounding_box("Strips slider").width
+  held = touch(tab, "Strips slider", 0.6)
+  held.move(tab, (0.295 - 0.6) * width)
+  held.let_go(tab)
+  for _ in 0..2 {
+    expect tab.value("Daily crop use") == "0.30" and tab.value("Strips") == "15"
+    expect headline(tab) == "Start by Sunday, June 13"
+    tab.reload()
+  }
+}

@@ -1,4 +1,4 @@
-import test_tabs { BrowserTab, css, wait }
+import test_tabs { BrowserTab, css, role, wait }
 import ./calendar
 import ./field { Field, Input }
 import ./inputs { headline, left_out, open_at, open_with_cutting }
@@ -134,4 +134,41 @@ test "a drag begins from a figure that she has just typed, and Escape goes back 
   held.let_go(tab)
   expect tab.value("Daily crop use") == wanted
   if wanted == "0.30" { expect headline(tab) == "Start by Saturday, June 12" }
+}
+
+fn outcome(tab: BrowserTab, input: Input) -> (Text?, Text, List<Text>) {
+  (tab.stored(:local, "settings"), box_of(tab, input), tab.texts(css("[role=alert], .cost p")))
+}
+
+test "taking hold of anything does just what it would if she had pressed Enter first" {
+  set_time_limit(5m)
+  (input, text, sentence) = each(
+    (Input.daily_use, "0.30", "Each strip needs at least"),
+    (Input.dry_days, "15", "The water goes off first"),
+    (Input.checked_on, "2027-06-09", "The hay has to last"),
+    (Input.cutting, "0027-07-05", "You cut in the morning"),
+  )
+  tab = open_with_cutting("07-05")
+  tab.resize(1400, 900)
+  saved = tab.stored(:local, "settings")
+  own = figure_in(tab, sentence, input.label.lower_ascii())
+  for turn, target in [own, "{input.label} slider", "Strips slider", "Try longer sets"] {
+    for hand in Hand.all {
+      var outcomes = List<(Text?, Text, List<Text>)>()
+      for presses_enter in [true, false] {
+        tab.store(:local, "settings", saved)
+        tab.reload()
+        tab.type(role(:field, input.label), text)
+        if presses_enter { tab.press("enter") }
+        held = press(tab, hand, target)
+        held.move(tab, 24.0)
+        outcomes.push(outcome(tab, input))
+        if (turn + Int(hand)) % 2 == 0 { tab.press("escape") }
+        held.let_go(tab)
+        outcomes.push(outcome(tab, input))
+      }
+
+      expect outcomes[2..] == outcomes[..2]
+    }
+  }
 }

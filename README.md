@@ -66,6 +66,7 @@ The example field is made up. The model hasn't been compared with a real field.
 
 - **A touch that scrolls the page leaves her field and any trial exactly as they were,** wherever it began.
 - **A finger takes hold of a slider or a blue figure once it has gone 8 px sideways, and further sideways than up or down.** Until then nothing changes. If the browser scrolls after all, or the touch is interrupted, what it changed is put back. A tap doesn't move a slider, since that's also how she stops a page that's still gliding.
+- **Taking hold of a slider or a blue figure first takes or refuses what she has typed,** as Enter does, and so does tapping one. A blue figure moves on from that, a slider goes to where the pointer is, and Escape goes back to it. A scroll leaves it in its box, still to be entered.
 - **A drag in the working follows the pointer until she lets go,** even if the verdict changes or its step disappears. Until then, Escape or dragging back restores her field. Escape calls off a slider's drag too.
 
 ## Links

@@ -16,7 +16,7 @@ pub type Target = figure(Input) | slider(Input) | trial_slider
 // What there was when she took hold.
 data Before { own_field: Field?, entered: Field, trial: Trial }
 
-type Stage = may_scroll | moving(Before) | called_off
+type Stage = pressed | moving(Before) | called_off
 
 // `x` and `y` are where she pressed.
 data Grip { target: Target, pointer: Int, x: F64, y: F64, stage: Stage }
@@ -31,15 +31,9 @@ pub fn is_moving(target: Target) -> Bool {
 
 pub fn begin(target: Target, press: PointerEvent) {
   if press.button != 0 or @is_under_way { return }
-  @grip = Grip {
-    target,
-    pointer: press.id,
-    x: press.client_x,
-    y: press.client_y,
-    stage: :may_scroll,
-  }
+  @grip = Grip { target, pointer: press.id, x: press.client_x, y: press.client_y, stage: :pressed }
 
-  if not press.touch { take_hold() }
+  if not press.touch { take_hold(press.client_x) }
 }
 
 pub fn listen() {
@@ -50,7 +44,13 @@ pub fn listen() {
     if move.buttons == 0 { @grip = none } else { follow(move.client_x, move.client_y) }
   })
 
-  document.on_pointerup(lift => if @grip?.pointer == lift.pointer_id { @grip = none })
+  document.on_pointerup(lift => {
+    if @grip?.pointer != lift.pointer_id { return }
+
+    // A tap moves nothing, but she has still gone on from what she typed.
+    if @grip?.stage is some(:pressed) { leave_box() }
+    @grip = none
+  })
 
   // The browser sends this when it takes a touch over, to scroll.
   document.on_pointercancel(lost => {
@@ -68,17 +68,31 @@ pub fn nudge(input: Input, from: Int, steps: Int) {
   notebook.set(input, notebook.shown_in.scale(input).nudged(from, steps).clamp(least, most))
 }
 
-fn take_hold() {
+// This takes or refuses what she has typed. A finger wouldn't leave the box by itself, and a mouse
+// would only do so after its press.
+fn leave_box() {
+  if document.active_element is some(box) and box.matches("input:not([type=range])") { box.blur() }
+}
+
+action take_hold(x: F64) {
+  restart if running
+
+  // The box's own handlers can't run until this waits.
+  leave_box()
+  await next_draw()
   before = Before { own_field: notebook.own_field, entered: notebook.entered, trial: survey.tried }
-  if edit @grip is some(held) { held.stage = :moving(before) }
+  if edit @grip is some(held) and held.stage is :pressed { held.stage = :moving(before) }
+  move_figure(x)
 }
 
 fn follow(x: F64, y: F64) {
-  if @grip is some(Grip { stage: :may_scroll, x: from_x, y: from_y, .. }) {
-    sideways = (x - from_x).abs()
-    if sideways >= pixels_to_take_hold and sideways > (y - from_y).abs() { take_hold() }
-  }
+  held = @grip else return
+  if held.stage is not :pressed { return move_figure(x) }
+  sideways = (x - held.x).abs()
+  if sideways >= pixels_to_take_hold and sideways > (y - held.y).abs() { take_hold(x) }
+}
 
+fn move_figure(x: F64) {
   // The browser moves a slider itself.
   some(Grip { target: :figure(input), stage: :moving(before), x: start, .. }) = @grip else return
   steps = ((x - start) / pixels_per_step).round().to_int() else return

@@ -172,3 +172,15 @@ test "taking hold of anything does just what it would if she had pressed Enter f
     }
   }
 }
+
+test "a drag goes on if what she typed takes away the step that she pressed" {
+  set_time_limit(120s)
+  tab = open_with_cutting("06-25")
+  tab.type("Daily crop use", "0.19")
+  held =
+    press(tab, each(Hand.mouse, Hand.finger), figure_in(tab, "Each strip needs", "daily crop use"))
+  held.move(tab, 16.0)
+  expect tab.value("Daily crop use") == "0.21" and headline(tab) == no_water
+  tab.press("escape")
+  expect tab.value("Daily crop use") == "0.19"
+}

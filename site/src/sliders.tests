@@ -164,3 +164,13 @@ test "a figure that she has typed is taken before a finger moves a slider" {
     tab.reload()
   }
 }
+
+test "a scroll leaves what she has typed in its box, and a tap on a slider takes it" {
+  set_time_limit(120s)
+  tab = open_phone()
+  tab.type("Daily crop use", "0.30")
+  swipe_up(tab, "Strips slider", 0.75)
+  expect tab.is_focused("Daily crop use") and tab.is_disabled("Back to the example")
+  tab.tap("Strips slider")
+  expect tab.value("Strips") == "16" and headline(tab) == "Start by Saturday, June 12"
+}

@@ -162,3 +162,32 @@ test "a cutting stops counting while the soil check is after it" {
   enter(tab, "Checked on", "2027-06-07")
   expect headline(tab) == "Start by Sunday, June 13" and tab.count(role(:alert)) == 0
 }
+
+fn gone_by(day: Str) -> Text {
+  "The cutting on {day} has gone by. Check the soil again, and enter your next cutting."
+}
+
+test "from the day after the cutting, the page says that it has gone by" {
+  set_time_limit(120s)
+  open_with_cutting("06-20").close()
+  tab = open_at("2027-06-20T23:00:00")
+  expect warnings(tab).is_empty() and tab.is_visible("Check the soil again once the hay is off.")
+  wait(1h + 1s)
+  expect warnings(tab) == [gone_by("Sun, Jun 20")]
+  tab.close()
+  later = open_at("2027-08-20T05:00:00")
+  expect verdict(later) == "No water needed before the cutting"
+  expect warnings(later) == [gone_by("Sun, Jun 20")]
+  expect not later.has_text(css(".reason"), "once the hay is off")
+}
+
+test "a line that couldn't keep up still points to its step once the cutting has gone by" {
+  set_time_limit(120s)
+  tab = open_with_cutting("07-05")
+  enter(tab, "Root depth", "2.50")
+  tab.close()
+  later = open_at("2027-07-10T05:00:00")
+  expect headline(later) == "The line can't keep up"
+  expect warnings(later) == [gone_by("Mon, Jul 5")] and later.count(css(".remedies")) == 0
+  expect later.count(css(".reason a[href^='#step-']")) == 1 and later.count(css(".fails")) == 1
+}

@@ -1,6 +1,7 @@
 import test_tabs { BrowserTab, css, open_blank_tab, role, wait }
 import time
 import ./inputs { enter, headline, left_out, open_at, open_with_cutting }
+import ./link { altered, first_plan }
 
 with test_tabs
 
@@ -190,4 +191,40 @@ test "a line that couldn't keep up still points to its step once the cutting has
   expect headline(later) == "The line can't keep up"
   expect warnings(later) == [gone_by("Mon, Jul 5")] and later.count(css(".remedies")) == 0
   expect later.count(css(".reason a[href^='#step-']")) == 1 and later.count(css(".fails")) == 1
+}
+
+const advice: List<Text> = [
+  "check the soil", "start it", "start as soon", "don't start", "change", "would do", "no time",
+]
+
+test "whatever the verdict, a past cutting replaces the advice, and moves no date" {
+  set_time_limit(5m)
+  (changes, named) = each(
+    (["cutting=2027-06-25"], some("Fri, Jun 25")),
+    (["cutting=2027-07-04", "hours=18", "dry=6"], some("Sun, Jul 4")),
+    (["cutting=2027-06-08"], some("Tue, Jun 8")),
+    (["cutting=2027-09-05", "moisture=60", "sundays=off"], some("Sun, Sep 5")),
+    (["cutting=2027-06-07"], none),
+    (["cutting=2027-09-06"], none),
+  )
+  var plan: Text = first_plan
+  for change in changes { plan = altered(plan, change) }
+  tab = open_at("2027-06-07T05:00:00")
+  tab.visit("/#{plan}")
+  answer = (headline(tab), tab.texts(css(".working li")))
+  cut_on = time.Date.parse(tab.value("Next cutting")) else panic("it has a cutting")
+  tab.close()
+  for (days, hour) in [(0, "23:59"), (1, "00:00"), (400, "12:00")] {
+    later = open_at("{cut_on.plus_days(days) else panic("that's a date")}T{hour}:00")
+    expect (headline(later), later.texts(css(".working li"))) == answer
+    said = later.texts(css(".reason p"))
+    if days > 0 and named is some(day) {
+      expect said[0] == gone_by(day) and offers(later).is_empty()
+      expect advice.filter(words => said[1..].join(" ").lower_ascii().contains(words)).is_empty()
+    } else {
+      expect not said.any(it => it.contains("has gone by"))
+    }
+
+    later.close()
+  }
 }

@@ -49,6 +49,7 @@ The example field is made up. The model hasn't been compared with a real field.
 - **Her next start** is the first 6 am that hasn't gone, isn't before the soil check, and isn't on a Sunday off. If the line can't keep up, the gauges begin then, and their heading names it unless she's trying another start.
 - Each change that's offered is safe from her next start, and is the nearest that is.
 - The date and the working follow from her figures alone. If the date's start has gone, the headline stays and the page says so. On that day it tells her to start now, and after it to check the soil again. A trial also says if its latest start has gone.
+- **From the day after a cutting that counts, the page warns that it has gone by,** whatever the verdict. That replaces any other advice under the headline to check the soil, start the line or change it, including the days not to start on. The headline, the working and the link to a failing step stay.
 
 ## Typed figures
 

@@ -29,6 +29,12 @@ pub view Answer() {
     }
   </div>
   <div class="reason">
+    if notebook.is_cutting_past {
+      <p class="danger">
+        "The cutting on {calendar.short_day(notebook.entered.get(:cutting))} has gone by. "
+        "Check the soil again, and enter your next cutting."
+      </p>
+    }
     if notebook.sums.failure() is some(position) {
       <Failure position={position}/>
     } else {
@@ -53,7 +59,7 @@ view Failure(position: Size) {
     "{notebook.sums.steps[position].problem else ""} "
     <a href="#step-{position + 1}">"See step {position + 1}."</a>
   </p>
-  <Remedies/>
+  if not notebook.is_cutting_past { <Remedies/> }
 }
 
 view Remedies() {
@@ -84,12 +90,15 @@ view Remedies() {
 }
 
 view Summary() {
-  if notebook.verdict is :start(_, bad_days) and not bad_days.is_empty() {
+  // The warning that the cutting has gone by replaces all other advice.
+  advises = not notebook.is_cutting_past
+
+  if advises and notebook.verdict is :start(_, bad_days) and not bad_days.is_empty() {
     <p class="danger">
       "Don't start on: {bad_days.map(day => calendar.short_day(day)).join("; ")}."
     </p>
   }
-  if notebook.cutting is some(cutting) {
+  if notebook.cutting is some(cutting) and (advises or notebook.start is not none) {
     <p class="cutting">
       if notebook.start is not none {
         <span>
@@ -98,7 +107,7 @@ view Summary() {
         </span>
         " "
       }
-      <span>"Check the soil again once the hay is off."</span>
+      if advises { <span>"Check the soil again once the hay is off."</span> }
     </p>
   }
   <p>
@@ -116,9 +125,9 @@ view Summary() {
   </p>
   if notebook.is_example {
     <p class="muted">"This is an example field. Drag or type your own figures."</p>
-  } else if notebook.start is some(day) and day < notebook.today {
+  } else if advises and notebook.start is some(day) and day < notebook.today {
     <p class="danger">"If the line isn't running yet, check the soil again."</p>
-  } else if notebook.start is some(day) and notebook.now.has_gone(day) {
+  } else if advises and notebook.start is some(day) and notebook.now.has_gone(day) {
     <p class="danger">
       "If the line isn't running yet, start it now. The far strips may run short."
     </p>

@@ -214,8 +214,10 @@ test "whatever the verdict, a past cutting replaces the advice, and moves no dat
   answer = (headline(tab), tab.texts(css(".working li")))
   cut_on = time.Date.parse(tab.value("Next cutting")) else panic("it has a cutting")
   tab.close()
-  for (days, hour) in [(0, "23:59"), (1, "00:00"), (400, "12:00")] {
-    later = open_at("{cut_on.plus_days(days) else panic("that's a date")}T{hour}:00")
+
+  // `open_at` can land a fraction of a millisecond early, so it isn't given midnight itself.
+  for (days, hour) in [(0, "23:59:00"), (1, "00:00:01"), (400, "12:00:00")] {
+    later = open_at("{cut_on.plus_days(days) else panic("that's a date")}T{hour}")
     expect (headline(later), later.texts(css(".working li"))) == answer
     said = later.texts(css(".reason p"))
     if days > 0 and named is some(day) {

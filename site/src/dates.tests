@@ -1,4 +1,4 @@
-import test_tabs { BrowserTab, css, open_tab, role }
+import test_tabs { BrowserTab, css, open_tab, role, wait }
 import time
 import ./calendar
 import ./inputs { enter, headline, left_out, open_at, open_with_cutting }
@@ -202,5 +202,30 @@ test "a typed date is taken just as it was typed, or else she's told why and not
     }
 
     tab.focus("Strips")
+  }
+}
+
+type Exit = enter | click | tab | shift_tab | other_box | slider | blue_figure
+
+test "however she leaves a bad date, she's told once, and a link ends that" {
+  set_time_limit(5m)
+  tab = open_example()
+  for exit in Exit.all {
+    type_date(tab, checked_on, "0631")
+    match exit {
+      :enter => tab.press("enter")
+      :click => click_away(tab)
+      :tab => for _ in 0..2 { tab.press("tab") }
+      :shift_tab => for _ in 0..3 { tab.press("shift+tab") }
+      :other_box => tab.focus("Strips")
+      :slider => tab.tap("Soil moisture slider")
+      :blue_figure => tab.click(css("#step-5 .handle"))
+    }
+
+    wait(1s)
+    expect (exit, messages(tab)) == (exit, [no_such_day])
+    tab.visit("/#{first_plan}")
+    expect messages(tab).is_empty() and tab.value(checked_on) == "2027-06-07"
+    wait(20s)
   }
 }

@@ -23,6 +23,9 @@ data Grip { target: Target, pointer: Int, x: F64, y: F64, stage: Stage }
 
 var grip: Grip? = none
 
+// This goes up just before a drag takes her out of a box.
+pub var boxes_left = 0
+
 pub live is_under_way = @grip is not none
 
 pub fn is_moving(target: Target) -> Bool {
@@ -48,7 +51,7 @@ pub fn listen() {
     if @grip?.pointer != lift.pointer_id { return }
 
     // A tap moves nothing, but she has still gone on from what she typed.
-    if @grip?.stage is some(:pressed) { leave_box() }
+    if @grip?.stage is some(:pressed) { tap() }
     @grip = none
   })
 
@@ -69,17 +72,27 @@ pub fn nudge(input: Input, from: Int, steps: Int) {
 }
 
 // This takes or refuses what she has typed. A finger wouldn't leave the box by itself, and a mouse
-// would only do so after its press.
+// would only do so after its press. The box's own handlers can't run until this waits.
 fn leave_box() {
-  if document.active_element is some(box) and box.matches("input:not([type=range])") { box.blur() }
+  box = document.active_element else return
+  if not box.matches("input:not([type=range])") { return }
+
+  @boxes_left += 1
+  await next_draw()
+  box.blur()
+  await next_draw()
+}
+
+action tap() {
+  skip if running
+
+  await leave_box()
 }
 
 action take_hold(x: F64) {
   restart if running
 
-  // The box's own handlers can't run until this waits.
-  leave_box()
-  await next_draw()
+  await leave_box()
   before = Before { own_field: notebook.own_field, entered: notebook.entered, trial: survey.tried }
   if edit @grip is some(held) and held.stage is :pressed { held.stage = :moving(before) }
   move_figure(x)

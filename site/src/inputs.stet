@@ -3,6 +3,7 @@ import browser
 import icons { Icon }
 import ./calendar
 import ./dates { Typed }
+import ./drag
 import ./field { Field, Input }
 import ./model { most_days_to_cutting }
 import ./notebook
@@ -129,12 +130,16 @@ view DateField(input: Input, edit refusal: Text?) {
   var box: HTMLInputElement? = none
   var typing: Typing? = none
 
+  fn show_saved() {
+    element = @box else return
+    element.value = if @amount == field.no_date { "" } else { calendar.to_date(@amount).text() }
+  }
+
   task follow_notebook {
     run while @typing is none
     restart on @amount, @box is none
 
-    element = @box else return
-    element.value = if @amount == field.no_date { "" } else { calendar.to_date(@amount).text() }
+    show_saved()
   }
 
   task start_afresh {
@@ -156,9 +161,17 @@ view DateField(input: Input, edit refusal: Text?) {
     if wanted is none { dates.refusal(input, typed) } else { none }
   }
 
+  // Stet adds a notice of its own if a bad date is still there once the box has been left.
+  task finish_before_drag {
+    restart on drag.boxes_left
+
+    finish()
+  }
+
   fn finish() {
     if follow_box() is some(reason) { @refusal = reason }
     @typing = none
+    show_saved()
   }
 
   fn note_move() {

@@ -50,6 +50,7 @@ The example field is made up. The model hasn't been compared with a real field.
 - Each change that's offered is safe from her next start, and is the nearest that is.
 - The date and the working follow from her figures alone. If the date's start has gone, the headline stays and the page says so. On that day it tells her to start now, and after it to check the soil again. A trial also says if its latest start has gone.
 - **From the day after a cutting that counts, the page warns that it has gone by,** whatever the verdict. That replaces any other advice under the headline to check the soil, start the line or change it, including the days not to start on. The headline, the working and the link to a failing step stay.
+- An old soil check gets no warning of its own. If the line can't keep up, and no cutting has gone by, the advice assumes no water since the check, however long ago that was.
 
 ## Typed figures
 
@@ -78,22 +79,24 @@ A link is the page's address, then "#" and her plan, without any trial. It gives
 
 - Units are "in" or "mm", and Sundays are "work" or "off". The cutting is "none" or the date in its box, even one that's left out. If the browser won't copy the link, it's shown to copy by hand.
 - **A link gives the date that she saw.** A figure that was entered in the other units may be rounded in its box, which could move the date. So its exact amount follows the plan, as in `&exact_roots=914400` after `roots=0.91`. That's in micrometers, or for storage in 6,000ths. It counts only if it's given once, is in range and shows as the figure, so a figure that's altered is taken as it's written.
-- **A link is taken whole or not at all, whatever figures the browser held before.** Order doesn't matter, and unknown names are ignored. If a name above is missing, is repeated, or has a value that couldn't be entered on the page, nothing changes, and the page names the first such in the order above. That notice stays until it's dismissed or the address changes, and the link stays in the address to be mended.
+- **A link is taken whole or not at all, whatever figures the browser held before.** Order doesn't matter, and unknown names are ignored. If a name above is missing, is repeated, or has a value that couldn't be entered on the page, nothing changes, and the page names the first such in the order above. That notice stays until it's dismissed or the address changes, and the link stays in the address to be mended. Once it's dismissed, entering the same link again in that tab says nothing.
 - A figure is read as a typed one is. A date is written as above, and a cutting's year is in full, from 1000 on.
-- Opening a link, even in a tab that's already on the page, replaces her figures and units, and saves them. The plan then leaves the address. A trial that's under way stays, as it does for "Back to the example". An address with no "=" after its "#" isn't a plan.
-- **Opening one never replaces her own figures without a way back.** If they differed from the link's, Undo restores them and her units. As with "Back to the example", it's offered for ten seconds, and can be undone in its turn if it replaces figures that were entered since. A link in a background tab waits until she looks at it, so that she sees the offer.
+- Opening a link, even in a tab that's already on the page, replaces her figures and units, and saves them. The plan then leaves the address. A trial that's under way stays, as it does for "Back to the example". The gauges then show the link's plan with that trial, which "What if…" says and their heading doesn't. An address with no "=" after its "#" isn't a plan.
+- **Opening one never replaces her own figures without a way back.** If they differed from the link's, Undo restores them and her units. As with "Back to the example", it's offered for ten seconds, and can be undone in its turn if it replaces figures that were entered since. A link in a background tab waits until she looks at it, so that she sees the offer. The ten seconds run on if she then turns to another tab, and after them, or a reload, her old figures are gone.
 
 ## The rules, and how they're checked
 
-**The proofs cover the calculations, and not the page around them.** Passing her figures to a calculation, saving them, and all that the page draws and says are only tested. REVIEWS.md lists the bugs that have been found there. The proofs use the soil model and timetable in `model.stet`, and don't rule out a calculation stopping with an error.
+**The proofs cover the calculations, and not the page around them.** Passing her figures to a calculation, saving them, and all that the page draws and says are only tested. REVIEWS.md lists the bugs that reviews have found there. The proofs use the soil model and timetable in `model.stet`, and don't rule out a calculation stopping with an error.
 
 Below, a start is *safe* if no strip ever falls below the stress line, or with a cutting, if none does by then.
 
 | Proved | Only tested |
 |-|-|
 | **Her figures go into the model with nothing rounded.** A cutting counts exactly when it's 1 to 90 days after the soil check (`field.stet`). | The size of each unit, such as an inch or a foot. |
-| **Setting one figure changes no other.** If the new value would look the same as the old, nothing changes (`settings.stet`). | The sliders, the date boxes, clearing the cutting and canceling a drag. |
-| **A typed number is never rounded.** It's accepted exactly when it's in range and needs no more decimal places than its box shows. If it's how her present figure or a limit is shown, it may stand for that (`units.stet`). | Typed dates, reading a comma as a point, and printing the number in its box. |
+| **Setting one figure changes no other.** If the new value would look the same as the old, nothing changes (`settings.stet`). | The sliders, the date boxes and clearing the cutting. |
+| **Putting a figure back restores it exactly, and changes no other.** If it was all that had changed, her field is as it was, and the example is the example again (`settings.stet`). | That a scroll, a canceled drag and a refused date each put back the right figure, or the trial, from the right moment. Telling a drag from a scroll. |
+| **A typed number is never rounded.** It's accepted exactly when it's in range and needs no more decimal places than its box shows. If it's how her present figure or a limit is shown, it may stand for that (`units.stet`). | Reading a comma as a point, and printing the number in its box. |
+| **A date is read as the very day that's in its box, or is refused.** It has to be a real day, in range, with its year in full. Only a blank box is read as no cutting (`dates.stet`). | What the browser says is in the box, and comparing that with the digits that she typed. When it's read, and the reason that's given. |
 | **The date is the latest safe start.** "The line can't keep up" means that no day from the soil check on is safe. "No water needed" means that the soil lasts unwatered until the cutting. The day that the working counts back to is in time for the last strip's first set (`planner.stet`). | Turning a day's number into its weekday, month and day. |
 | **"Start by" means that every sooner day is safe too,** from the soil check on (`remedies.stet`). The days to avoid are all the sooner ones that aren't safe, in order, apart from Sundays off (`planner.stet`). | Saying "Start on" when there are days to avoid. |
 | **No set runs into the dry days.** A set is made exactly when the move that ends it is due by the time that the water goes off (`model.stet`). The rounds end with the last that has a set (`planner.stet`). | The working's count of sets and its last set, and where the chart stops. |
@@ -101,7 +104,7 @@ Below, a start is *safe* if no strip ever falls below the stress line, or with a
 | **For every strip, starting water plus irrigation, less crop use and drainage, equals what remains.** A strip never holds less than nothing or more than its capacity (`ledger.stet`). Only water that doesn't fit drains. The hay uses its daily amount, or less if the strip has dried out (`model.stet`). This holds as the line arrives, once its set is counted, and at the cutting (`readings.stet`). | That the gauges, chart and table show the right start, strip and round. |
 | **A printed account adds up in the digits that are shown.** The starting and remaining water are rounded to the nearest digit. The other entries are out by less than one in the last digit, and none is negative (`readings.stet`, `units.stet`). | Putting each entry in its column. |
 | **The working marks a step as failing exactly when the line can't keep up** (`working.stet`). Any one marked step rules out every start, and the first is the one to point to. Sundays are blamed only if she takes them off (`faults.stet`). | The figures in the sums, "≈" and the link to the step. |
-| **A start has gone from 6:01 am on its day, and no sooner.** Her next start is the first that hasn't gone, isn't before the soil check and isn't on a Sunday off (`now.stet`). | Reading the device's clock and time zone, and catching up while the page is open. |
+| **A start has gone from 6:01 am on its day, and no sooner.** Her next start is the first that hasn't gone, isn't before the soil check and isn't on a Sunday off (`now.stet`). | Reading the device's clock and time zone, and catching up while the page is open. The warning that the cutting has gone by. |
 | **Each change that's offered makes her next start safe.** It differs from the figure that's showing, and no nearer round figure on that side would do (`remedies.stet`). | Which changes are listed when several would do, and that each button makes the change that it names. |
 | **If no change is offered, no single change would make her next start safe.** That covers every allowed rate, share that reaches the soil, time between moves, time for a move and number of strips, as well as fewer dry days and working on Sundays. With no cutting, it also covers a later start and taking Sundays off. With a cutting it covers neither, nor changing a rate that's already within 1% of the top (`remedies.stet`). | |
 | **Neither a start nor a move falls on a Sunday off** (`planner.stet`, `trial.stet`, `readings.stet`). A trial changes only the hours, the Sundays and the start (`trial.stet`). | |
@@ -115,6 +118,7 @@ Below, a start is *safe* if no strip ever falls below the stress line, or with a
 - That the proved model is the one that's described above. The accounts and the date are compared with a separate field that's followed hour by hour, with 2 to 48 strips, with a cutting and without (`hourly.tests`).
 - That a result in the working or under the gauges lights up every figure that can change it, including those of a trial (`lineage.tests`). That leaves out a figure that would matter only by gaining or losing the date, the need for water, the cutting or that round's set, or by drying a strip out. The working lights the Sundays switch only while it's on.
 - That a field which is cleared, or replaced by a link or by Undo, can be had back, with two tabs open (`notebook.tests`).
+- That every blue figure can be dragged through a change of verdict and called off, and that taking hold of something does what Enter would (`drag.tests`). That no slider is moved by a touch that scrolls (`sliders.tests`). Touch is emulated, and hasn't been tried on a real phone.
 - All that the page draws and does. Page tests compare the figures with ones that were worked out by hand.
 - That nothing panics, with the inputs at their limits and under random use. That's proved only of making the model.
 

@@ -1,5 +1,7 @@
 # Reviews
 
+Bugs 1 to 5 below have since been fixed, and questions 2, 5 and 6 were settled with them. The owner has left questions 1, 3, 4 and 7 as built. README.md gives today's rules.
+
 ## January 8, 2027, at 666e6fe
 
 I tried the built page in Chromium, with real keys and a real pointer, at a laptop's size and a phone's.

@@ -17,7 +17,12 @@ with Copier = BrowserCopier {}
 
 view Page() {
   // A figure that's removed from under the pointer never hears it leave, so the page listens too.
-  <div class="page" on.mount={drag.listen()} on.keydown.escape={spotlight.clear()} on.pointerover={spotlight.point_at(none)}>
+  <div
+    class="page"
+    on.mount={drag.listen()}
+    on.keydown.escape={spotlight.clear()}
+    on.pointerover={spotlight.point_at(none)}
+  >
     <header class="masthead">
       <h1>"Water for the Last Strip"</h1>
       <p>"One sprinkler line, moved a strip at a time. How late can you start it?"</p>

@@ -61,6 +61,8 @@ The example field is made up. The model hasn't been compared with a real field.
 - **A date that's impossible, half typed or out of range, or whose year isn't in full, is refused** when she presses Enter or leaves its box. Her field and the box are then as they were before she began typing, and the page says why. The soil check's years are 2000 to 2099, and the cutting's are 1000 to 9999.
 - Until then, the page follows the box while it has a good date, and otherwise uses the date that she had. One that's picked from the calendar counts at once.
 - Chromium's box turns a month of 13 into 12, and a day of 32 into 31. So a date is also refused unless it has the last digits that she typed in a row. If she goes on to change another part of it, it's taken as the box shows it.
+- That check has a limit: a slip gets through if its digits are in the date that results. Over June 13, a month of 13 gives December 13. Over June 7, "06/0" gives June 1.
+- A day of 1 to 3 needs its zero, so "7/2/2027" is refused with "Enter the year in full."
 - A date's refusal goes when she types there again, or when a link, Undo or "Back to the example" sets her figures in that tab.
 - Emptying the cutting's whole box, or pressing its button, clears the cutting.
 
@@ -86,7 +88,7 @@ A link is the page's address, then "#" and her plan, without any trial. It gives
 
 ## The rules, and how they're checked
 
-**The proofs cover the calculations, and not the page around them.** Passing her figures to a calculation, saving them, and all that the page draws and says are only tested. REVIEWS.md lists the bugs that reviews have found there. The proofs use the soil model and timetable in `model.stet`, and don't rule out a calculation stopping with an error.
+**The proofs cover the calculations, and not the page around them.** Passing her figures to a calculation, saving them, and all that the page draws and says are only tested. The proofs use the soil model and timetable in `model.stet`, and don't rule out a calculation stopping with an error.
 
 Below, a start is *safe* if no strip ever falls below the stress line, or with a cutting, if none does by then.
 

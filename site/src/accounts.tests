@@ -1,5 +1,5 @@
 import test_tabs { css, open_tab }
-import ./inputs { open_with_cutting }
+import ./helpers { open_with_cutting }
 
 with test_tabs
 

@@ -1,6 +1,6 @@
 import test_tabs { BrowserTab, css, open_blank_tab, role, wait }
 import time
-import ./inputs { enter, headline, left_out, open_at, open_with_cutting }
+import ./helpers { enter, headline, left_out, messages, open_at, open_example, open_with_cutting }
 import ./link { altered, first_plan }
 
 with test_tabs
@@ -52,7 +52,7 @@ test "once Saturday's start has gone, the next is Monday's, unless she works on 
 }
 
 test "a date that's today says so when its start has gone, and the working stays as it was" {
-  tab = open_at("2027-06-07T05:00:00")
+  tab = open_example()
   enter(tab, "Soil moisture", "68")
   expect verdict(tab) == "Start by Monday, June 7 at 6 am today" and warnings(tab).is_empty()
   working = tab.texts(css(".working li"))
@@ -139,7 +139,7 @@ test "soil that lasts unwatered needs no start, even if it ends on the stress li
 }
 
 test "a line that loses a little each round can last until a cutting" {
-  tab = open_at("2027-06-07T05:00:00")
+  tab = open_example()
   enter(tab, "Soil moisture", "100")
   enter(tab, "Daily crop use", "0.34")
   expect headline(tab) == "The line can't keep up"
@@ -158,7 +158,7 @@ test "if a sooner start isn't safe, she's told to start on the day, and which da
 test "a cutting stops counting while the soil check is after it" {
   tab = open_with_cutting("06-25")
   enter(tab, "Checked on", "2027-06-28")
-  expect headline(tab) == "Start by Wednesday, July 7" and tab.texts(role(:alert)) == [left_out]
+  expect headline(tab) == "Start by Wednesday, July 7" and messages(tab) == [left_out]
   expect tab.count(css(".reason .cutting")) == 0
   enter(tab, "Checked on", "2027-06-07")
   expect headline(tab) == "Start by Sunday, June 13" and tab.count(role(:alert)) == 0
@@ -209,7 +209,7 @@ test "whatever the verdict, a past cutting replaces the advice, and moves no dat
   )
   var plan: Text = first_plan
   for change in changes { plan = altered(plan, change) }
-  tab = open_at("2027-06-07T05:00:00")
+  tab = open_example()
   tab.visit("/#{plan}")
   answer = (headline(tab), tab.texts(css(".working li")))
   cut_on = time.Date.parse(tab.value("Next cutting")) else panic("it has a cutting")

@@ -1,6 +1,6 @@
 import test_tabs { css, open_tab }
 import ./field { Input }
-import ./inputs { enter, open_with_cutting }
+import ./helpers { enter, open_with_cutting }
 
 with test_tabs
 

@@ -1,6 +1,5 @@
 import test_tabs { BrowserTab, css, open_tab, role }
-import ./gauges { level }
-import ./inputs { enter, open_at, open_with_cutting }
+import ./helpers { enter, level, open_at, open_with_cutting }
 
 with test_tabs
 

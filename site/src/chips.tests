@@ -1,5 +1,5 @@
 import test_tabs { BrowserTab, css, open_tab }
-import ./inputs { enter, headline, open_with_cutting }
+import ./helpers { enter, headline, open_with_cutting }
 
 with test_tabs
 

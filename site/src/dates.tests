@@ -1,7 +1,7 @@
-import test_tabs { BrowserTab, css, open_tab, role, wait }
+import test_tabs { BrowserTab, css, open_tab, wait }
 import time
 import ./calendar
-import ./inputs { enter, headline, left_out, open_at, open_with_cutting }
+import ./helpers { enter, headline, left_out, messages, open_example, open_with_cutting }
 import ./link { first_plan }
 
 with test_tabs
@@ -13,7 +13,7 @@ const short_year = "Enter the year in full."
 const checked_range = "Enter a year from 2000 to 2099."
 
 // Types a key at a time, from the month on.
-pub fn type_date(tab: BrowserTab, label: Str, keys: Str) {
+fn type_date(tab: BrowserTab, label: Str, keys: Str) {
   // This moves the test to Chromium, whose box holds other dates along the way.
   _ = tab.bounding_box(label)
   if tab.is_focused(label) {
@@ -26,10 +26,6 @@ pub fn type_date(tab: BrowserTab, label: Str, keys: Str) {
 }
 
 fn click_away(tab: BrowserTab) { tab.click(css("h1")) }
-
-fn messages(tab: BrowserTab) -> List<Text> { tab.texts(role(:alert)) }
-
-fn open_example() -> BrowserTab { open_at("2027-06-07T05:00:00") }
 
 test "a mistyped soil check is refused, and leaves the example" {
   set_time_limit(120s)
@@ -163,9 +159,9 @@ test "a slip can be mended before she leaves the box" {
 }
 
 test read {
-  :checked_on, Typed { written: "2027-06-07", is_blank: false, digits: "672027" }   => 20_979
-  :checked_on, Typed { written: "2027-06-07", is_blank: false, digits: "07062027" } => 20_979
-  :checked_on, Typed { written: "2027-06-07", is_blank: false, digits: "20270607" } => 20_979
+  :checked_on, Typed { written: "2027-06-07", is_blank: false, digits: "672027" }   => field.june_monday
+  :checked_on, Typed { written: "2027-06-07", is_blank: false, digits: "07062027" } => field.june_monday
+  :checked_on, Typed { written: "2027-06-07", is_blank: false, digits: "20270607" } => field.june_monday
   :checked_on, Typed { written: "2027-12-12", is_blank: false, digits: "13122027" } => none
   :checked_on, Typed { written: "", is_blank: true, digits: "" }                    => none
 }

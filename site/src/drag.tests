@@ -1,35 +1,12 @@
 import test_tabs { BrowserTab, css, role, wait }
 import ./calendar
 import ./field { Field, Input }
-import ./inputs { headline, left_out, open_at, open_with_cutting }
+import ./helpers { Hand, Press, headline, left_out, open_example, open_with_cutting, press }
 import ./link { Plan }
 import ./units { Units }
 import ./working { Working }
 
 with test_tabs
-
-pub type Hand = mouse | finger
-
-// Where she pressed, in the window.
-pub data Press { hand: Hand, x: F64, y: F64 }
-
-pub fn press(tab: BrowserTab, hand: Hand, target: Str, x: F64 = 10.0) -> Press {
-  tab.point_at(target, x, 10.0)
-  box = tab.bounding_box(target)
-  if hand == :mouse { tab.pointer_down() } else { tab.finger_down(target, x, 10.0) }
-  Press { hand, x: box.x + x, y: box.y + 10.0 }
-}
-
-// What was pressed may have gone, so this goes by the headline, which is always in sight.
-pub fn Press.move(self, tab: BrowserTab, right: F64, down: F64 = 0.0) {
-  (verdict, origin) = (css(".verdict"), tab.bounding_box(css(".verdict")))
-  (x, y) = (@x + right - origin.x, @y + down - origin.y)
-  if @hand == :mouse { tab.point_at(verdict, x, y) } else { tab.finger_move(verdict, x, y) }
-}
-
-pub fn Press.let_go(self, tab: BrowserTab) {
-  if @hand == :mouse { tab.pointer_up() } else { tab.finger_up() }
-}
 
 // It goes by way of the points in between, as a hand does.
 fn drag(tab: BrowserTab, sentence: Str, label: Str, right: F64) -> Press {
@@ -38,7 +15,7 @@ fn drag(tab: BrowserTab, sentence: Str, label: Str, right: F64) -> Press {
   held
 }
 
-pub fn figure_in(tab: BrowserTab, sentence: Str, label: Str) -> Text {
+fn figure_in(tab: BrowserTab, sentence: Str, label: Str) -> Text {
   index = tab.texts(css(".sentence")).find_where(it => it.starts_with(sentence))
     else panic("no step says that")
   css("#step-{index + 1} [aria-label='Drag {label}']")
@@ -76,7 +53,7 @@ test "a drag goes on when water comes to be needed, and can be called off" {
   expect tab.value("Daily crop use") == "0.24" and headline(tab) == no_water
 }
 
-pub fn box_of(tab: BrowserTab, input: Input) -> Text { tab.value(css("#entry-{input.name}")) }
+fn box_of(tab: BrowserTab, input: Input) -> Text { tab.value(css("#entry-{input.name}")) }
 
 // What an input's box shows once it's been dragged this many steps of 8 px.
 fn dragged(plan: Field, input: Input, steps: Int) -> Text {
@@ -87,9 +64,9 @@ fn dragged(plan: Field, input: Input, steps: Int) -> Text {
 
 test "every blue figure follows the pointer through any verdict, until it's called off" {
   set_time_limit(5m)
-  tab = open_at("2027-06-07T05:00:00")
+  tab = open_example()
   tab.resize(2000, 900)
-  example = field.example(20_979)
+  example = field.example(field.june_monday)
 
   // These have a start for good, a start before a cutting, no need for water, and no start.
   plan = each(
@@ -126,7 +103,7 @@ test "a drag begins from a figure that she has just typed, and Escape goes back 
   set_time_limit(120s)
   (right, is_escaped, wanted) =
     each((2.0, false, "0.30"), (8.0, false, "0.31"), (8.0, true, "0.30"))
-  tab = open_at("2027-06-07T05:00:00")
+  tab = open_example()
   tab.type("Daily crop use", "0.30")
   held = press(tab, :mouse, css("#step-5 .handle"))
   held.move(tab, right)

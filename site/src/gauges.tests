@@ -1,14 +1,9 @@
-import test_tabs { BrowserTab, css, open_tab }
-import ./inputs { enter, headline, open_at, open_with_cutting }
+import test_tabs { css, open_tab }
+import ./helpers {
+  enter, headline, level, missed_strips, open_at, open_example, open_with_cutting, step_name,
+}
 
 with test_tabs
-
-// The percentage in an element's style.
-pub fn level(tab: BrowserTab, selector: Str) -> F64? {
-  style = try tab.attribute(css(selector), "style")
-  (_, after) = style.cut(':')
-  (try after).cut('%').0.trim().to_float()
-}
 
 test "each gauge shows its strip on the day that the line reaches it" {
   tab = open_tab("/")
@@ -135,13 +130,6 @@ test "the crop use of a strip that has run dry lights up the water that it had" 
   expect tab.texts(css("#step-3 [data-glow=source]")) == ["8.00 in", "0.80 in"]
 }
 
-pub fn step_name(tab: BrowserTab) -> Text { tab.texts(css(".rounds > span")).join("") }
-
-pub fn missed_strips(tab: BrowserTab) -> List<Int> {
-  days = tab.texts(css(".gauge .day"))
-  List.filled_by(days.size, at => at + 1).filter(strip => days[strip - 1] == "No set")
-}
-
 test "the rounds end with the last that has a set, and then comes the cutting" {
   tab = open_with_cutting("07-05")
   tab.click("Later round")
@@ -183,7 +171,7 @@ test "a cutting 90 days on has ten rounds" {
 }
 
 test "if no water is needed, the cutting is the only step, even after a trial" {
-  tab = open_at("2027-06-07T05:00:00")
+  tab = open_example()
   tab.type("Try another start", "-9")
   enter(tab, "Next cutting", "2027-06-23")
   expect step_name(tab) == "At the cutting" and tab.count(css(".what-if, .planned")) == 0
@@ -198,7 +186,7 @@ test "if no water is needed, the cutting is the only step, even after a trial" {
 }
 
 test "clearing the cutting brings back the working and the rounds" {
-  tab = open_at("2027-06-07T05:00:00")
+  tab = open_example()
   before = tab.texts(css("main > section"))
   enter(tab, "Next cutting", "2027-06-25")
   tab.click("Later round")

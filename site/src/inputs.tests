@@ -1,31 +1,7 @@
-import test_tabs { BrowserTab, css, open_blank_tab, open_tab, role, wait }
-import time
+import test_tabs { BrowserTab, css, open_tab, role, wait }
+import ./helpers { enter, headline, left_out, messages, open_at, open_example, open_with_cutting }
 
 with test_tabs
-
-pub fn headline(tab: BrowserTab) -> Text { tab.texts(css(".verdict h2")).join("") }
-
-pub fn enter(tab: BrowserTab, label: Str, text: Str) {
-  tab.type(role(:field, label), text)
-  tab.press("enter")
-}
-
-// Opens the page when the device's clock reads, say, "2027-06-07T23:00:00". It's seven hours behind
-// UTC, so a page that went by UTC would fail. A plain `open_tab` opens at 9 am on March 1.
-pub fn open_at(local_time: Str) -> BrowserTab {
-  tab = open_blank_tab()
-  tab.set_time_zone("America/Phoenix")
-  wait((time.parse("{local_time}-07:00") else panic("that isn't a time")) - Clock.now())
-  tab.visit("/")
-  tab
-}
-
-// The example at 5 am on Monday, June 7, 2027, with a cutting on a day such as "07-05".
-pub fn open_with_cutting(day: Str) -> BrowserTab {
-  tab = open_at("2027-06-07T05:00:00")
-  enter(tab, "Next cutting", "2027-{day}")
-  tab
-}
 
 test "each input moves the date as it does by hand" {
   set_time_limit(120s)
@@ -105,7 +81,7 @@ test "a figure that's still being typed keeps the units that it was typed in" {
 test "a bad entry is refused, with the range to use" {
   tab = open_tab("/")
   enter(tab, "Root depth", each("48", "deep", ""))
-  expect tab.texts(role(:alert)) == ["Enter a number from 0.50 to 10.00 ft."]
+  expect messages(tab) == ["Enter a number from 0.50 to 10.00 ft."]
   expect tab.value("Root depth") == "4.00" and headline(tab) == "Start by Wednesday, March 10"
   tab.type("Root depth slider", "30")
   expect tab.count(role(:alert)) == 0
@@ -254,7 +230,7 @@ test "a figure with too many places is refused, with the figures on either side"
   tab.click(units)
   before = tab.value(label)
   enter(tab, label, text)
-  expect tab.texts(role(:alert)) == ["Too many decimal places. Enter {choices}."]
+  expect messages(tab) == ["Too many decimal places. Enter {choices}."]
   expect tab.value(label) == before and tab.is_disabled("Back to the example")
 }
 
@@ -275,7 +251,7 @@ test "a figure that its box can show is taken, whatever zeros follow it" {
 test "a figure that's only just out of range is refused, with the range to use" {
   tab = open_at("2027-06-07T23:00:00")
   enter(tab, "Daily crop use", each("0.604", "0.016"))
-  expect tab.texts(role(:alert)) == ["Enter a number from 0.02 to 0.60 in/day."]
+  expect messages(tab) == ["Enter a number from 0.02 to 0.60 in/day."]
   expect tab.is_disabled("Back to the example")
 }
 
@@ -295,7 +271,7 @@ fn cutting(tab: BrowserTab) -> (Text, Text) {
 
 test "the cutting and its dry days can be slid, saved, reset and cleared" {
   set_time_limit(120s)
-  tab = open_at("2027-06-07T05:00:00")
+  tab = open_example()
   expect cutting(tab) == ("", "4")
   for (key, slid) in [("end", ("2027-09-05", "14")), ("home", ("2027-06-08", "0"))] {
     for label in ["Next cutting", "Dry days before it"] { tab.press_in("{label} slider", key) }
@@ -316,21 +292,19 @@ test "the cutting and its dry days can be slid, saved, reset and cleared" {
 test "15 dry days are refused" {
   tab = open_with_cutting("06-25")
   enter(tab, "Dry days before it", "15")
-  expect tab.texts(role(:alert)) == ["Enter a number from 0 to 14."]
+  expect messages(tab) == ["Enter a number from 0 to 14."]
   expect cutting(tab) == ("2027-06-25", "4")
 }
 
-pub const left_out = "Left out: a cutting must be 1 to 90 days after the soil check."
-
 test "a cutting that doesn't count stays in its box, and changes no answer" {
   set_time_limit(120s)
-  tab = open_at("2027-06-07T05:00:00")
+  tab = open_example()
   enter(tab, "Dry days before it", "5")
   before = tab.texts(css("main"))
   for day in ["2027-09-06", "2027-06-07", "1999-12-31", "1000-01-01", "9999-12-31"] {
     enter(tab, "Next cutting", day)
     tab.reload()
-    expect tab.value("Next cutting") == day and tab.texts(role(:alert)) == [left_out]
+    expect tab.value("Next cutting") == day and messages(tab) == [left_out]
     expect tab.texts(css("main")) == before
   }
 
@@ -344,12 +318,12 @@ test "a cutting with half a year is refused, and she's told so" {
   tab = open_with_cutting("06-25")
   tab.type("Next cutting", "0027-07-05")
   tab.focus("Strips")
-  expect tab.texts(role(:alert)) == ["Enter the year in full."]
+  expect messages(tab) == ["Enter the year in full."]
   expect cutting(tab) == ("2027-06-25", "4") and headline(tab) == "Start by Sunday, June 13"
 }
 
 test "a cutting can be typed a key at a time, into an empty box or over another" {
-  tab = if each(true, false) { open_with_cutting("06-25") } else { open_at("2027-06-07T05:00:00") }
+  tab = if each(true, false) { open_with_cutting("06-25") } else { open_example() }
 
   // This moves the test to Chromium, whose date box is empty or in the year 2 along the way.
   _ = tab.bounding_box("Next cutting")

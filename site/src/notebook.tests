@@ -1,6 +1,6 @@
 import random
 import test_tabs { BrowserTab, open_tab, role }
-import ./inputs { enter }
+import ./helpers { enter }
 import ./link { altered, first_plan }
 
 with test_tabs

@@ -1,6 +1,6 @@
 import test_tabs { css, open_tab, role, wait }
+import ./helpers { enter, headline, open_at, open_example, open_with_cutting }
 import ./hourly { Season }
-import ./inputs { enter, headline, open_at, open_with_cutting }
 
 with test_tabs
 
@@ -108,7 +108,7 @@ test "the rate that's offered, or that a key moves to, isn't the one that's alre
 }
 
 test "fewer dry days are offered last, and each offer is safe from her next start" {
-  tab = open_at("2027-06-07T05:00:00")
+  tab = open_example()
   enter(tab, "Root depth", "2.5")
   expect headline(tab) == "Start by Wednesday, June 9"
   enter(tab, "Next cutting", "2027-07-05")

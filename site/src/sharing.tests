@@ -1,11 +1,10 @@
 import test_tabs { BrowserTab, css, open_blank_tab, open_tab, role, wait }
-import ./inputs { enter, headline, left_out, open_at }
+import ./helpers { enter, headline, left_out, monday_morning, open_at, open_example }
 import ./link { altered, exact_amounts, first_plan, metric_plan, rounded_plan }
 
 with test_tabs
 
 const site = "https://page.test/"
-const monday_morning = "2027-06-07T05:00:00"
 
 fn copy_link(tab: BrowserTab) -> Text {
   tab.click("Copy a link")
@@ -13,7 +12,7 @@ fn copy_link(tab: BrowserTab) -> Text {
 }
 
 test "the example's link is copied, without any trial" {
-  tab = open_at(monday_morning)
+  tab = open_example()
   if each(false, true) {
     tab.type("Try longer sets", "14")
     tab.click("I take Sundays off")
@@ -24,7 +23,7 @@ test "the example's link is copied, without any trial" {
 }
 
 test "a link keeps the page's address, apart from the step that she went to" {
-  tab = open_at(monday_morning)
+  tab = open_example()
   tab.visit("/?farm=north#step-3")
   tab.type("Strips", "14")
   expect copy_link(tab) == "{site}?farm=north#{first_plan.replace("strips=16", "strips=14")}"
@@ -37,7 +36,7 @@ RefusingCopier is Copier {
 }
 
 test "a link that the browser won't copy is shown" with Copier = RefusingCopier {} {
-  tab = open_at(monday_morning)
+  tab = open_example()
   tab.click("Copy a link")
   expect tab.value(css("dialog textarea")) == "{site}#{first_plan}"
   expect tab.is_focused(css("dialog textarea")) and not tab.is_visible("Link copied.")
@@ -58,7 +57,7 @@ fn follow(plan: Str, local_time: Str = monday_morning) -> BrowserTab {
 }
 
 fn with_14_strips() -> BrowserTab {
-  tab = open_at(monday_morning)
+  tab = open_example()
   enter(tab, "Strips", "14")
   expect headline(tab) == "Start by Thursday, June 17"
   tab
@@ -180,7 +179,7 @@ test "only the plan leaves the address, and Back doesn't open it again" {
 }
 
 test "there's no Undo if she had no figures of her own, or had the link's" {
-  tab = open_at(monday_morning)
+  tab = open_example()
   if each(false, true) { enter(tab, "Strips", "12") }
   tab.click("Millimeters")
   tab.visit("/#{altered(first_plan, "strips=12")}")
@@ -188,7 +187,7 @@ test "there's no Undo if she had no figures of her own, or had the link's" {
 }
 
 test "a link's figure replaces one of hers that only looks the same" {
-  tab = open_at(monday_morning)
+  tab = open_example()
   enter(tab, "Root depth", "3")
   tab.click("Millimeters")
   expect headline(tab) == "Start by Saturday, June 12"
@@ -199,7 +198,7 @@ test "a link's figure replaces one of hers that only looks the same" {
 }
 
 test "a link opens whole over saved figures that can't be read" {
-  tab = open_at(monday_morning)
+  tab = open_example()
   tab.store(:local, "settings", "\{")
   tab.visit("/#{metric_plan}")
   tab.reload()
@@ -235,7 +234,7 @@ test "a link's Undo doesn't lose figures that were entered since, here or in ano
 
 test "a link gives the date that she saw, even if her boxes round her figures" {
   set_time_limit(120s)
-  (laptop, phone) = (open_at(monday_morning), open_tab("/", browser: "phone"))
+  (laptop, phone) = (open_example(), open_tab("/", browser: "phone"))
   enter(laptop, "Root depth", "3")
   laptop.click("Millimeters")
   sent = "{rounded_plan}&{exact_amounts}"
@@ -249,13 +248,13 @@ test "a link gives the date that she saw, even if her boxes round her figures" {
 
 test "a link with thousands of unknown names opens" {
   set_time_limit(120s)
-  tab = open_at(monday_morning)
+  tab = open_example()
   tab.visit("/#{"a=1&".repeat(20_000)}{metric_plan}")
   expect headline(tab) == "Start by Saturday, June 12"
 }
 
 test "a trial stays when a link is opened, and doesn't get into the plan" {
-  tab = open_at(monday_morning)
+  tab = open_example()
   tab.type("Try longer sets", "14")
   tab.visit("/#{metric_plan}")
   expect tab.value("Try longer sets") == "14" and copy_link(tab) == "{site}#{metric_plan}"

@@ -1,23 +1,22 @@
 import test_tabs { BrowserTab, css, open_blank_tab, wait }
 import time
-import ./drag { Press, press }
 import ./field { Input }
-import ./inputs { enter, headline, open_at }
+import ./helpers { Press, enter, headline, monday_morning, open_example, press }
 
 with test_tabs
 
 // The example on a phone, at 5 am on Monday, June 7, 2027.
-pub fn open_phone() -> BrowserTab {
+fn open_phone() -> BrowserTab {
   tab = open_blank_tab()
   tab.add_touch_screen()
   tab.resize(390, 800)
-  wait((time.parse("2027-06-07T05:00:00Z") else panic("that isn't a time")) - Clock.now())
+  wait((time.parse("{monday_morning}Z") else panic("that isn't a time")) - Clock.now())
   tab.visit("/")
   tab
 }
 
 // Puts a finger on a slider, this share of the way along, with room above it for a swipe.
-pub fn touch(tab: BrowserTab, slider: Str, along: F64) -> Press {
+fn touch(tab: BrowserTab, slider: Str, along: F64) -> Press {
   tab.scroll_by(css(".verdict"), 0.0, tab.bounding_box(slider).y - 450.0)
   press(tab, :finger, slider, x: tab.bounding_box(slider).width * along)
 }
@@ -65,7 +64,7 @@ test "a slider still follows its box and its keys after a swipe" {
   expect tab.value("Root depth") == "3.10"
 }
 
-pub fn every_slider(tab: BrowserTab) -> List<Text> {
+fn every_slider(tab: BrowserTab) -> List<Text> {
   sliders = Input.all.map(it => "{it.label} slider") + ["Try longer sets", "Try another start"]
   expect tab.count(css("input[type=range]")) == sliders.size
   sliders
@@ -126,7 +125,7 @@ test "no touch that scrolls or is called off changes anything, whichever slider 
 
 test "Escape calls off a mouse's drag of a slider, which then moves again" {
   set_time_limit(120s)
-  tab = open_at("2027-06-07T05:00:00")
+  tab = open_example()
   (slider, screen) = (each("Next cutting slider", "Try another start"), tab.screen())
   held = press(tab, :mouse, slider, x: 40.0)
   held.move(tab, 20.0)

@@ -1,6 +1,5 @@
 import test_tabs { BrowserTab, css, open_tab, role }
-import ./gauges { level, missed_strips, step_name }
-import ./inputs { enter, headline, open_at, open_with_cutting }
+import ./helpers { enter, headline, level, missed_strips, open_at, open_with_cutting, step_name }
 
 with test_tabs
 

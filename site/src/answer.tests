@@ -1,4 +1,4 @@
-import test_tabs { BrowserTab, css, open_blank_tab, role, wait }
+import test_tabs { BrowserTab, css, open_blank_tab, open_tab, role, wait }
 import time
 import ./helpers { enter, headline, left_out, messages, open_at, open_example, open_with_cutting }
 import ./link { altered, first_plan }
@@ -16,6 +16,47 @@ fn expect_gauges_from(tab: BrowserTab, day: Str) {
     == ["Each strip, on the day the line reaches it, if you start on {day}"]
   tab.click(css("#gauge-1"))
   expect tab.texts(css(".readout p:first-child .chip")) == ["{day}, 6 am"]
+}
+
+test "a line that can't keep up says so, and points to the step that fails" {
+  (label, text, loss) = each(("Sprinkler rate", "0.2", "0.27"), ("Reaches the soil", "50", "0.16"))
+  tab = open_tab("/")
+  enter(tab, label, text)
+  expect tab.texts(css(".verdict")) == ["The line can't keep up whenever you start"]
+  expect tab.has_text(css(".reason"), "every strip loses {loss} in a round.")
+  expect tab.attribute("See step 13.", "href") == "#step-13"
+  expect tab.count(css(".fails")) == 1 and tab.is_visible(css("#step-13.fails"))
+}
+
+test "with three steps that fail, the page marks them all and points to the first" {
+  tab = open_tab("/")
+  enter(tab, "Sprinkler rate", "0.2")
+  enter(tab, "Root depth", "1")
+  tab.click(role(:switch, "Sundays off"))
+  expect tab.texts(css(".fails .step-number")) == ["9", "13", "16"]
+  expect tab.has_text(
+    css(".reason"),
+    "set out 4 days 8 h before the first morning that it could (Mon, Mar 1).",
+  )
+  expect tab.attribute("See step 9.", "href") == "#step-9"
+  tab.click("Millimeters")
+  expect tab.has_text(css("#step-13.fails"), "every strip loses 15.0 mm a round.")
+  expect tab.has_text(css("#step-16.fails"), "runs 33.0 mm short")
+}
+
+test "the page says why, when a long round calls for an earlier start" {
+  tab = open_tab("/")
+  enter(tab, "Checked on", "2027-03-04")
+  enter(tab, "Sprinkler rate", "0.28")
+  enter(tab, "Reaches the soil", "73")
+  tab.click("Sundays off")
+
+  // From Friday, the last strip has 0.04 in to spare, gains 2.25 in, and then needs 2.40 in.
+  expect tab.texts(css("#step-10 .outcome")) == ["= Fri, Mar 12"]
+  expect headline(tab) == "Start by Thursday, March 11"
+  expect tab.has_text(css(".reason"), "7 days 12 h to get there, not counting Sundays.")
+  expect tab.has_text(css(".reason"), "to last through a long round later")
+  expect tab.has_text(css("#step-18"), "a long round would leave a strip short")
 }
 
 test "at 11 pm, the offers and the gauges begin the next morning" {
@@ -65,6 +106,23 @@ test "a date that's today says so when its start has gone, and the working stays
   expect verdict(tab) == "Start by Monday, June 7 That was yesterday."
   expect warnings(tab) == ["If the line isn't running yet, check the soil again."]
   expect tab.texts(css(".working li")) == working
+}
+
+test "her own field keeps its date as the days pass" {
+  tab = open_at("2027-03-01T05:00:00")
+  enter(tab, "Hours between moves", "24")
+  for words in [
+    "at 6 am tomorrow",
+    "at 6 am today",
+    "That was yesterday.",
+    "That was 2 days ago.",
+  ] {
+    expect tab.texts(css(".verdict")) == ["Start by Tuesday, March 2 {words}"]
+    expect tab.is_visible(css(".when.danger")) == (words != "at 6 am tomorrow")
+    wait(24h)
+  }
+
+  expect tab.has_text(css(".reason"), "check the soil again")
 }
 
 test "a start goes at 6:01 by the device's clock, in any zone and when the clocks change" {

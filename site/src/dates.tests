@@ -1,4 +1,4 @@
-import test_tabs { BrowserTab, css, open_tab, wait }
+import test_tabs { BrowserTab, css, open_tab, role, wait }
 import time
 import ./calendar
 import ./helpers { enter, headline, left_out, messages, open_example, open_with_cutting }
@@ -26,6 +26,13 @@ fn type_date(tab: BrowserTab, label: Str, keys: Str) {
 }
 
 fn click_away(tab: BrowserTab) { tab.click(css("h1")) }
+
+test "a date that's blank or out of range goes back to the last good one" {
+  tab = open_tab("/")
+  tab.type(checked_on, each("", "0020-03-01"))
+  tab.focus("Strips")
+  expect tab.value(checked_on) == "2027-03-01"
+}
 
 test "a mistyped soil check is refused, and leaves the example" {
   set_time_limit(120s)
@@ -58,6 +65,26 @@ test "a soil check needs its year in full, and a good one ends the refusal" {
   expect messages(tab).is_empty() and headline(tab) == "Start by Monday, June 21"
   click_away(tab)
   expect messages(tab).is_empty() and headline(tab) == "Start by Monday, June 21"
+}
+
+test "a cutting can be typed a key at a time, into an empty box or over another" {
+  tab = if each(true, false) { open_with_cutting("06-25") } else { open_example() }
+
+  // This moves the test to Chromium, whose date box is empty or in the year 2 along the way.
+  _ = tab.bounding_box(cutting)
+  tab.press_in("Usable before stress slider", "tab")
+  for key in "07052027".chars { tab.press("{key}") }
+  tab.reload()
+  expect tab.value(cutting) == "2027-07-05" and tab.value("Dry days before it") == "4"
+}
+
+test "a cutting with half a year is refused, and she's told so" {
+  tab = open_with_cutting("06-25")
+  tab.type(cutting, "0027-07-05")
+  tab.focus("Strips")
+  expect messages(tab) == [short_year]
+  expect tab.value(cutting) == "2027-06-25" and tab.value("Dry days before it") == "4"
+  expect headline(tab) == "Start by Sunday, June 13"
 }
 
 test "a mistyped cutting leaves the one that she had, and only emptying the box clears it" {
@@ -156,6 +183,24 @@ test "a slip can be mended before she leaves the box" {
   for key in ["left", "6", "1", "up", "tab"] { tab.press(key) }
   click_away(tab)
   expect messages(tab).is_empty() and tab.value(checked_on) == "2027-06-02"
+}
+
+test "a cutting that doesn't count stays in its box, and changes no answer" {
+  set_time_limit(120s)
+  tab = open_example()
+  enter(tab, "Dry days before it", "5")
+  before = tab.texts(css("main"))
+  for day in ["2027-09-06", "2027-06-07", "1999-12-31", "1000-01-01", "9999-12-31"] {
+    enter(tab, cutting, day)
+    tab.reload()
+    expect tab.value(cutting) == day and messages(tab) == [left_out]
+    expect tab.texts(css("main")) == before
+  }
+
+  for day in ["2027-06-08", "2027-09-05"] {
+    enter(tab, cutting, day)
+    expect tab.count(role(:alert)) == 0
+  }
 }
 
 test read {

@@ -1,9 +1,27 @@
-import test_tabs { BrowserTab, css, open_blank_tab, wait }
+import test_tabs { BrowserTab, css, open_blank_tab, open_tab, wait }
 import time
 import ./field { Input }
 import ./helpers { Press, enter, headline, monday_morning, open_example, press }
 
 with test_tabs
+
+test "a slider sets its input, in the units that are showing" {
+  tab = open_tab("/")
+  tab.type("Root depth slider", "30")
+  expect tab.value("Root depth") == "3.00" and headline(tab) == "Start by Saturday, March 6"
+  tab.click("Millimeters")
+  tab.type("Root depth slider", "30")
+  expect tab.value("Root depth") == "1.50"
+}
+
+test "a figure that shows as its limit isn't changed by a push past it" {
+  tab = open_tab("/")
+  tab.click("Millimeters")
+  enter(tab, "Daily crop use", "15.2")
+  before = tab.screen()
+  tab.press_in(css(each(".entry:has(#entry-daily_use) > input", "#step-5 .handle")), "right")
+  expect tab.screen() == before
+}
 
 // The example on a phone, at 5 am on Monday, June 7, 2027.
 fn open_phone() -> BrowserTab {

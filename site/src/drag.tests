@@ -1,12 +1,109 @@
-import test_tabs { BrowserTab, css, role, wait }
+import test_tabs { BrowserTab, css, open_tab, role, wait }
 import ./calendar
 import ./field { Field, Input }
-import ./helpers { Hand, Press, headline, left_out, open_example, open_with_cutting, press }
+import ./helpers { Hand, Press, enter, headline, left_out, open_example, open_with_cutting, press }
 import ./link { Plan }
 import ./units { Units }
 import ./working { Working }
 
 with test_tabs
+
+const roots = "Drag root depth"
+const no_water = "No water needed before the cutting"
+
+test "dragging a figure in the working moves the date, until it's let go" {
+  tab = open_tab("/")
+  held = press(tab, :mouse, roots)
+  held.move(tab, 80.0)
+  expect tab.value("Root depth") == "5.00" and headline(tab) == "Start by Sunday, March 14"
+  held.let_go(tab)
+  tab.point_at(roots, 30.0, 10.0)
+  expect tab.value("Root depth") == "5.00"
+}
+
+test "a drag that's brought back or escaped leaves the exact figure" {
+  tab = open_tab("/")
+  tab.click("Millimeters")
+  held = press(tab, :mouse, roots)
+  held.move(tab, 16.0)
+  expect tab.value("Root depth") == "1.30"
+  if each(true, false) { held.move(tab, 1.0) } else { tab.press("escape") }
+  held.let_go(tab)
+  tab.click("Inches")
+  expect tab.texts(css("#step-1 .sum")) == ["2.00 in/ft × 4.00 ft = 8.00 in"]
+}
+
+test "a touch that's interrupted puts the figure back" {
+  tab = open_tab("/")
+  press(tab, :finger, roots).move(tab, 80.0)
+  expect tab.value("Root depth") == "5.00"
+  tab.cancel_touch()
+  expect tab.value("Root depth") == "4.00"
+}
+
+test "a second finger neither moves a figure nor ends its drag" {
+  tab = open_tab("/")
+  held = press(tab, :finger, roots)
+  held.move(tab, 40.0)
+  tab.finger_down(roots, 20.0, 10.0, finger: 2)
+  tab.finger_move(roots, 22.0, 10.0, finger: 2)
+  expect tab.value("Root depth") == "4.50"
+  tab.finger_up(finger: 2)
+  held.move(tab, 80.0)
+  expect tab.value("Root depth") == "5.00"
+}
+
+test "a scroll that begins on a figure leaves the example as the example" {
+  tab = open_tab("/")
+  press(tab, :finger, roots).move(tab, 8.0)
+  tab.cancel_touch()
+  expect tab.is_visible("This is an example field. Drag or type your own figures.")
+}
+
+type Ending = brought_back | escaped | interrupted
+
+test "however a drag is called off, the whole page is as it was, even after a reload" {
+  set_time_limit(120s)
+  tab = open_tab("/")
+  tab.click("Millimeters")
+
+  // The example, her own field, and her own field with the example's figures.
+  for strips in each([], ["10"], ["10", "16"]) { enter(tab, "Strips", strips) }
+  before = tab.screen()
+  for handle in [roots, "Drag soil moisture", "Drag checked on"] {
+    for ending in Ending.all {
+      tab.focus(handle)
+      held = press(tab, :finger, handle)
+      held.move(tab, 32.0)
+      expect tab.screen() != before
+      match ending {
+        :brought_back => held.move(tab, 0.0)
+        :escaped => tab.press("escape")
+        :interrupted => tab.cancel_touch()
+      }
+
+      if ending != :interrupted { held.let_go(tab) }
+      expect tab.screen() == before
+    }
+  }
+
+  tab.reload()
+  expect tab.screen() == before
+}
+
+test "the cutting can be dragged through every answer, and stops while it still counts" {
+  set_time_limit(120s)
+  tab = open_with_cutting("06-25")
+  held = press(tab, :mouse, "Drag next cutting")
+  held.move(tab, -210.0)
+  expect tab.value("Next cutting") == "2027-06-08" and headline(tab) == no_water
+  held.move(tab, 80.0)
+  expect tab.value("Next cutting") == "2027-07-05" and headline(tab) == "Start by Tuesday, June 15"
+  tab.press("escape")
+  held.let_go(tab)
+  tab.press_in("Drag dry days before it", "left")
+  expect tab.value("Next cutting") == "2027-06-25" and headline(tab) == "Start by Monday, June 14"
+}
 
 // It goes by way of the points in between, as a hand does.
 fn drag(tab: BrowserTab, sentence: Str, label: Str, right: F64) -> Press {
@@ -20,8 +117,6 @@ fn figure_in(tab: BrowserTab, sentence: Str, label: Str) -> Text {
     else panic("no step says that")
   css("#step-{index + 1} [aria-label='Drag {label}']")
 }
-
-const no_water = "No water needed before the cutting"
 
 test "a drag goes on when no water is needed any more, and can be called off" {
   set_time_limit(120s)

@@ -251,6 +251,28 @@ test "a line that couldn't keep up still points to its step once the cutting has
   expect later.count(css(".reason a[href^='#step-']")) == 1 and later.count(css(".fails")) == 1
 }
 
+test "the paragraphs under the headline come in order, before a cutting and after it" {
+  set_time_limit(120s)
+  tab = open_with_cutting("07-04")
+  enter(tab, "Hours between moves", "18")
+  enter(tab, "Dry days before it", "6")
+  tab.close()
+  water_off = "The water goes off on Mon, Jun 28, for the cutting on Sun, Jul 4."
+  last_strip = "The last strip has water for 16 days 16 h, until Wed, Jun 23, 10 pm. "
+    + "The line needs 11 days 6 h to get there. See the working."
+  on_the_day = open_at("2027-06-12T15:00:00")
+  expect headline(on_the_day) == "Start on Saturday, June 12"
+  expect on_the_day.texts(css(".reason p")) == [
+    "Don't start on: Tue, Jun 8; Fri, Jun 11.",
+    "{water_off} Check the soil again once the hay is off.",
+    last_strip,
+    "If the line isn't running yet, start it now. The far strips may run short.",
+  ]
+  on_the_day.close()
+  expect open_at("2027-07-05T05:00:00").texts(css(".reason p"))
+    == [gone_by("Sun, Jul 4"), water_off, last_strip]
+}
+
 const advice: List<Text> = [
   "check the soil", "start it", "start as soon", "don't start", "change", "would do", "no time",
 ]

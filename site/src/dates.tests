@@ -1,7 +1,7 @@
 import test_tabs { BrowserTab, css, open_tab, role, wait }
 import time
 import ./calendar
-import ./helpers { enter, headline, left_out, messages, open_example, open_with_cutting }
+import ./helpers { enter, headline, left_out, messages, open_at, open_example, open_with_cutting }
 import ./link { first_plan }
 
 with test_tabs
@@ -183,6 +183,68 @@ test "a slip can be mended before she leaves the box" {
   for key in ["left", "6", "1", "up", "tab"] { tab.press(key) }
   click_away(tab)
   expect messages(tab).is_empty() and tab.value(checked_on) == "2027-06-02"
+}
+
+test "one part of a date can be retyped, and is followed at once or refused" {
+  set_time_limit(120s)
+  tab = open_example()
+  type_date(tab, checked_on, "6/9/2027")
+  click_away(tab)
+  expect headline(tab) == "Start by Friday, June 18"
+  for (day, refusal) in [("12", ""), ("32", no_such_day)] {
+    tab.focus(checked_on)
+    tab.press("tab")
+    for key in day.chars { tab.press("{key}") }
+    expect headline(tab) == "Start by Monday, June 21"
+    click_away(tab)
+    expect messages(tab).join(" ") == refusal and tab.value(checked_on) == "2027-06-12"
+  }
+}
+
+test "a day of 1 to 3 needs its zero, and a slip gets through if the date has its digits" {
+  set_time_limit(120s)
+  (over, keys, refusal, left) = each(
+    ("2027-06-07", "7/2/2027", short_year, "2027-06-07"),
+    ("2027-06-13", "13", "", "2027-12-13"),
+    ("2027-06-07", "06/0", "", "2027-06-01"),
+  )
+  tab = open_example()
+  enter(tab, checked_on, over)
+  click_away(tab)
+  type_date(tab, checked_on, keys)
+  click_away(tab)
+  expect messages(tab).join(" ") == refusal and tab.value(checked_on) == left
+}
+
+test "switching units ends a number's refusal, and not a date's" {
+  set_time_limit(120s)
+  tab = open_example()
+  enter(tab, "Daily crop use", "0.244")
+  type_date(tab, checked_on, "06/31")
+  tab.press("enter")
+  expect messages(tab) == [no_such_day, "Too many decimal places. Enter 0.24 or 0.25."]
+  tab.click("Millimeters")
+  expect messages(tab) == [no_such_day] and tab.is_disabled("Back to the example")
+  expect headline(tab) == "Start by Wednesday, June 16"
+}
+
+test "clearing a cutting leaves the field her own, but erasing in an empty box leaves the example" {
+  set_time_limit(120s)
+  (had_cutting, checked, day) =
+    each((true, "2027-06-07", "Wednesday, June 16"), (false, "2027-06-09", "Friday, June 18"))
+  tab = if had_cutting { open_with_cutting("06-25") } else { open_example() }
+  if had_cutting {
+    tab.click("Clear the cutting")
+  } else {
+    type_date(tab, cutting, "")
+    tab.press("backspace")
+  }
+
+  click_away(tab)
+  expect messages(tab).is_empty() and tab.is_disabled("Back to the example") == not had_cutting
+  tab.close()
+  later = open_at("2027-06-09T05:00:00")
+  expect later.value(checked_on) == checked and headline(later) == "Start by {day}"
 }
 
 test "a cutting that doesn't count stays in its box, and changes no answer" {

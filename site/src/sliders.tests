@@ -1,7 +1,8 @@
 import test_tabs { BrowserTab, css, open_blank_tab, open_tab, wait }
 import time
 import ./field { Input }
-import ./helpers { Press, enter, headline, monday_morning, open_example, press }
+import ./helpers { Press, enter, headline, left_out, messages, monday_morning, open_example, press }
+import ./link { altered, first_plan }
 
 with test_tabs
 
@@ -190,4 +191,30 @@ test "a scroll leaves what she has typed in its box, and a tap on a slider takes
   expect tab.is_focused("Daily crop use") and tab.is_disabled("Back to the example")
   tab.tap("Strips slider")
   expect tab.value("Strips") == "16" and headline(tab) == "Start by Saturday, June 12"
+}
+
+test "a click on a slider takes or refuses what she has typed, and then moves the slider" {
+  set_time_limit(120s)
+  (typed, shown, refusal, day) = each(
+    ("0.30", "0.30", "", "Saturday, June 26"),
+    ("0.244", "0.24", "Too many decimal places. Enter 0.24 or 0.25.", "Friday, July 2"),
+  )
+  (tab, slider) = (open_example(), "Water storage slider")
+  far_right = tab.bounding_box(slider).width - 1.0
+  tab.type("Daily crop use", typed)
+  press(tab, :mouse, slider, x: far_right).let_go(tab)
+  expect tab.value("Daily crop use") == shown and messages(tab).join(" ") == refusal
+  expect tab.value("Water storage") == "4.00" and headline(tab) == "Start by {day}"
+}
+
+test "Escape brings back a cutting that was left out, after its slider is dragged" {
+  set_time_limit(120s)
+  tab = open_example()
+  tab.visit("/#{altered(first_plan, "cutting=2027-06-01")}")
+  expect messages(tab) == [left_out] and tab.count(css(".reason .danger")) == 0
+  press(tab, :mouse, "Next cutting slider", x: 40.0).move(tab, 20.0)
+  expect messages(tab).is_empty()
+  tab.press("escape")
+  expect tab.value("Next cutting") == "2027-06-01" and messages(tab) == [left_out]
+  expect headline(tab) == "Start by Wednesday, June 16"
 }

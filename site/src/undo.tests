@@ -1,6 +1,6 @@
 import random
 import test_tabs { BrowserTab, open_tab, role }
-import ./helpers { enter }
+import ./helpers { enter, headline, open_example }
 import ./link { altered, first_plan }
 
 with test_tabs
@@ -35,6 +35,40 @@ test "clearing twice leaves a way back to the first figures" {
   }
 
   expect tab.count(role(:button, "Undo")) == 2
+}
+
+fn shows(tab: BrowserTab, units: Str) -> Bool { tab.attribute(units, "aria-pressed") == "true" }
+
+test "going back to the example leaves her units alone, and so does its Undo" {
+  tab = open_example()
+  tab.click("Millimeters")
+  enter(tab, "Strips", "10")
+  tab.click("Back to the example")
+  expect shows(tab, "Millimeters")
+  tab.click("Inches")
+  tab.click("Undo")
+  expect tab.value("Strips") == "10" and shows(tab, "Inches")
+  expect headline(tab) == "Start by Saturday, June 19"
+}
+
+test "a link sets her units, and its Undo brings them back" {
+  tab = open_example()
+  tab.click("Millimeters")
+  enter(tab, "Strips", "10")
+  tab.visit("/#{first_plan}")
+  expect shows(tab, "Inches") and headline(tab) == "Start by Wednesday, June 16"
+  tab.click("Undo")
+  expect tab.value("Strips") == "10" and shows(tab, "Millimeters")
+}
+
+test "if she has entered the same figures again, only the example's Undo is offered once more" {
+  is_link = each(false, true)
+  tab = open_example()
+  enter(tab, "Strips", "10")
+  if is_link { tab.visit("/#{first_plan}") } else { tab.click("Back to the example") }
+  enter(tab, "Strips", "10")
+  tab.click("Undo")
+  expect tab.is_visible("That replaced the figures you had.") == not is_link
 }
 
 type Act = enter | clear | undo | open

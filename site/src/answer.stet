@@ -31,7 +31,7 @@ pub view Answer() {
   <div class="reason">
     if notebook.is_cutting_past {
       <p class="danger">
-        "The cutting on {calendar.short_day(notebook.entered.get(:cutting))} has gone by. "
+        "The cutting on {calendar.short_day(notebook.entered.amount(:cutting))} has gone by. "
         "Check the soil again, and enter your next cutting."
       </p>
     }

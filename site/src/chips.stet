@@ -50,7 +50,7 @@ view Handle(input: Input, text: Str) {
     aria-label="Drag {input.label.lower_ascii()}"
     aria-valuemin={@scale.ticks(@reach.0)}
     aria-valuemax={@scale.ticks(@reach.1)}
-    aria-valuenow={@scale.ticks(@amount)}
+    aria-valuenow={@amount.map(it => @scale.ticks(it))}
     aria-valuetext={text}
     data-glow={spotlight.glow(:input(input)).name}
     on.pointerdown={drag.begin(:figure(input), event)}

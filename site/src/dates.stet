@@ -10,16 +10,23 @@ pub const first_full_year = 1000
 // the box has no real date. `digits` are the last that she typed in a row.
 pub data Typed { written: Text, is_blank: Bool, digits: Text }
 
+// A date as its box and a link both have it, such as "2027-06-07".
+pub fn write(day: Int?, if_empty: Str) -> Text {
+  if day is some(it) { calendar.to_date(it).text() } else { if_empty }
+}
+
 pub fn read_day(input: Input, written: Str) -> Int? {
   date = try time.Date.parse(written)
   day = calendar.from_date(date)
   if date.year >= first_full_year and input.allows(day) { day } else { none }
 }
 
-// Returns none if it's refused.
-pub fn read(input: Input, typed: Typed) -> Int? {
+// An emptied cutting is taken, as none.
+pub type Outcome = taken(day: Int?) | refused
+
+pub fn read(input: Input, typed: Typed) -> Outcome {
   // Nothing clears a date but emptying the cutting's whole box.
-  claim (result == field.no_date) == (input == :cutting and typed.is_blank)
+  claim (result == :taken(none)) == (input == :cutting and typed.is_blank)
 
   // Otherwise it's the very day that's in the box, if she could have meant that, or it's refused.
   claim if not (input == :cutting and typed.is_blank) {
@@ -27,15 +34,16 @@ pub fn read(input: Input, typed: Typed) -> Int? {
         and date.year >= 1000
         and input.allows(calendar.from_date(date))
         and has_digits(date, typed.digits) {
-      result == calendar.from_date(date)
+      result == :taken(calendar.from_date(date))
     } else {
-      result is none
+      result is :refused
     }
   }
 
-  if input == :cutting and typed.is_blank { return field.no_date }
-  if not has_digits(try time.Date.parse(typed.written), typed.digits) { return none }
-  read_day(input, typed.written)
+  if input == :cutting and typed.is_blank { return :taken(none) }
+  date = time.Date.parse(typed.written) else return :refused
+  day = read_day(input, typed.written) else return :refused
+  if has_digits(date, typed.digits) { :taken(day) } else { :refused }
 }
 
 // A browser turns a month of 13 into 12, or a day of 00 into 01, and doesn't say so. Its language

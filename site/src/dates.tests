@@ -266,11 +266,11 @@ test "a cutting that doesn't count stays in its box, and changes no answer" {
 }
 
 test read {
-  :checked_on, Typed { written: "2027-06-07", is_blank: false, digits: "672027" }   => field.june_monday
-  :checked_on, Typed { written: "2027-06-07", is_blank: false, digits: "07062027" } => field.june_monday
-  :checked_on, Typed { written: "2027-06-07", is_blank: false, digits: "20270607" } => field.june_monday
-  :checked_on, Typed { written: "2027-12-12", is_blank: false, digits: "13122027" } => none
-  :checked_on, Typed { written: "", is_blank: true, digits: "" }                    => none
+  :checked_on, Typed { written: "2027-06-07", is_blank: false, digits: "672027" }   => :taken(field.june_monday)
+  :checked_on, Typed { written: "2027-06-07", is_blank: false, digits: "07062027" } => :taken(field.june_monday)
+  :checked_on, Typed { written: "2027-06-07", is_blank: false, digits: "20270607" } => :taken(field.june_monday)
+  :checked_on, Typed { written: "2027-12-12", is_blank: false, digits: "13122027" } => :refused
+  :checked_on, Typed { written: "", is_blank: true, digits: "" }                    => :refused
 }
 
 // Each has one odd part, so that no other mistake hides it.

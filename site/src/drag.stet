@@ -66,9 +66,12 @@ pub fn listen() {
 }
 
 // Moves an input some steps on from the amount `from`, as far as it reaches.
-pub fn nudge(input: Input, from: Int, steps: Int) {
+pub fn nudge(input: Input, from: Int?, steps: Int) {
   (least, most) = notebook.entered.reach(input)
-  notebook.set(input, notebook.shown_in.scale(input).nudged(from, steps).clamp(least, most))
+
+  // Another tab may have emptied the cutting since she pressed it.
+  amount = from else return notebook.set(input, least)
+  notebook.set(input, notebook.shown_in.scale(input).nudged(amount, steps).clamp(least, most))
 }
 
 // This takes or refuses what she has typed. A finger wouldn't leave the box by itself, and a mouse

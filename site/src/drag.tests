@@ -153,7 +153,7 @@ fn box_of(tab: BrowserTab, input: Input) -> Text { tab.value(css("#entry-{input.
 // What an input's box shows once it's been dragged this many steps of 8 px.
 fn dragged(plan: Field, input: Input, steps: Int) -> Text {
   (scale, (least, most)) = (Units.us.scale(input), plan.reach(input))
-  amount = (plan.get(input) + steps * scale.step()).clamp(least, most)
+  amount = (plan.amount(input) + steps * scale.step()).clamp(least, most)
   if input.is_date() { calendar.to_date(amount).text() } else { scale.number(amount) }
 }
 

@@ -24,9 +24,6 @@ const last_day = 47_484
 const first_date = -719_525
 const last_date = 2_932_899
 
-// What an empty date reads as. It's none that she can enter, so entering one is always a change.
-pub const no_date = first_date - 1
-
 pub table Input | label: Str             | least: Int            | most: Int {
   storage       | "Water storage"        | inch_per_foot * 2 / 5 | 4 * inch_per_foot
   fullness      | "Soil moisture"        | 0                     | 100
@@ -95,7 +92,8 @@ pub fn example(today: Int) -> Field {
   }
 }
 
-pub fn Field.get(self, input: Input) -> Int {
+// Returns none for an empty cutting. No other input can be empty.
+pub fn Field.get(self, input: Input) -> Int? {
   match input {
     :storage => @storage
     :fullness => @fullness
@@ -103,7 +101,7 @@ pub fn Field.get(self, input: Input) -> Int {
     :root_depth => @root_depth
     :daily_use => @daily_use
     :allowance => @allowance
-    :cutting => @cutting else no_date
+    :cutting => @cutting
     :dry_days => @dry_days
     :rate => @rate
     :efficiency => @efficiency
@@ -113,15 +111,22 @@ pub fn Field.get(self, input: Input) -> Int {
   }
 }
 
-// The same field with one input changed. That stops at its limits, as a slider does.
-pub fn Field.changed(self, input: Input, wanted: Int) -> Field {
-  claim if input.allows(wanted) { result.get(input) == wanted }
-  claim if wanted < input.least { result.get(input) == input.least }
-  claim if wanted > input.most { result.get(input) == input.most }
+// For an input that's known not to be empty.
+pub fn Field.amount(self, input: Input) -> Int { @get(input) else panic("there's no cutting") }
+
+// The same field with one input changed, or with its cutting emptied. A change stops at the input's
+// limits, as a slider does.
+pub fn Field.changed(self, input: Input, wanted: Int?) -> Field {
+  require wanted is not none or input == :cutting
+  claim if wanted is none { result.get(input) is none }
+  claim if wanted is some(to) and input.allows(to) { result.get(input) == to }
+  claim if wanted is some(to) and to < input.least { result.get(input) == input.least }
+  claim if wanted is some(to) and to > input.most { result.get(input) == input.most }
   claim every other: Input { other == input or result.get(other) == @get(other) }
   claim result.sundays_off == @sundays_off
 
-  amount = wanted.clamp(input.least, input.most)
+  unlimited = wanted else return Field { ..self, cutting: none }
+  amount = unlimited.clamp(input.least, input.most)
   match input {
     :storage => Field { ..self, storage: amount }
     :fullness => Field { ..self, fullness: amount }

@@ -32,6 +32,14 @@ test "an input stops at its limits" (input: Input) {
   expect example(monday).changed(input, input.least - 1).get(input) == input.least
 }
 
+test "what's read from an input can be put back, even if it's an empty cutting" (
+  dials: Dials,
+  input: Input,
+) {
+  (other, plain) = (dialed(dials, false), example(monday))
+  expect other.changed(input, plain.get(input)).get(input) == plain.get(input)
+}
+
 pub type Dials = [u16; 13]
 
 // Any field that can be entered, with each input somewhere between its limits.

@@ -1,7 +1,6 @@
 // The panel of inputs. Each one can be typed, or dragged by its slider.
 import browser
 import icons { Icon }
-import ./calendar
 import ./dates { Typed }
 import ./drag
 import ./field { Field, Input }
@@ -82,7 +81,7 @@ view Entry(input: Input) {
   }
 
   fn enter(typed: Str) {
-    wanted = notebook.shown_in.read(input, typed, @amount)
+    wanted = notebook.shown_in.read(input, typed, notebook.entered.amount(input))
     @refusal = if wanted is none { notebook.shown_in.refusal(input, typed) } else { none }
     if wanted is some(accepted) { notebook.set(input, accepted) }
   }
@@ -101,7 +100,7 @@ view Entry(input: Input) {
           data-tip-side="top"
           inputmode="decimal"
           autocomplete="off"
-          value={@scale.number(@amount)}
+          value={@scale.number(notebook.entered.amount(input))}
           on.change={enter(value)}
         />
         <span class="unit">{@scale.unit}</span>
@@ -109,9 +108,7 @@ view Entry(input: Input) {
     }
     <InputSlider input={input}/>
     if @refusal is some(refusal) { <p role="alert">{refusal}</p> }
-    if input == :cutting
-        and @amount != field.no_date
-        and notebook.entered.counted_cutting() is none {
+    if input == :cutting and @amount is not none and notebook.cutting is none {
       <p role="alert">
         "Left out: a cutting must be 1 to {most_days_to_cutting} days after the soil check."
       </p>
@@ -132,7 +129,7 @@ view DateField(input: Input, edit refusal: Text?) {
 
   fn show_saved() {
     element = @box else return
-    element.value = if @amount == field.no_date { "" } else { calendar.to_date(@amount).text() }
+    element.value = dates.write(@amount, "")
   }
 
   task follow_notebook {
@@ -158,7 +155,7 @@ view DateField(input: Input, edit refusal: Text?) {
     typed = Typed { written: element.value, is_blank, digits: so_far.digits }
     wanted = dates.read(input, typed)
     notebook.retype_date(input, wanted, so_far.earlier)
-    if wanted is none { dates.refusal(input, typed) } else { none }
+    if wanted is :refused { dates.refusal(input, typed) } else { none }
   }
 
   // Stet adds a notice of its own if a bad date is still there once the box has been left.
@@ -203,7 +200,7 @@ view DateField(input: Input, edit refusal: Text?) {
 
   fn clear() {
     (@typing, @refusal) = (none, none)
-    notebook.clear_cutting()
+    notebook.set(:cutting, none)
     Window.focus("entry-cutting")
   }
 
@@ -222,7 +219,7 @@ view DateField(input: Input, edit refusal: Text?) {
       on.keyup={_ = follow_box()}
       on.blur={finish()}
     />
-    if input == :cutting and @amount != field.no_date {
+    if input == :cutting and @amount is not none {
       <button class="ghost icon small" aria-label="Clear the cutting" on.click={clear()}>
         <Icon name={icons.x}/>
       </button>
@@ -251,7 +248,7 @@ view InputSlider(input: Input) {
     aria-valuetext={notebook.shown_in.input_text(input, amount)}
     min={least}
     max={most}
-    at={scale.steps(amount)}
+    at={amount.map(it => scale.steps(it)) else least}
     on.slide={notebook.set(input, value * scale.step())}
   />
 }

@@ -55,8 +55,8 @@ test "that holds with a cutting, whether there's a date, no date or no need of w
       least,
       (least + most) / 2,
       most,
-      entered.get(input) - 1,
-      entered.get(input) + 1,
+      entered.amount(input) - 1,
+      entered.amount(input) + 1,
     ] {
       expect_causes_lit(entered, input, amount)
     }
@@ -66,7 +66,7 @@ test "that holds with a cutting, whether there's a date, no date or no need of w
 fn third_visit(plan: Field, tried: Trial) -> Reading {
   midnight = Now(plan.checked_on * 24 * 60)
   if planner.lasts_unwatered(plan.model()) {
-    return Reading(plan.model(), plan.get(:cutting), 1, 2)
+    return Reading(plan.model(), plan.amount(:cutting), 1, 2)
   }
 
   start =

@@ -29,6 +29,8 @@ table name_of(input: Input) -> Str {
   :strips       => "strips"
 }
 
+const no_cutting = "none"
+
 // A figure that was entered in the other units may be rounded in its box, by enough to move the
 // date. So its exact amount follows the plan, under this name.
 fn exact_name_of(input: Input) -> Text { "exact_{name_of(input)}" }
@@ -41,13 +43,17 @@ fn Plan.params(self) -> List<Param> {
     + [Param { name: "sundays", value: if @entered.sundays_off { "off" } else { "work" } }]
     + Input.all
       .filter(input => @is_rounded(input))
-      .map(input => Param { name: exact_name_of(input), value: "{@entered.get(input)}" })
+      .map(input => Param { name: exact_name_of(input), value: @exact_figure(input) })
 }
 
 fn Plan.figure(self, input: Input) -> Text {
-  amount = @entered.get(input)
-  if not input.is_date() { return @shown_in.scale(input).number(amount) }
-  if amount == field.no_date { "none" } else { calendar.to_date(amount).text() }
+  given = @entered.get(input)
+  if not input.is_date() and given is some(amount) { return @shown_in.scale(input).number(amount) }
+  dates.write(given, no_cutting)
+}
+
+fn Plan.exact_figure(self, input: Input) -> Text {
+  if @entered.get(input) is some(amount) { "{amount}" } else { no_cutting }
 }
 
 fn Plan.is_rounded(self, input: Input) -> Bool {
@@ -62,9 +68,14 @@ pub fn read(fragment: Str) -> Plan {
   from_params(url.parse_query(fragment.replace("+", "%2B")))
 }
 
+// Each input needs an amount, unless the link says that it's empty.
+spec fn is_wrong(params: [Param], shown_in: Units, input: Input) -> Bool {
+  read_amount(params, shown_in, input) is none and not is_empty(params, input)
+}
+
 spec fn first_wrong(params: [Param]) -> Str? {
   shown_in = read_units(params) else return "units"
-  if Input.all.first_where(it => read_amount(params, shown_in, it) is none) is some(input) {
+  if Input.all.first_where(it => is_wrong(params, shown_in, it)) is some(input) {
     return name_of(input)
   }
 
@@ -95,7 +106,7 @@ fn from_params(params: [Param]) -> Plan {
     root_depth: needed(params, shown_in, :root_depth),
     daily_use: needed(params, shown_in, :daily_use),
     allowance: needed(params, shown_in, :allowance),
-    cutting: unless_empty(needed(params, shown_in, :cutting)),
+    cutting: if is_empty(params, :cutting) { none } else { needed(params, shown_in, :cutting) },
     dry_days: needed(params, shown_in, :dry_days),
     rate: needed(params, shown_in, :rate),
     efficiency: needed(params, shown_in, :efficiency),
@@ -112,8 +123,8 @@ fn needed(params: [Param], shown_in: Units, input: Input) -> Int {
   read_amount(params, shown_in, input) else fail BadLink { name: name_of(input) }
 }
 
-fn unless_empty(day: Int) -> Int? {
-  if day == field.no_date { none } else { day }
+fn is_empty(params: [Param], input: Input) -> Bool {
+  input == :cutting and only_value(params, name_of(input)) == no_cutting
 }
 
 // Returns none if the name is missing or repeated.
@@ -143,6 +154,7 @@ fn read_sundays_off(params: [Param]) -> Bool? {
   }
 }
 
+// Returns none if the link gives the input no amount that could be entered.
 fn read_amount(params: [Param], shown_in: Units, input: Input) -> Int? {
   // A figure is taken just if it could be typed, and its box then shows what the link says.
   spec box = shown_in.scale(input)
@@ -154,12 +166,10 @@ fn read_amount(params: [Param], shown_in: Units, input: Input) -> Int? {
   }
 
   claim if only_value(params, name_of(input)) is none { result is none }
-  claim if result is some(amount) {
-    input.allows(amount) or (input == :cutting and amount == field.no_date)
-  }
+  claim if result is some(amount) { input.allows(amount) }
 
   written = try only_value(params, name_of(input))
-  if input.is_date() { return read_day(input, written) }
+  if input.is_date() { return dates.read_day(input, written) }
 
   // It's as if the figure were typed over its exact amount, which stays only if it looks the same.
   shown_in.read(input, written, exact_amount(params, input) else input.least)
@@ -170,11 +180,6 @@ fn exact_amount(params: [Param], input: Input) -> Int? {
   if input.allows(amount) { amount } else { none }
 }
 
-fn read_day(input: Input, written: Str) -> Int? {
-  if input == :cutting and written == "none" { return field.no_date }
-  dates.read_day(input, written)
-}
-
 // The link that she copies opens as exactly her field, and so gives her date.
 pub proof fn opens_as_copied(plan: Plan) {
   require if plan.entered.cutting is some(day) { calendar.to_date(day).year >= first_full_year }
@@ -182,6 +187,8 @@ pub proof fn opens_as_copied(plan: Plan) {
 
   spec params = plan.params()
   proof words_read_back(plan)
+  figure_is_found(plan, :cutting)
+  prove is_empty(params, :cutting) == (plan.entered.cutting is none)
   prove every input: Input {
     read_amount(params, plan.shown_in, input) == plan.entered.get(input)
   } by {

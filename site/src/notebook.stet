@@ -3,6 +3,7 @@ import locale
 import storage
 import widgets/toasts
 import ./calendar
+import ./dates { Outcome }
 import ./field { Field, Input }
 import ./link { Plan }
 import ./now { Now }
@@ -31,7 +32,8 @@ pub live verdict = planner.decide(@entered.model())
 pub live start = if @verdict is :start(day, _) { some(day) } else { none }
 pub live sums = Working(@entered, @shown_in)
 
-pub fn set(input: Input, amount: Int) {
+// Only the cutting can be set to none.
+pub fn set(input: Input, amount: Int?) {
   if amount == @entered.get(input) { return }
   day = @today
   @saved.change(it => it.set(day, input, amount))
@@ -45,22 +47,9 @@ pub fn put_back(input: Input, earlier: Field?) {
 }
 
 // `wanted` is what a date's box now gives, and `earlier` is her own field before she began typing.
-pub fn retype_date(input: Input, wanted: Int?, earlier: Field?) {
+pub fn retype_date(input: Input, wanted: Outcome, earlier: Field?) {
   before = (earlier else field.example(@today)).get(input)
-  day = wanted else before
-  if day == before {
-    put_back(input, earlier)
-  } else if day == field.no_date {
-    clear_cutting()
-  } else {
-    set(input, day)
-  }
-}
-
-pub fn clear_cutting() {
-  @saved.change(it => {
-    if edit it.own_field is some(own) { own.cutting = none }
-  })
+  if wanted is :taken(day) and day != before { set(input, day) } else { put_back(input, earlier) }
 }
 
 pub fn set_sundays_off(sundays_off: Bool) {

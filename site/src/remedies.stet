@@ -15,7 +15,7 @@ pub spec fn would_do(entered: Field, start: Int, input: Input, amount: Int) -> B
 }
 
 spec fn is_showing(entered: Field, shown_in: Units, input: Input, amount: Int) -> Bool {
-  shown_in.scale(input).ticks(amount) == shown_in.scale(input).ticks(entered.get(input))
+  shown_in.scale(input).ticks(amount) == shown_in.scale(input).ticks(entered.amount(input))
 }
 
 // These are the figures in the panel "Sprinkler line".
@@ -158,7 +158,7 @@ fn nearest(entered: Field, start: Int, shown_in: Units, input: Input, direction:
 
   // It passes over no round figure that would do.
   spec step = shown_in.scale(input).step()
-  spec shown = shown_in.scale(input).rounded(entered.get(input))
+  spec shown = shown_in.scale(input).rounded(entered.amount(input))
   claim every other: Int {
     if other % step == 0
         and is_past(other, shown, direction)
@@ -168,7 +168,7 @@ fn nearest(entered: Field, start: Int, shown_in: Units, input: Input, direction:
   }
 
   scale = shown_in.scale(input)
-  var amount = scale.nudged(entered.get(input), direction)
+  var amount = scale.nudged(entered.amount(input), direction)
   while input.allows(amount) {
     invariant amount % step == 0 and is_past(amount, shown, direction)
     invariant every other: Int {

@@ -179,7 +179,7 @@ test "with a cutting, the offers are the nearest that last hour by hour" (
     (Input.strips, -1),
     (Input.dry_days, -1),
   ] {
-    var amount = entered.get(input) + step
+    var amount = entered.amount(input) + step
     while input.allows(amount)
         and hourly.at_cutting(entered.changed(input, amount).model(), start)
           .any(it => it.was_short) {

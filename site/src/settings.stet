@@ -9,13 +9,16 @@ pub Settings is Json
 
 pub fn Settings.shown_field(self, today: Int) -> Field { @own_field else field.example(today) }
 
-pub fn Settings.set(edit self, today: Int, input: Input, amount: Int) {
+pub fn Settings.set(edit self, today: Int, input: Input, amount: Int?) {
+  require amount is not none or input == :cutting
+
   spec before = (old self).shown_field(today)
   spec wanted = before.changed(input, amount)
   spec scale = (old @units).scale(input)
 
   // A figure changes just when she can see that it has.
-  claim if scale.ticks(wanted.get(input)) == scale.ticks(before.get(input)) {
+  claim if wanted.get(input).map(it => scale.ticks(it))
+      == before.get(input).map(it => scale.ticks(it)) {
     identical(self, old self)
   } else {
     @own_field == wanted and @units == old @units
@@ -23,7 +26,8 @@ pub fn Settings.set(edit self, today: Int, input: Input, amount: Int) {
 
   (current, shown_as) = (@shown_field(today), @units.scale(input))
   changed = current.changed(input, amount)
-  if shown_as.ticks(changed.get(input)) == shown_as.ticks(current.get(input)) { return }
+  (from, to) = (current.get(input), changed.get(input))
+  if to.map(it => shown_as.ticks(it)) == from.map(it => shown_as.ticks(it)) { return }
   @own_field = changed
 }
 
@@ -39,13 +43,8 @@ pub fn Settings.put_back(edit self, today: Int, input: Input, earlier: Field?) {
   // If nothing else has, her field is exactly as it was, and the example is the example again.
   claim if agree_apart_from(input, (old self).shown_field(today), wanted) { @own_field == earlier }
 
-  (current, before) = (@shown_field(today), earlier else field.example(today))
-  restored = if input == :cutting {
-    Field { ..current, cutting: before.cutting }
-  } else {
-    current.changed(input, before.get(input))
-  }
-
+  before = earlier else field.example(today)
+  restored = @shown_field(today).changed(input, before.get(input))
   @own_field = if restored == before { earlier } else { restored }
 }
 

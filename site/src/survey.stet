@@ -17,7 +17,7 @@ var chosen_strip: Size? = none
 pub live planned_start = match notebook.verdict {
   :start(day, _) => day
   :cannot_keep_up => notebook.now.next_start(notebook.entered.model())
-  :needs_no_water => notebook.entered.get(:cutting)
+  :needs_no_water => notebook.entered.amount(:cutting)
 }
 
 pub live has_trials = notebook.verdict is not :needs_no_water

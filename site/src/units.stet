@@ -69,9 +69,9 @@ pub fn Units.gap(self, drops: Int) -> Text {
   if scale.ticks(drops) == 0 { "less than {scale.text(scale.tick)}" } else { scale.text(drops) }
 }
 
-pub fn Units.input_text(self, input: Input, amount: Int) -> Text {
-  if not input.is_date() { return @scale(input).text(amount) }
-  if amount == field.no_date { "None" } else { calendar.short_day(amount) }
+pub fn Units.input_text(self, input: Input, entered: Int?) -> Text {
+  amount = entered else return "None"
+  if input.is_date() { calendar.short_day(amount) } else { @scale(input).text(amount) }
 }
 
 fn nearest(amount: Int, size: Int) -> Int { (amount + size / 2).floor_div(size) }

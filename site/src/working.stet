@@ -324,7 +324,7 @@ fn Writer.has_failed(self) -> Bool {
 fn Writer.term(self, figure: Figure) -> Term {
   match figure {
     :input(input) => {
-      amount = @field.get(input)
+      amount = @field.amount(input)
       is_exact = @units.scale(input).is_exact(amount)
       Term { figure, text: @units.input_text(input, amount), is_exact }
     }

@@ -49,7 +49,7 @@ proof fn exact_is_found(plan: Plan, input: Input) {
   spec params = plan.params()
   spec wanted = exact_name_of(input)
   spec rounded = Input.all.filter(it => plan.is_rounded(it))
-  spec exact = rounded.map(it => Param { name: exact_name_of(it), value: "{plan.entered.get(it)}" })
+  spec exact = rounded.map(it => Param { name: exact_name_of(it), value: plan.exact_figure(it) })
   layout(plan)
   prove params == params[..15] + exact
   prove every param in params[..15] { param.name != wanted }
@@ -60,10 +60,10 @@ proof fn exact_is_found(plan: Plan, input: Input) {
   prove rounded.count(it => it == input) == if plan.is_rounded(input) { 1 } else { 0 }
   prove params.count(param => param.name == wanted) == if plan.is_rounded(input) { 1 } else { 0 }
   prove every param in params {
-    param.name != wanted or param.value == "{plan.entered.get(input)}"
+    param.name != wanted or param.value == plan.exact_figure(input)
   }
 
-  prove if plan.is_rounded(input) { only_value(params, wanted) == "{plan.entered.get(input)}" }
+  prove if plan.is_rounded(input) { only_value(params, wanted) == plan.exact_figure(input) }
 }
 
 proof fn amount_reads_back(plan: Plan, input: Input) {
@@ -73,6 +73,6 @@ proof fn amount_reads_back(plan: Plan, input: Input) {
   figure_is_found(plan, input)
   if not input.is_date() {
     exact_is_found(plan, input)
-    units.retyping_keeps(plan.shown_in, input, plan.entered.get(input), plan.figure(input))
+    units.retyping_keeps(plan.shown_in, input, plan.entered.amount(input), plan.figure(input))
   }
 }

@@ -11,6 +11,7 @@ import ./sharing { BrowserCopier, Copier, CopyLink }
 import ./spotlight
 import ./sums { Sums }
 import ./survey
+import ./undo
 import ./what_if { WhatIf }
 
 with Copier = BrowserCopier {}
@@ -27,11 +28,7 @@ view Page() {
       <h1>"Water for the Last Strip"</h1>
       <p>"One sprinkler line, moved a strip at a time. How late can you start it?"</p>
       <div class="row">
-        <button
-          class="ghost small"
-          disabled={notebook.is_example}
-          on.click={notebook.show_example()}
-        >
+        <button class="ghost small" disabled={notebook.is_example} on.click={undo.show_example()}>
           "Back to the example"
         </button>
         <CopyLink/>

@@ -1,18 +1,14 @@
 // The grower's figures, which the browser keeps, and all that follows from them.
 import locale
 import storage
-import widgets/toasts
 import ./calendar
 import ./dates { Outcome }
 import ./field { Field, Input }
-import ./link { Plan }
 import ./now { Now }
 import ./planner
-import ./settings { Settings }
+import ./settings { Replacement, Settings }
 import ./units { Units }
 import ./working { Working }
-
-const undo_replaced = "That replaced the figures you had."
 
 live saved = storage.slot("settings", Settings {})
 
@@ -54,39 +50,15 @@ pub fn retype_date(input: Input, wanted: Outcome, earlier: Field?) {
 
 pub fn set_sundays_off(sundays_off: Bool) {
   day = @today
-  @saved.change(it => it.own_field = Field { ..it.shown_field(day), sundays_off })
+  @saved.change(it => it.set_sundays_off(day, sundays_off))
 }
 
 pub fn switch_units(chosen: Units) { @saved.change(it => it.switch_units(chosen)) }
 
-pub action show_example() {
-  overlap if running
-
-  // She may enter other figures before she presses Undo, so that can be undone in its turn.
-  var removed = @saved.change(it => it.own_field.take()), notice = "Your figures were cleared."
+// Returns the way back, if she's to be offered one.
+pub fn replace_figures(wanted: Replacement) -> Replacement? {
   @times_replaced += 1
-  while removed is not none and await toasts.show_with_button(notice, "Undo") {
-    removed = @saved.change(it => replace(edit it.own_field, removed))
-    @times_replaced += 1
-    notice = undo_replaced
-  }
-}
-
-pub action open(plan: Plan) {
-  overlap if running
-
-  opened = Settings { own_field: plan.entered, units: plan.shown_in }
-  var removed = @saved.change(it => it.replace_with(opened)), notice = "Opened a plan from a link."
-  @times_replaced += 1
-  if removed is none { toasts.show(notice) }
-  while removed is some(hers) and await toasts.show_with_button(notice, "Undo") {
-    removed = @saved.change(it => it.replace_with(hers))
-    @times_replaced += 1
-
-    // Undo can be undone in its turn, unless all that it replaced was the link's own figures.
-    if removed?.own_field == opened.own_field { return }
-    notice = undo_replaced
-  }
+  @saved.change(it => it.replace(wanted))
 }
 
 fn read_clock() -> Now {

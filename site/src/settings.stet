@@ -31,6 +31,17 @@ pub fn Settings.set(edit self, today: Int, input: Input, amount: Int?) {
   @own_field = changed
 }
 
+pub fn Settings.set_sundays_off(edit self, today: Int, sundays_off: Bool) {
+  claim @own_field is some(hers) and hers.sundays_off == sundays_off
+  claim every input: Input {
+    @shown_field(today).get(input) == (old self).shown_field(today).get(input)
+  }
+
+  claim @units == old @units
+
+  @own_field = Field { ..@shown_field(today), sundays_off }
+}
+
 // Gives one input what it had when her own field was `earlier`.
 pub fn Settings.put_back(edit self, today: Int, input: Input, earlier: Field?) {
   spec wanted = earlier else field.example(today)
@@ -64,8 +75,47 @@ pub fn Settings.switch_units(edit self, chosen: Units) {
   @units = chosen
 }
 
+// What takes the place of all of her figures at once. "Back to the example" leaves her units alone,
+// and a link doesn't. The way back from either is another of the same kind.
+pub type Replacement = figures(own_field: Field?) | figures_and_units(Settings)
+
+pub fn Replacement.own_field(self) -> Field? {
+  match self {
+    :figures(own_field) => own_field
+    :figures_and_units(settings) => settings.own_field
+  }
+}
+
+// Returns the way back, if she's to be offered one.
+pub fn Settings.replace(edit self, wanted: Replacement) -> Replacement? {
+  claim @own_field == wanted.own_field()
+  claim @units == if wanted is :figures_and_units(given) { given.units } else { old @units }
+
+  // Her own figures are never lost: they're still there, or the way back has them.
+  claim if (old self).own_field is some(hers) and @own_field != hers {
+    if wanted is :figures(_) {
+      result == some(:figures(hers))
+    } else {
+      result == some(:figures_and_units(old self))
+    }
+  }
+
+  match wanted {
+    :figures(own_field) => :figures(try @replace_figures(own_field))
+    :figures_and_units(settings) => :figures_and_units(try @replace_with(settings))
+  }
+}
+
+// Returns the figures of her own that she had, even if the new ones are the same.
+fn Settings.replace_figures(edit self, wanted: Field?) -> Field? {
+  claim @own_field == wanted and @units == old @units
+  claim result == old @own_field
+
+  replace(edit @own_field, wanted)
+}
+
 // Returns the way back to her own figures, if that lost them.
-pub fn Settings.replace_with(edit self, wanted: Settings) -> Settings? {
+fn Settings.replace_with(edit self, wanted: Settings) -> Settings? {
   // Nothing is left of what was there, however alike the two look.
   claim self == wanted
 

@@ -5,6 +5,7 @@ import widgets/dialog
 import widgets/toasts
 import ./link { Plan }
 import ./notebook
+import ./undo
 
 // The clipboard is behind a port, so that a test can have the browser refuse.
 pub port Copier {
@@ -36,7 +37,7 @@ task open_link {
     return
   }
 
-  notebook.open(plan)
+  undo.open_plan(plan)
 
   // The router won't take an address that has a backslash, say, so that one keeps a bare "#".
   router.replace(Href.on_this_site(address) else "#")

@@ -1,71 +1,72 @@
-// Reads the date in a box, or says why it's refused.
+// Writes a date for its box or a link, and reads one back or says why it's refused.
 import time
 import ./calendar
+import ./digits { Digits }
 import ./field { Input }
 
 // Any sooner year is taken to be half typed.
 pub const first_full_year = 1000
 
-// What a browser tells of its date box. `written` is a date such as "2027-06-07", or is empty if
-// the box has no real date. `digits` are the last that she typed in a row.
-pub data Typed { written: Text, is_blank: Bool, digits: Text }
+// `written` and `is_half_typed` are what the browser tells of its box. `written` is a date such as
+// "2027-06-07", or is empty if the box has no real date.
+pub data Typed { written: Text, is_half_typed: Bool = false, digits: Digits = Digits {} }
 
-// A date as its box and a link both have it, such as "2027-06-07".
+pub type Refusal = no_such_day | short_year | out_of_range
+
+pub fn Refusal.message(self, input: Input) -> Text {
+  match self {
+    :no_such_day => "That date is unfinished, or there's no such day."
+    :short_year => "Enter the year in full."
+    :out_of_range => {
+      first_year = max(first_full_year, calendar.to_date(input.least).year)
+      "Enter a year from {first_year} to {calendar.to_date(input.most).year}."
+    }
+  }
+}
+
 pub fn write(day: Int?, if_empty: Str) -> Text {
   if day is some(it) { calendar.to_date(it).text() } else { if_empty }
 }
 
-pub fn read_day(input: Input, written: Str) -> Int? {
-  date = try time.Date.parse(written)
-  day = calendar.from_date(date)
-  if date.year >= first_full_year and input.allows(day) { day } else { none }
-}
-
-// An emptied cutting is taken, as none.
-pub type Outcome = taken(day: Int?) | refused
-
-pub fn read(input: Input, typed: Typed) -> Outcome {
+// Returns none for no cutting, and fails with a Refusal.
+pub fn read(input: Input, typed: Typed) -> Int? {
   // Nothing clears a date but emptying the cutting's whole box.
-  claim (result == :taken(none)) == (input == :cutting and typed.is_blank)
+  spec is_cleared =
+    input == :cutting and typed.written == "" and not typed.is_half_typed and typed.digits.row == ""
+  claim if is_cleared { succeeds and result is none }
 
   // Otherwise it's the very day that's in the box, if she could have meant that, or it's refused.
-  claim if not (input == :cutting and typed.is_blank) {
+  claim if not is_cleared {
     if time.Date.parse(typed.written) is some(date)
         and date.year >= 1000
         and input.allows(calendar.from_date(date))
-        and has_digits(date, typed.digits) {
-      result == :taken(calendar.from_date(date))
+        and typed.digits.are_in(date) {
+      succeeds and result == calendar.from_date(date)
     } else {
-      result is :refused
+      fails
     }
   }
 
-  if input == :cutting and typed.is_blank { return :taken(none) }
-  date = time.Date.parse(typed.written) else return :refused
-  day = read_day(input, typed.written) else return :refused
-  if has_digits(date, typed.digits) { :taken(day) } else { :refused }
+  if input == :cutting and typed.is_blank() { return none }
+  date = allowed_date(input, typed.written)
+  if not typed.digits.are_in(date) { fail Refusal.no_such_day }
+  calendar.from_date(date)
 }
 
-// A browser turns a month of 13 into 12, or a day of 00 into 01, and doesn't say so. Its language
-// sets the order of the parts.
-fn has_digits(date: time.Date, digits: Str) -> Bool {
-  year = date.year.zero_pad(4)
-  [1, 2].any(month_width => [1, 2].any(day_width => {
-    (month, day) = (date.month.zero_pad(month_width), date.day.zero_pad(day_width))
-    "{month}{day}{year} {day}{month}{year} {year}{month}{day}".contains(digits)
-  }))
+// A lone 0 isn't yet in the box, as the browser tells it.
+fn Typed.is_blank(self) -> Bool { @written == "" and not @is_half_typed and @digits.row == "" }
+
+// For a link's date, which wasn't typed. Returns none if it's refused, for whatever reason.
+pub fn read_day(input: Input, written: Str) -> Int? {
+  date = allowed_date(input, written) catch _ { return none }
+  calendar.from_date(date)
 }
 
-// What she's told when `read` refuses what she typed.
-pub fn refusal(input: Input, typed: Typed) -> Text {
-  if typed.written.is_empty() or read_day(input, typed.written) is not none {
-    return "That date is unfinished, or there's no such day."
-  }
-
-  if time.Date.parse(typed.written) is some(date) and date.year < first_full_year {
-    return "Enter the year in full."
-  }
-
-  first_year = max(first_full_year, calendar.to_date(input.least).year)
-  "Enter a year from {first_year} to {calendar.to_date(input.most).year}."
+fn allowed_date(input: Input, written: Str) -> time.Date {
+  // The only dates in a box that don't parse are those after the year 9999.
+  date = time.Date.parse(written)
+    else fail if written == "" { Refusal.no_such_day } else { Refusal.out_of_range }
+  if date.year < first_full_year { fail Refusal.short_year }
+  if not input.allows(calendar.from_date(date)) { fail Refusal.out_of_range }
+  date
 }

@@ -265,12 +265,19 @@ test "a cutting that doesn't count stays in its box, and changes no answer" {
   }
 }
 
-test read {
-  :checked_on, Typed { written: "2027-06-07", is_blank: false, digits: "672027" }   => :taken(field.june_monday)
-  :checked_on, Typed { written: "2027-06-07", is_blank: false, digits: "07062027" } => :taken(field.june_monday)
-  :checked_on, Typed { written: "2027-06-07", is_blank: false, digits: "20270607" } => :taken(field.june_monday)
-  :checked_on, Typed { written: "2027-12-12", is_blank: false, digits: "13122027" } => :refused
-  :checked_on, Typed { written: "", is_blank: true, digits: "" }                    => :refused
+fn with_digits(written: Str, row: Str) -> Typed { Typed { written, digits: Digits { row } } }
+
+test "a date's digits may come in any language's order, with or without their zeros" {
+  row = each("672027", "07062027", "20270607")
+  expect read(:checked_on, with_digits("2027-06-07", row)) == field.june_monday
+}
+
+test "a refusal has its reason, and a wrong year comes before wrong digits" {
+  expect read(:checked_on, with_digits("2027-12-12", "13122027")) fails Refusal.no_such_day
+  expect read(:checked_on, with_digits("", "")) fails Refusal.no_such_day
+  expect read(:checked_on, with_digits("0027-12-12", "131227")) fails Refusal.short_year
+  expect read(:checked_on, with_digits("1999-12-12", "13121999")) fails Refusal.out_of_range
+  expect read(:cutting, with_digits("20277-07-15", "071520277")) fails Refusal.out_of_range
 }
 
 // Each has one odd part, so that no other mistake hides it.

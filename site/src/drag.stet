@@ -5,6 +5,7 @@ import ./field { Field, Input }
 import ./notebook
 import ./survey
 import ./trial { Trial }
+import ./typed_date
 
 const pixels_per_step = 8.0
 
@@ -22,9 +23,6 @@ type Stage = pressed | moving(Before) | called_off
 data Grip { target: Target, pointer: Int, x: F64, y: F64, stage: Stage }
 
 var grip: Grip? = none
-
-// This goes up just before a drag takes her out of a box.
-pub var boxes_left = 0
 
 pub live is_under_way = @grip is not none
 
@@ -80,8 +78,8 @@ fn leave_box() {
   box = document.active_element else return
   if not box.matches("input:not([type=range])") { return }
 
-  @boxes_left += 1
-  await next_draw()
+  // Stet adds a notice of its own if a bad date is still there once its box has been left.
+  typed_date.finish_all()
   box.blur()
   await next_draw()
 }

@@ -2,7 +2,6 @@
 import locale
 import storage
 import ./calendar
-import ./dates { Outcome }
 import ./field { Field, Input }
 import ./now { Now }
 import ./planner
@@ -13,9 +12,6 @@ import ./working { Working }
 live saved = storage.slot("settings", Settings {})
 
 pub var now = read_clock()
-
-// How often a link, Undo or "Back to the example" has set her figures.
-pub var times_replaced = 0
 
 pub live today = @now.today
 pub live entered = @saved.value.shown_field(@today)
@@ -42,12 +38,6 @@ pub fn put_back(input: Input, earlier: Field?) {
   @saved.change(it => it.put_back(day, input, earlier))
 }
 
-// `wanted` is what a date's box now gives, and `earlier` is her own field before she began typing.
-pub fn retype_date(input: Input, wanted: Outcome, earlier: Field?) {
-  before = (earlier else field.example(@today)).get(input)
-  if wanted is :taken(day) and day != before { set(input, day) } else { put_back(input, earlier) }
-}
-
 pub fn set_sundays_off(sundays_off: Bool) {
   day = @today
   @saved.change(it => it.set_sundays_off(day, sundays_off))
@@ -57,7 +47,6 @@ pub fn switch_units(chosen: Units) { @saved.change(it => it.switch_units(chosen)
 
 // Returns the way back, if she's to be offered one.
 pub fn replace_figures(wanted: Replacement) -> Replacement? {
-  @times_replaced += 1
   @saved.change(it => it.replace(wanted))
 }
 

@@ -1,9 +1,15 @@
 // The date, or the reason why there isn't one.
+import ./advice { Sentence }
 import ./calendar
 import ./chips { Chip }
 import ./notebook
 import ./remedies
 import ./step { Figure, Term }
+
+live sentences =
+  advice.sentences(notebook.entered.model(), notebook.verdict, notebook.now, notebook.is_example)
+
+fn says(sentence: Sentence) -> Bool { @sentences.has(sentence) }
 
 pub view Answer() {
   <div class="verdict" class.failing={notebook.verdict is :cannot_keep_up} role="status">
@@ -28,19 +34,7 @@ pub view Answer() {
       </p>
     }
   </div>
-  <div class="reason">
-    if notebook.is_cutting_past {
-      <p class="danger">
-        "The cutting on {calendar.short_day(notebook.entered.amount(:cutting))} has gone by. "
-        "Check the soil again, and enter your next cutting."
-      </p>
-    }
-    if notebook.sums.failure() is some(position) {
-      <Failure position={position}/>
-    } else {
-      <Summary/>
-    }
-  </div>
+  <Reason/>
 }
 
 fn countdown(start: Int) -> Text {
@@ -54,12 +48,40 @@ fn countdown(start: Int) -> Text {
   }
 }
 
-view Failure(position: Size) {
-  <p>
-    "{notebook.sums.steps[position].problem else ""} "
-    <a href="#step-{position + 1}">"See step {position + 1}."</a>
-  </p>
-  if not notebook.is_cutting_past { <Remedies/> }
+view Reason() {
+  <div class="reason">
+    if says(:cutting_gone_by) and notebook.cutting is some(cutting) {
+      <p class="danger">
+        "The cutting on {calendar.short_day(cutting.day)} has gone by. "
+        "Check the soil again, and enter your next cutting."
+      </p>
+    }
+    if says(:failing_step) and notebook.sums.failure() is some(position) {
+      <p>
+        "{notebook.sums.steps[position].problem else ""} "
+        <a href="#step-{position + 1}">"See step {position + 1}."</a>
+      </p>
+    }
+    if says(:remedies) { <Remedies/> }
+    if says(:days_to_avoid) and notebook.verdict is :start(_, bad_days) {
+      <p class="danger">
+        "Don't start on: {bad_days.map(day => calendar.short_day(day)).join("; ")}."
+      </p>
+    }
+    if says(:water_off) or says(:check_after_cutting) { <AboutCutting/> }
+    if says(:water_lasts) { <AboutLastStrip/> }
+    if says(:example) {
+      <p class="muted">"This is an example field. Drag or type your own figures."</p>
+    }
+    if says(:check_again) {
+      <p class="danger">"If the line isn't running yet, check the soil again."</p>
+    }
+    if says(:start_now) {
+      <p class="danger">
+        "If the line isn't running yet, start it now. The far strips may run short."
+      </p>
+    }
+  </div>
 }
 
 view Remedies() {
@@ -89,49 +111,33 @@ view Remedies() {
   </p>
 }
 
-view Summary() {
-  // The warning that the cutting has gone by replaces all other advice.
-  advises = not notebook.is_cutting_past
+view AboutCutting() {
+  <p class="cutting">
+    if says(:water_off) and notebook.cutting is some(cutting) {
+      <span>
+        "The water goes off on {calendar.short_day(cutting.water_off())}, "
+        "for the cutting on {calendar.short_day(cutting.day)}."
+      </span>
+      " "
+    }
+    if says(:check_after_cutting) { <span>"Check the soil again once the hay is off."</span> }
+  </p>
+}
 
-  if advises and notebook.verdict is :start(_, bad_days) and not bad_days.is_empty() {
-    <p class="danger">
-      "Don't start on: {bad_days.map(day => calendar.short_day(day)).join("; ")}."
-    </p>
-  }
-  if notebook.cutting is some(cutting) and (advises or notebook.start is not none) {
-    <p class="cutting">
-      if notebook.start is not none {
-        <span>
-          "The water goes off on {calendar.short_day(cutting.water_off())}, "
-          "for the cutting on {calendar.short_day(cutting.day)}."
-        </span>
-        " "
-      }
-      if advises { <span>"Check the soil again once the hay is off."</span> }
-    </p>
-  }
+view AboutLastStrip() {
   <p>
     "The last strip has water for " <Quoted figure={:hours_of_water}/> ", until "
     <Quoted figure={:runs_short_at}/> "."
-    if notebook.start is not none {
+    if says(:trip) {
       " The line needs " <Quoted figure={:trip}/> " to get there"
       if notebook.entered.sundays_off { ", not counting Sundays." } else { "." }
     }
-    if notebook.sums.term(:start)?.text != notebook.sums.term(:last_day)?.text {
+    if says(:starts_sooner) {
       " It starts sooner than that calls for, to last "
       if notebook.cutting is none { "through a long round later." } else { "until the cutting." }
     }
     " " <a href="#step-1">"See the working."</a>
   </p>
-  if notebook.is_example {
-    <p class="muted">"This is an example field. Drag or type your own figures."</p>
-  } else if advises and notebook.start is some(day) and day < notebook.today {
-    <p class="danger">"If the line isn't running yet, check the soil again."</p>
-  } else if advises and notebook.start is some(day) and notebook.now.has_gone(day) {
-    <p class="danger">
-      "If the line isn't running yet, start it now. The far strips may run short."
-    </p>
-  }
 }
 
 view Quoted(figure: Figure) {

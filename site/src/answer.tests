@@ -273,7 +273,7 @@ test "the paragraphs under the headline come in order, before a cutting and afte
     == [gone_by("Sun, Jul 4"), water_off, last_strip]
 }
 
-const advice: List<Text> = [
+const advising: List<Text> = [
   "check the soil", "start it", "start as soon", "don't start", "change", "would do", "no time",
 ]
 
@@ -302,7 +302,7 @@ test "whatever the verdict, a past cutting replaces the advice, and moves no dat
     said = later.texts(css(".reason p"))
     if days > 0 and named is some(day) {
       expect said[0] == gone_by(day) and offers(later).is_empty()
-      expect advice.filter(words => said[1..].join(" ").lower_ascii().contains(words)).is_empty()
+      expect advising.filter(words => said[1..].join(" ").lower_ascii().contains(words)).is_empty()
     } else {
       expect not said.any(it => it.contains("has gone by"))
     }

@@ -19,7 +19,6 @@ pub live own_field = @saved.value.own_field
 pub live is_example = @own_field is none
 pub live shown_in = @saved.value.units
 pub live cutting = @entered.counted_cutting()
-pub live is_cutting_past = @cutting is some(counted) and counted.day < @today
 pub live verdict = planner.decide(@entered.model())
 pub live start = if @verdict is :start(day, _) { some(day) } else { none }
 pub live sums = Working(@entered, @shown_in)

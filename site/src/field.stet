@@ -144,8 +144,8 @@ pub fn Field.changed(self, input: Input, wanted: Int?) -> Field {
   }
 }
 
-// How far an input can be dragged. A cutting stops while it still counts, or it would drop out of
-// the working in the middle of the drag.
+// How far an input can be dragged. A cutting keeps to the days on which it counts, since any other
+// would be left out, and a slider that spanned its box's years would be of no use.
 pub fn Field.reach(self, input: Input) -> (Int, Int) {
   if input == :cutting { return (@checked_on + 1, @checked_on + most_days_to_cutting) }
   (input.least, input.most)

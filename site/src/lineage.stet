@@ -5,10 +5,15 @@ import ./trial { Trial }
 
 pub type Glow = unlit | touched | source | earlier_source
 
-data Link { outcome: Figure, sources: List<Figure> }
+data Derivation { outcome: Figure, sources: List<Figure> }
 
 // These are for the figures under the gauges.
-fn strip_links(steps: [Step], tried: Trial, has_run_dry: Bool, has_set: Bool) -> List<Link> {
+fn strip_derivations(
+  steps: [Step],
+  tried: Trial,
+  has_run_dry: Bool,
+  has_set: Bool,
+) -> List<Derivation> {
   has_date = steps.all(it => it.problem is none)
   var timetable: List<Figure> = [:input(:set_hours), :input(:strips), :sundays_off]
   timetable.push(if has_date { :start } else { :input(:checked_on) })
@@ -39,11 +44,17 @@ fn strip_links(steps: [Step], tried: Trial, has_run_dry: Bool, has_set: Bool) ->
   if has_run_dry { use.extend([:capacity, :starting_water, :irrigation]) }
 
   [
-    Link { outcome: :arrival, sources: timetable },
-    Link { outcome: :irrigation, sources: set },
-    Link { outcome: :crop_use, sources: use },
-    Link { outcome: :drainage, sources: [:capacity, :starting_water, :irrigation, :crop_use] },
-    Link { outcome: :remaining, sources: [:starting_water, :irrigation, :crop_use, :drainage] },
+    Derivation { outcome: :arrival, sources: timetable },
+    Derivation { outcome: :irrigation, sources: set },
+    Derivation { outcome: :crop_use, sources: use },
+    Derivation {
+      outcome: :drainage,
+      sources: [:capacity, :starting_water, :irrigation, :crop_use],
+    },
+    Derivation {
+      outcome: :remaining,
+      sources: [:starting_water, :irrigation, :crop_use, :drainage],
+    },
   ]
 }
 
@@ -52,18 +63,18 @@ pub fn glows(
   steps: [Step],
   tried: Trial,
   has_run_dry: Bool,
+  has_set: Bool,
   touched: Figure,
-  has_set: Bool = true,
 ) -> Map<Figure, Glow> {
   var lit = Map<Figure, Glow>()
   lit[touched] = :touched
 
   // A sum only uses figures from before it, so one pass backward finds them all.
-  links = steps.map(link_for) + strip_links(steps, tried, has_run_dry, has_set)
-  for link in reverse links {
-    if not lit.has(link.outcome) { continue }
-    glow: Glow = if link.outcome == touched { :source } else { :earlier_source }
-    for figure in link.sources {
+  derivations = steps.map(derivation_of) + strip_derivations(steps, tried, has_run_dry, has_set)
+  for derivation in reverse derivations {
+    if not lit.has(derivation.outcome) { continue }
+    glow: Glow = if derivation.outcome == touched { :source } else { :earlier_source }
+    for figure in derivation.sources {
       if not lit.has(figure) { lit[figure] = glow }
     }
   }
@@ -71,6 +82,6 @@ pub fn glows(
   lit
 }
 
-fn link_for(sum: Step) -> Link {
-  Link { outcome: sum.outcome.figure, sources: sum.terms().map(term => term.figure) }
+fn derivation_of(sum: Step) -> Derivation {
+  Derivation { outcome: sum.outcome.figure, sources: sum.terms().map(term => term.figure) }
 }

@@ -17,7 +17,7 @@ fn expect_causes_lit(entered: Field, input: Input, amount: Int) {
     }
 
     if changed.term(shown.outcome.figure) is some(after) and after.text != shown.outcome.text {
-      expect glows(steps, Trial {}, false, shown.outcome.figure).has(:input(input))
+      expect glows(steps, Trial {}, false, true, shown.outcome.figure).has(:input(input))
     }
   }
 }
@@ -124,8 +124,7 @@ test "a figure under the gauges lights up whatever can change it, with a date or
     for (figure, amount) in readout(other_plan, other_trial) {
       // So does running dry, for the crop's use.
       if figure == :crop_use and not is_dry and runs_dry(other_plan, other_trial) { continue }
-      expect before.has((figure, amount))
-        or glows(steps, tried, is_dry, figure, has_set: has_set).has(cause)
+      expect before.has((figure, amount)) or glows(steps, tried, is_dry, has_set, figure).has(cause)
     }
   }
 }

@@ -2,7 +2,7 @@
 import ./line { morning_of, six_day_week_hours }
 import ./model { Cutting, Model, end_of_wait, is_made, visit_hour, water_on_arrival }
 
-part proofs/planner, proofs/cutting
+part proofs/timetable, proofs/planner, proofs/cutting
 
 // This many rounds take a whole number of weeks, so the timetable then repeats.
 const cycle = six_day_week_hours
@@ -29,6 +29,9 @@ pub fn rounds_to_follow(model: Model, start: Int) -> Size {
   proof sets_are_counted(model, start, last_move, sets, 0, max(0, rounds - 1))
   rounds + 1
 }
+
+// With a cutting, this is the round that finds every strip at the cutting.
+pub fn last_round(model: Model, start: Int) -> Size { rounds_to_follow(model, start) - 1 }
 
 // No strip is ever below the stress line when the line reaches it, or when it's cut.
 pub spec fn is_safe(model: Model, start: Int) -> Bool {
@@ -85,7 +88,7 @@ pub fn decide(model: Model) -> Verdict {
   if lasts_unwatered(model) { return :needs_no_water }
   latest = latest_start(model) else return :cannot_keep_up
 
-  // remedies.stet proves that only a cutting can make a sooner start unsafe.
+  // start_by.stet proves that only a cutting can make a sooner start unsafe.
   if model.cutting is none { return :start(latest, []) }
   var found = List<Int>()
   for sooner in model.checked_on..latest {

@@ -3,7 +3,7 @@ import fields
 import ./ledger { Ledger }
 import ./line { morning_of }
 import ./model { Model, drained, end_of_wait, irrigated, is_made, poured, water_on_arrival }
-import ./planner { rounds_to_follow }
+import ./planner { last_round }
 import ./units { Units, last_digit }
 
 // A strip's account as the line reaches it, and again once that set is counted. If it has no
@@ -41,7 +41,7 @@ pub fn Reading.new(soil: Model, start: Int, strip: Size, round: Size) -> Reading
 // Of any that tie, this is the last.
 pub fn driest_at_cutting(soil: Model, start: Int) -> Reading {
   require start >= soil.checked_on and soil.cutting is not none
-  spec last = rounds_to_follow(soil, start) - 1
+  spec last = last_round(soil, start)
   claim result.strip < soil.line.strips and not is_made(soil, start, result.strip, last)
   claim result.found.remaining == water_on_arrival(soil, start, result.strip, last)
   claim every other in 0..soil.line.strips {
@@ -52,7 +52,7 @@ pub fn driest_at_cutting(soil: Model, start: Int) -> Reading {
     water_on_arrival(soil, start, later, last) > result.found.remaining
   }
 
-  round = rounds_to_follow(soil, start) - 1
+  round = last_round(soil, start)
   var driest = Reading(soil, start, 0, round)
   for strip in 1..soil.line.strips {
     reading = Reading(soil, start, strip, round)

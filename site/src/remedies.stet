@@ -1,5 +1,5 @@
 // Looks for a single change to the line that would let it keep up, from her next start.
-import ./faults { left_after_longest_wait, longest_wait }
+import ./faults { longest_wait }
 import ./field { Field, Input }
 import ./model { Model, end_of_wait, is_made, poured, thirst, visit_hour, water_on_arrival }
 import ./now { Now }
@@ -123,28 +123,12 @@ pub proof fn resting_never_helps(entered: Field, earliest: Int) {
   easier_line_keeps_up(resting.model(), entered.model(), earliest)
 }
 
-// The page says "Start by", and Sundays fall differently for a line that starts sooner.
+// A line that starts sooner is an easier one, though its Sundays fall differently.
 pub proof fn starting_sooner_is_safe(model: Model, sooner: Int, start: Int) {
   require model.cutting is none and model.checked_on <= sooner <= start and is_safe(model, start)
   claim is_safe(model, sooner)
 
   easier_line_is_safe(model, model, start, sooner)
-}
-
-// If she's told to start by a day, then no start up to that day can hurt her hay.
-pub proof fn start_by_is_safe(model: Model, sooner: Int) {
-  claim if planner.decide(model) is :start(day, bad_days)
-      and bad_days.is_empty()
-      and model.checked_on <= sooner <= day {
-    is_safe(model, sooner)
-  }
-
-  if planner.decide(model) is :start(day, bad_days)
-      and bad_days.is_empty()
-      and model.checked_on <= sooner <= day {
-    if model.cutting is none { starting_sooner_is_safe(model, sooner, day) }
-    planner.sunday_is_monday(model, sooner)
-  }
 }
 
 fn nearest(entered: Field, start: Int, shown_in: Units, input: Input, direction: Int) -> Remedy? {

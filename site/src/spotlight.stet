@@ -14,8 +14,8 @@ live lit = if @touched is some(figure) {
     notebook.sums.steps,
     survey.tried,
     survey.chosen.has_run_dry(survey.soil),
+    survey.chosen.has_set,
     figure,
-    has_set: survey.chosen.has_set,
   )
 } else {
   Map<Figure, Glow>()

@@ -28,8 +28,7 @@ pub live soil = @tried_field.model()
 pub live start = @tried.start(notebook.entered, @planned_start)
 pub live is_start_moved = @start != Trial {}.start(@tried_field, @planned_start)
 
-// With a cutting, the last round is the one that has no set, and finds every strip at the cutting.
-pub live last_round = planner.rounds_to_follow(@soil, @start) - 1
+pub live last_round = planner.last_round(@soil, @start)
 
 pub live round: Size = match @chosen_round {
   some(wanted) => min(wanted, @last_round)
@@ -48,7 +47,7 @@ pub fn is_cutting(number: Int) -> Bool { notebook.cutting is not none and number
 // A strip as it would be without the change that's being tried.
 pub fn as_planned(strip: Size) -> Reading {
   plan = notebook.entered.model()
-  number = if @is_at_cutting { planner.rounds_to_follow(plan, @planned_start) - 1 } else { @round }
+  number = if @is_at_cutting { planner.last_round(plan, @planned_start) } else { @round }
   Reading(plan, @planned_start, strip, number)
 }
 

@@ -24,14 +24,6 @@ proof fn sets_are_counted(
   prove is_made(model, start, strip, round) == (ends <= last_move)
 }
 
-spec fn first_move(model: Model, start: Int) -> Int {
-  (if model.line.sundays_off { start - start.floor_div(7) } else { start }) * 24 + 6
-}
-
-spec fn on_calendar(model: Model, line_hour: Int) -> Int {
-  if model.line.sundays_off { line_hour + 24 * line_hour.floor_div(144) } else { line_hour }
-}
-
 // Once a strip misses a set, every later round finds it at the cutting too.
 pub proof fn stays_at_cutting(model: Model, start: Int, strip: Int, from: Int, round: Int) {
   require 0 <= from <= round and not is_made(model, start, strip, from)

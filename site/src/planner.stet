@@ -31,7 +31,14 @@ pub fn rounds_to_follow(model: Model, start: Int) -> Size {
 }
 
 // With a cutting, this is the round that finds every strip at the cutting.
-pub fn last_round(model: Model, start: Int) -> Size { rounds_to_follow(model, start) - 1 }
+pub fn last_round(model: Model, start: Int) -> Size {
+  claim if model.cutting is not none {
+    (every strip in 0..model.line.strips { not is_made(model, start, strip, result) })
+      and (result == 0 or is_made(model, start, 0, result - 1))
+  }
+
+  rounds_to_follow(model, start) - 1
+}
 
 // No strip is ever below the stress line when the line reaches it, or when it's cut.
 pub spec fn is_safe(model: Model, start: Int) -> Bool {

@@ -15,7 +15,8 @@ pub spec fn would_do(entered: Field, start: Int, input: Input, amount: Int) -> B
 }
 
 spec fn is_showing(entered: Field, shown_in: Units, input: Input, amount: Int) -> Bool {
-  shown_in.scale(input).ticks(amount) == shown_in.scale(input).ticks(entered.amount(input))
+  entered.get(input) is some(hers)
+    and shown_in.scale(input).ticks(amount) == shown_in.scale(input).ticks(hers)
 }
 
 // These are the figures in the panel "Sprinkler line".
@@ -142,17 +143,19 @@ fn nearest(entered: Field, start: Int, shown_in: Units, input: Input, direction:
 
   // It passes over no round figure that would do.
   spec step = shown_in.scale(input).step()
-  spec shown = shown_in.scale(input).rounded(entered.amount(input))
   claim every other: Int {
     if other % step == 0
-        and is_past(other, shown, direction)
+        and entered.get(input) is some(hers)
+        and is_past(other, shown_in.scale(input).rounded(hers), direction)
         and would_do(entered, start, input, other) {
       result is some(found) and not is_past(found.amount, other, direction)
     }
   }
 
   scale = shown_in.scale(input)
-  var amount = scale.nudged(entered.amount(input), direction)
+  current = entered.amount(input)
+  spec shown = scale.rounded(current)
+  var amount = scale.nudged(current, direction)
   while input.allows(amount) {
     invariant amount % step == 0 and is_past(amount, shown, direction)
     invariant every other: Int {
@@ -165,6 +168,13 @@ fn nearest(entered: Field, start: Int, shown_in: Units, input: Input, direction:
 
     if planner.is_safe_start(entered.changed(input, amount).model(), start) {
       return Remedy { label: describe(input, scale.text(amount)), input, amount }
+    }
+
+    // No round figure lies between this one and the next.
+    prove every other: Int {
+      if other % step == 0 and is_past(other, amount, direction) {
+        not is_past(amount + direction * step, other, direction)
+      }
     }
 
     amount += direction * scale.step()

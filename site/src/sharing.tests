@@ -83,6 +83,15 @@ test "a link keeps its soil check when it's opened on a later day, and leaves th
   expect not tab.is_visible(opened)
 }
 
+test "README.md's example gives the headlines that it says, on any day" {
+  set_time_limit(120s)
+  tab = follow(first_plan, local_time: each("2027-03-02T12:00:00", "2028-01-08T12:00:00"))
+  expect headline(tab) == "Start by Wednesday, June 16"
+  expect tab.has_text(css(".reason"), "until Wed, Jun 23, 10 pm. The line needs 7 days 12 h")
+  enter(tab, "Next cutting", "2027-06-25")
+  expect headline(tab) == "Start by Sunday, June 13"
+}
+
 test "a link opens in its own units, and is copied as it came" {
   set_time_limit(120s)
   tab = follow(metric_plan)
